@@ -1,0 +1,1 @@
+# The scanner only uses Python's standard library.

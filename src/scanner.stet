@@ -1,0 +1,19 @@
+// Finds the import statements in Python source. scanner.py answers the port with the ast module.
+
+pub type Line = Int where it >= 1
+
+// One imported name, as it's written. `from ..a import b, c` gives two of these.
+pub data Statement {
+  line: Line,                  // where the statement begins
+  dots: Size = 0,              // the leading dots of a relative import
+  module: Text,                // empty in `from . import b`
+  member: Text? = none,        // what follows `import` in a `from` statement, which may be *
+  is_type_hint: Bool = false,  // whether it only runs if TYPE_CHECKING is true
+}
+
+pub data InvalidSource { line: Line?, message: Text }
+
+pub port Scanner {
+  // The source is passed as bytes, so that Python applies the file's own encoding declaration.
+  find_imports(source: [u8]) readonly -> List<Statement> fails InvalidSource
+}

@@ -1,0 +1,88 @@
+// The modules that the source imports only for type hints.
+fn hinted(source: Str) -> List<Text> {
+  Scanner.find_imports(source).filter(found => found.is_type_hint).map(found => found.module)
+}
+
+test "each form of import is found, with the line where it begins" {
+  source = """
+    import a, b.c as d
+    from e import (
+        f,
+        g as h)
+    from .. import i
+    from .j import *
+    """
+
+  expect Scanner.find_imports(source) == [
+    Statement { line: 1, module: "a" },
+    Statement { line: 1, module: "b.c" },
+    Statement { line: 2, module: "e", member: "f" },
+    Statement { line: 2, module: "e", member: "g" },
+    Statement { line: 5, dots: 2, module: "", member: "i" },
+    Statement { line: 6, dots: 1, module: "j", member: "*" },
+  ]
+}
+
+test "imports are found in every kind of block, but not in strings or comments" {
+  source = """
+    'import no'  # import no
+    class C:
+        async def f():
+            import a
+    try: import b
+    except ImportError: import c
+    finally: import d
+    match x:
+        case 1: import e
+    with x:
+        while x: import f
+        else: import g
+    """
+
+  expect Scanner.find_imports(source).map(found => found.module).join("") == "abcdefg"
+}
+
+test "a condition that needs TYPE_CHECKING marks its body" {
+  condition = each("TYPE_CHECKING", "t.TYPE_CHECKING", "TC", "x and TC", "not not TC", "TC or TC")
+  source = "from typing import TYPE_CHECKING as TC\nif {condition}: import a\nelse: import b"
+  expect hinted(source) == ["a"]
+}
+
+test "a condition that always holds at run time marks its else" {
+  condition = each("not TYPE_CHECKING", "x or not TYPE_CHECKING", "not (x and TYPE_CHECKING)")
+  expect hinted("if {condition}: import a\nelse: import b") == ["b"]
+}
+
+test "any other condition marks nothing" {
+  condition = each("x", "TC", "False", "x or TYPE_CHECKING", "x and not TYPE_CHECKING")
+  expect hinted("if {condition}: import a\nelse: import b") == []
+}
+
+test "the mark covers nested blocks, and ends with its own" {
+  expect hinted("if x: import a\nelif TYPE_CHECKING:\n  if y: import b\nimport c") == ["b"]
+}
+
+test "a module's own TYPE_CHECKING only marks imports if it stays false" {
+  guarded = "if TYPE_CHECKING: import a"
+  expect hinted("TYPE_CHECKING = {each("False", "typing.TYPE_CHECKING")}\n{guarded}") == ["a"]
+  expect hinted("TYPE_CHECKING = {each("True", "f()")}\n{guarded}") == []
+}
+
+test "a file's own encoding is used" {
+  latin1 = concat(["# coding: latin-1\r\nimport caf", [0xe9]])
+  expect Scanner.find_imports(latin1) == [Statement { line: 2, module: "café" }]
+  expect Scanner.find_imports(concat([[0xef, 0xbb, 0xbf], "import a"])).size == 1
+}
+
+test "source that Python rejects is a failure" {
+  expect Scanner.find_imports("import a\nimport") fails InvalidSource { line: some(2), .. }
+  expect Scanner.find_imports("# coding: nonsense") fails InvalidSource { line: none, .. }
+  expect Scanner.find_imports([0]) fails InvalidSource { .. }
+  expect Scanner.find_imports([0xff]) fails InvalidSource { .. }
+}
+
+test "deep nesting doesn't crash the scanner" {
+  expect hinted("if x: pass\n{"elif x: pass\n".repeat(1200)}elif TYPE_CHECKING: import a") == ["a"]
+  expect hinted("if {"not ".repeat(1200)}TYPE_CHECKING: import a") == ["a"]
+  expect hinted("{each("(", "-", "1+", "a.").repeat(100_000)}x") fails InvalidSource { .. }
+}
