@@ -1,0 +1,66 @@
+// Names a project's modules, and works out which of them an import statement means.
+import ./scanner { Statement }
+
+pub data Module {
+  name: Text,  // such as shop.storage.orders
+  file: Text,  // its path below the source folder
+}
+
+// Returns the module in a .py file, or none if a dot in its path keeps Python from importing it.
+// `root_package` is the source folder's name if that's a package itself, and otherwise empty.
+pub fn Module.in_file(file: Str, root_package: Str) -> Module? {
+  stem = try file.strip_suffix(".py")
+  if stem.has('.') { return none }
+  Module { name: joined(root_package, stem.replace("/", ".")).trim_suffix(".__init__"), file }
+}
+
+pub fn Module.is_package(self) -> Bool { @file == "__init__.py" or @file.ends_with("/__init__.py") }
+
+// The package that one dot means in this module. A top-level module has none.
+fn Module.own_package(self) -> Str? {
+  if @is_package() { @name } else { parent(@name) }
+}
+
+pub fn parent(name: Str) -> Str? { name[..try name.find_last('.')] }
+
+// A name, followed by each package around it, from the innermost out.
+pub fn with_parents(name: Str) -> List<Str> {
+  var names: List<Str> = [name], current = name
+  while parent(current) is some(outer) {
+    names.push(outer)
+    current = outer
+  }
+
+  names
+}
+
+fn joined(outer: Str, inner: Str) -> Text {
+  if outer.is_empty() or inner.is_empty() { outer + inner } else { "{outer}.{inner}" }
+}
+
+// A relative import has more dots than there are packages around it.
+pub data BeyondTopLevel {}
+
+// The full dotted name of what a statement imports, which may be a module or something in one.
+fn absolute_name(statement: Statement, importer: Module) -> Text {
+  name = joined(statement.module, statement.member else "")
+  if statement.dots == 0 { return name }
+
+  packages = with_parents(importer.own_package() else fail BeyondTopLevel {})
+  joined(packages.get(statement.dots - 1) else fail BeyondTopLevel {}, name)
+}
+
+// Returns the number of the module that a statement imports, or none if it's outside the project.
+pub fn resolve(statement: Statement, importer: Module, numbers: Map<Text, Size>) -> Size? {
+  name = absolute_name(statement, importer)
+  candidates = with_parents(name)
+  depth = try candidates.find_where(candidate => numbers.has(candidate))
+
+  // `from a import b` means the module a.b if there is one, and otherwise a. A module that has no
+  // source, such as a C extension, stands for the package that it's in. But if the importer is in
+  // that package too, the statement doesn't load it, and counting it would make up a cycle.
+  is_named = depth == 0 or (depth == 1 and statement.member is not none)
+  if not is_named and with_parents(importer.name).has(candidates[depth]) { return none }
+
+  numbers.get(candidates[depth])
+}

@@ -1,0 +1,60 @@
+import ./scanner { Scanner }
+
+expect Module.in_file("a/b.py", "")?.name == "a.b"
+expect Module.in_file("a/__init__.py", "")?.name == "a"
+expect Module.in_file("a/0001_first.py", "shop")?.name == "shop.a.0001_first"
+expect Module.in_file("__init__.py", "shop")?.name == "shop"
+expect Module.in_file("a.b.py", "") is none
+expect Module.in_file("a.old/b.py", "") is none
+
+const files: List<Text> = [
+  "top.py",
+  "a/__init__.py",
+  "a/x.py",
+  "a/b/__init__.py",
+  "a/b/y.py",
+  "a/b/z.py",
+  "namespace/n.py",
+]
+
+// The file that a statement in `file` leads to.
+fn target(file: Str, source: Str) -> Text? {
+  var numbers = Map<Text, Size>()
+  for number, known in files { numbers[(try Module.in_file(known, "")).name] = number }
+  files[try resolve(Scanner.find_imports(source)[0], try Module.in_file(file, ""), numbers)]
+}
+
+test "an absolute import leads to the module that it names" {
+  expect target("top.py", "import a.b.y") == "a/b/y.py"
+  expect target("top.py", "import a.b") == "a/b/__init__.py"
+  expect target("top.py", "from a.b import y") == "a/b/y.py"
+  expect target("top.py", "from namespace import n") == "namespace/n.py"
+}
+
+test "a member that isn't a module leads to the module that has it" {
+  expect target("top.py", "from a.b.y import f") == "a/b/y.py"
+  expect target("top.py", "from a.b import *") == "a/b/__init__.py"
+  expect target("a/b/y.py", "from . import f") == "a/b/__init__.py"
+}
+
+test "dots count from the importer's package" {
+  expect target("a/b/y.py", "from . import z") == "a/b/z.py"
+  expect target("a/b/y.py", "from ..x import f") == "a/x.py"
+  expect target("a/b/__init__.py", "from . import z") == "a/b/z.py"
+  expect target("a/b/__init__.py", "from .. import x") == "a/x.py"
+}
+
+test "dots can't leave the top-level package" {
+  expect target("top.py", "from . import a") fails BeyondTopLevel {}
+  expect target("a/x.py", "from .. import top") fails BeyondTopLevel {}
+  expect target("a/__init__.py", "from .. import top") fails BeyondTopLevel {}
+}
+
+test "other projects' modules lead nowhere, even if a neighbor has the same name" {
+  expect target("a/b/y.py", each("import os.path", "import z", "import namespace")) is none
+}
+
+test "a module with no source stands for its package, but only from outside it" {
+  expect target("a/x.py", "from .b._native import f") == "a/b/__init__.py"
+  expect target("a/b/y.py", each("from ._native import f", "import a.b._native")) is none
+}
