@@ -1,17 +1,20 @@
-// layers FILE
+// layers SOURCE
 import cli
 import io
-import ./scanner { Scanner }
+import ./project { Project }
 
-// Lists the imports in a Python file.
-data Options { file: cli.File }
+// Lists the imports between a Python project's modules.
+data Options { source: cli.File }
 
-Options is cli.Cli { file as "FILE" }
+Options is cli.Cli { source as "SOURCE" }
 
 fn main() -> u8 {
   options = cli.read<Options>("layers") catch e { return cli.report(e) }
-  source = io.read(options.file.path()) catch e { return io.report(2, "layers: {e}") }
-  statements = Scanner.find_imports(source) catch e { return io.report(2, "layers: {e.message}") }
-  for statement in statements { Console.print("{statement.line}: {statement.module}") }
+  project = Project.read(options.source.path()) catch e { return io.report(2, "layers: {e}") }
+  for found in project.imports {
+    file = project.modules[found.importer].file
+    Console.print("{file}:{found.line}: imports {project.modules[found.imported].name}")
+  }
+
   0
 }

@@ -18,8 +18,10 @@ expect_text() {
   grep -qF -- "$2" "$1" || { echo "expected '$2' in $1, but got: $(cat "$1")"; exit 1; }
 }
 
-echo 'import b' > in
-echo '1: b' > expected
+mkdir in
+echo 'import b' > in/a.py
+touch in/b.py
+echo 'a.py:1: imports b' > expected
 expect_exit 0 "$PROGRAM" in
 diff expected out
 

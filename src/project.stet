@@ -1,0 +1,110 @@
+// Reads a source folder into its modules and the imports between them.
+import io
+import ./imports { Import }
+import ./modules { Module }
+import ./scanner { Line, Scanner }
+
+// Something to tell the user about a file or a folder below the source folder.
+pub data Remark { file: Text, line: Line? = none, message: Text }
+
+pub data Project {
+  modules: List<Module> = [],  // a module's number is its position here
+  imports: List<Import> = [],
+  errors: List<Remark> = [],  // each of these may hide an import
+  skipped: List<Remark> = [],
+}
+
+pub fn Project.read(folder: Path) -> Project {
+  var project = Project {}
+  entries = io.walk(
+    folder,
+    enter: below => not is_hidden(below) and not is_virtual_environment(folder, below),
+    on_failure: (below, e) => project.errors.push(unreadable(below, e)),
+  )
+
+  is_package = entries.any(entry => entry.name == "__init__.py")
+  root_package: Text = if is_package { last_name(io.real_path(folder)) } else { "" }
+  for entry in entries {
+    if not is_hidden(entry.name) { project.add_entry(entry, root_package) }
+  }
+
+  project.skip_shadowed_modules()
+  var numbers = Map<Text, Size>()
+  for number, module in project.modules { numbers[module.name] = number }
+  for number in 0..project.modules.size { project.scan(folder, number, numbers) }
+  project
+}
+
+fn Project.add_entry(edit self, entry: io.WalkEntry, root_package: Str) {
+  file = entry.name
+  if entry.stat.kind is :folder { return }
+
+  if not file.ends_with(".py") {
+    if entry.stat.kind is :link and not file.has('.') {
+      @skipped.push(Remark { file, message: "only links to .py files are followed" })
+    }
+  } else if Module.in_file(file, root_package) is some(module) {
+    @modules.push(module)
+  } else {
+    @skipped.push(Remark { file, message: "a dot in its path keeps it from being imported" })
+  }
+}
+
+// Given both a.py and a/__init__.py, Python only ever loads the package.
+fn Project.skip_shadowed_modules(edit self) {
+  packages = Set.of(@modules.filter(module => module.is_package()).map(module => module.name))
+  for module in replace(edit @modules, []) {
+    if module.is_package() or not packages.has(module.name) {
+      @modules.push(module)
+    } else {
+      @skipped.push(Remark { file: module.file, message: "a package has the same name" })
+    }
+  }
+}
+
+// Adds one module's imports, or else the reason that they can't be found.
+fn Project.scan(edit self, folder: Path, importer: Size, numbers: Map<Text, Size>) {
+  module = @modules[importer]
+  file = module.file
+  statements = Scanner.find_imports(io.read(path_below(folder, file))) catch e {
+    @errors.push(match e {
+      io.Error(error) => unreadable(file, error)
+      scanner.InvalidSource(error) => Remark { file, line: error.line, message: error.message }
+    })
+
+    return
+  }
+
+  // `from a import f, g` is one import of a.
+  var found = Set<Import>()
+  for statement in statements {
+    line = statement.line
+    target = modules.resolve(statement, module, numbers) catch _ {
+      @errors.push(Remark { file, line, message: "relative import beyond the top-level package" })
+      continue
+    }
+
+    if target is some(imported) and imported != importer {
+      found.add(Import { importer, imported, line, is_type_hint: statement.is_type_hint })
+    }
+  }
+
+  @imports.extend(found.keys())
+}
+
+fn unreadable(file: Str, error: io.Error) -> Remark { Remark { file, message: "{error.reason}" } }
+
+fn is_hidden(below: Str) -> Bool { last_name(below).starts_with(".") }
+
+// A folder that can't be looked into is entered, so that the walk reports it.
+fn is_virtual_environment(folder: Path, below: Str) -> Bool {
+  io.exists(path_below(folder, "{below}/pyvenv.cfg")) catch io.Error { reason: :denied, .. } {
+    false
+  }
+}
+
+fn last_name(path: Str) -> Str { path.cut_last('/').1 else path }
+
+fn path_below(folder: Path, below: Str) -> Path {
+  folder.inside(below) else panic("a walk only gives names inside its folder")
+}

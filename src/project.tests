@@ -1,0 +1,70 @@
+import file_details
+import system { FakeDisk }
+
+with Fs, Disk, FileInfo, FileControl = FakeDisk.new()
+
+fn write(file: Str, source: Str = "") { Fs.files["shop/{file}"] = source.bytes }
+
+fn imports_found() -> List<Text> {
+  project = Project.read("shop")
+  project.imports.map(found => {
+    "{project.modules[found.importer].name}:{found.line} {project.modules[found.imported].name}"
+  })
+}
+
+test "modules are named from the source folder" {
+  write("a.py", "import os\nimport p.b")
+  write("p/b.py")
+  write("notes.txt", "import a")
+  expect imports_found() == ["a:2 p.b"]
+}
+
+test "a source folder that's a package is part of each name" {
+  write("__init__.py", "from . import a")
+  write("a.py", "import shop")
+  expect imports_found() == ["shop:1 shop.a", "shop.a:1 shop"]
+}
+
+test "a statement imports each module once, and never its own" {
+  write("a.py", "from b import f, g\nimport a, b")
+  write("b.py")
+  expect imports_found() == ["a:1 b", "a:2 b"]
+}
+
+test "type hints stay apart from imports that run" {
+  write("a.py", "if TYPE_CHECKING: import b\nimport b")
+  write("b.py")
+  expect Project.read("shop").imports.map(found => found.is_type_hint) == [true, false]
+}
+
+test "hidden files and virtual environments are left out" {
+  for file in [".git/a.py", ".#a.py", "env/pyvenv.cfg", "env/a.py"] { write(file) }
+  expect Project.read("shop") == Project {}
+}
+
+test "files that can't be imported, and linked folders, are listed as skipped" {
+  for file in ["a.py", "a/__init__.py", "b.old.py"] { write(file) }
+  file_details.make_symlink("a", "shop/c")
+  project = Project.read("shop")
+  expect project.modules == [Module { name: "a", file: "a/__init__.py" }]
+  expect project.skipped.map(remark => remark.file).sorted() == ["a.py", "b.old.py", "c"]
+}
+
+test "each error is kept, and the rest is still read" {
+  write("a.py", "\nimport")
+  write("b.py", "from . import c\nimport a")
+  file_details.make_symlink("gone.py", "shop/c.py")
+  write("d/e.py")
+  Fs.denied = ["shop/d/e.py"]  // A folder can't be listed if one of its entries can't be looked up.
+  expect imports_found() == ["b:2 a"]
+  expect Project.read("shop").errors == [
+    Remark { file: "d", message: "access is denied" },
+    Remark { file: "a.py", line: 2, message: "invalid syntax" },
+    Remark { file: "b.py", line: 1, message: "relative import beyond the top-level package" },
+    Remark { file: "c.py", message: "no such file or folder" },
+  ]
+}
+
+test "a missing source folder is a failure" {
+  expect Project.read("shop") fails io.Error { reason: :missing, .. }
+}
