@@ -1,0 +1,85 @@
+// The file of layers and exceptions.
+//
+//     # The highest layer comes first.
+//     layer screens: shop.screens, shop.cli
+//     layer storage: shop.storage
+//     allow shop.storage.export -> shop.screens.tables
+import ./modules
+import ./scanner { Line }
+
+// Each member is a module, or a package with all that's in it.
+pub data Layer { name: Text, members: List<Text>, line: Line }
+
+pub data Exception { importer: Text, imported: Text, line: Line }
+
+pub data Rules {
+  layers: List<Layer> = [],  // the highest comes first, and a layer's depth is its position
+  exceptions: List<Exception> = [],
+}
+
+pub data InvalidRule { line: Line, message: Text }
+
+pub fn Rules.parse(text: Str) -> Rules {
+  var rules = Rules {}
+  for index, whole_line in text.trim_prefix("\u{feff}").lines() {
+    line = index + 1
+    rule = whole_line.cut('#').0.trim()
+    keyword = rule.words().first() else continue
+    rest = rule.trim_prefix(keyword)
+    match keyword {
+      "layer" => rules.add_layer(rest, line)
+      "allow" => rules.add_exception(rest, line)
+      else => fail InvalidRule { line, message: "a rule begins with 'layer' or 'allow'" }
+    }
+  }
+
+  rules
+}
+
+// The depth of a module's layer, if it's in one. The member that names it most closely decides.
+pub fn Rules.depth_of(self, module: Str) -> Size? {
+  for name in modules.with_parents(module) {
+    if @layers.find_where(layer => layer.members.has(name)) is some(depth) { return depth }
+  }
+
+  none
+}
+
+fn Rules.add_layer(edit self, text: Str, line: Line) {
+  malformed = InvalidRule { line, message: "expected 'layer NAME: MODULE, MODULE'" }
+  (heading, some(list)) = text.cut(':') else fail malformed
+  name = heading.trim()
+  if name.is_empty() { fail malformed }
+  if @layers.any(layer => layer.name == name) {
+    fail InvalidRule { line, message: "there's already a layer named {name}" }
+  }
+
+  members = list.split(',').map(member => module_name(member, line))
+  for member in members {
+    if @layers.first_where(layer => layer.members.has(member)) is some(other) {
+      fail InvalidRule { line, message: "{member} is already in the layer {other.name}" }
+    }
+  }
+
+  @layers.push(Layer { name, members, line })
+}
+
+fn Rules.add_exception(edit self, text: Str, line: Line) {
+  (before, some(after)) = text.cut_text("->")
+    else fail InvalidRule { line, message: "expected 'allow MODULE -> MODULE'" }
+
+  importer = module_name(before, line)
+  @exceptions.push(Exception { importer, imported: module_name(after, line), line })
+}
+
+// These point to a slip, such as a missing comma or an attempt at a wildcard.
+const not_in_names = ascii_set(" \t,:>*/")
+
+fn module_name(text: Str, line: Line) -> Text {
+  name = text.trim()
+  if name.find_in(not_in_names) is not none or name.split('.').any(part => part.is_empty()) {
+    fail InvalidRule { line, message: "expected a module's full name, but found '{name}'" }
+  }
+
+  name
+}

@@ -1,0 +1,36 @@
+test "layers and exceptions are read with their lines" {
+  text = "\u{feff}# top first\r\nlayer web pages: a.ui , cli\n\n  layer\tdata:a.db\nallow a.db->cli # old"
+  expect Rules.parse(text) == Rules {
+    layers: [
+      Layer { name: "web pages", members: ["a.ui", "cli"], line: 2 },
+      Layer { name: "data", members: ["a.db"], line: 4 },
+    ],
+    exceptions: [Exception { importer: "a.db", imported: "cli", line: 5 }],
+  }
+}
+
+expect Rules.parse("") == Rules {}
+
+test "a malformed or ambiguous layer is refused" {
+  rest = each("x", ": b", "x:", "x: b c", "x: b,", "x: .b", "x: b/c", "top: b", "x: a")
+  expect Rules.parse("layer top: a\nlayer {rest}") fails InvalidRule { line: 2, .. }
+}
+
+test "an exception has to name exactly two modules" {
+  rule = each("allow", "allow a", "allow a ->", "allow a.* -> b", "allow a->b->c", "a -> b")
+  expect Rules.parse(rule) fails InvalidRule { line: 1, .. }
+}
+
+test "the closest member decides a module's layer, by whole names" {
+  rules = Rules.parse("layer top: a.db.admin\nlayer middle: a\nlayer bottom: a.db")
+  expect rules.depth_of("a.db.admin.page") == 0
+  expect rules.depth_of("a.dbx") == 1
+  expect rules.depth_of("a.db") == 2 and rules.depth_of("a.db.rows") == 2
+  expect rules.depth_of("ab") is none
+}
+
+test "damaged rules are read or refused, without a panic" (position: u8, inserted: Text) {
+  var text = "layer top: a.b, c # note\nallow c -> a.b"
+  text.insert(Int(position) % text.size, inserted)
+  _ = Rules.parse(text) catch e { expect e.line <= text.lines().size }
+}
