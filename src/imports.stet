@@ -2,3 +2,53 @@
 import ./scanner { Line }
 
 pub data Import { importer: Size, imported: Size, line: Line, is_type_hint: Bool = false }
+
+// Whether `links` are all among `imports`, and lead step by step from one module to the other.
+pub spec fn is_chain(imports: [Import], links: [Import], from: Int, to: Int) -> Bool {
+  end_of(links, from) == to and every at, link in links {
+    imports.has(link) and link.importer == (if at == 0 { from } else { links[at - 1].imported })
+  }
+}
+
+pub spec fn end_of(links: [Import], from: Int) -> Int {
+  if links.size == 0 { from } else { links[links.size - 1].imported }
+}
+
+pub spec fn is_shortest_chain(imports: [Import], links: [Import], from: Int, to: Int) -> Bool {
+  is_chain(imports, links, from, to) and every other: [Import] {
+    if is_chain(imports, other, from, to) { links.size <= other.size }
+  }
+}
+
+pub type ImportGraph {
+  pub readonly module_count: Size,
+  pub readonly imports: List<Import>,
+  pub readonly by_importer: List<List<Import>>,
+}
+  claim @by_importer.size == @module_count
+  claim every link in @imports {
+    link.importer < @module_count
+      and link.imported < @module_count
+      and @by_importer[link.importer].has(link)
+  }
+  claim every module, links in @by_importer {
+    every link in links { link.importer == module and @imports.has(link) }
+  }
+
+pub fn ImportGraph.new(module_count: Size, imports: [Import]) -> ImportGraph {
+  require imports.all(link => link.importer < module_count and link.imported < module_count)
+  claim result.module_count == module_count and result.imports == imports
+
+  var by_importer = List.filled(module_count, List<Import>())
+  for at, link in imports {
+    invariant by_importer.size == module_count
+    invariant every done in imports[..at] { by_importer[done.importer].has(done) }
+    invariant every module, links in by_importer {
+      every listed in links { listed.importer == module and imports.has(listed) }
+    }
+
+    by_importer[link.importer].push(link)
+  }
+
+  ImportGraph { module_count, imports, by_importer }
+}
