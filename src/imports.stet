@@ -3,6 +3,8 @@ import ./scanner { Line }
 
 pub data Import { importer: Size, imported: Size, line: Line, is_type_hint: Bool = false }
 
+pub fn Import.ends(self) -> (Int, Int) { (@importer, @imported) }
+
 // Whether `links` are all among `imports`, and lead step by step from one module to the other.
 pub spec fn is_chain(imports: [Import], links: [Import], from: Int, to: Int) -> Bool {
   end_of(links, from) == to and every at, link in links {
