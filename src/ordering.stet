@@ -33,6 +33,8 @@ fn without_needed_cuts(module_count: Size, imports: [Import], cuts: [Import]) ->
   var remaining = graph_of(module_count, kept)
   for statements in by_ends.values().sorted_by(links => -links.size) {
     (importer, imported) = statements[0].ends()
+
+    // allow(slow-guard): it only tests the one start.
     if not remaining.reached([imported])[importer] {
       kept.extend(statements)
       remaining = graph_of(module_count, kept)

@@ -1,0 +1,38 @@
+// Matches exceptions with the imports that they name.
+import ./imports { Import }
+import ./modules { Module }
+import ./rules { Exception }
+
+// Both names have to be exact. A package's name means its __init__.py, and nothing below it.
+pub spec fn names(exception: Exception, link: Import, modules: [Module]) -> Bool {
+  modules.get(link.importer) is some(importer)
+    and modules.get(link.imported) is some(imported)
+    and importer.name == exception.importer
+    and imported.name == exception.imported
+}
+
+pub fn unexcused(imports: [Import], exceptions: [Exception], modules: [Module]) -> List<Import> {
+  claim every link: Import {
+    result.has(link)
+      == (imports.has(link)
+        and every exception in exceptions { not names(exception, link, modules) })
+  }
+
+  excused = Set.of(exceptions.map(exception => (exception.importer, exception.imported)))
+  imports.filter(link => not excused.has(names_of(link, modules)))
+}
+
+pub fn unmatched(imports: [Import], exceptions: [Exception], modules: [Module]) -> List<Exception> {
+  claim every exception: Exception {
+    result.has(exception)
+      == (exceptions.has(exception)
+        and every link in imports { not names(exception, link, modules) })
+  }
+
+  present = Set.of(imports.map(link => names_of(link, modules)))
+  exceptions.filter(exception => not present.has((exception.importer, exception.imported)))
+}
+
+fn names_of(link: Import, modules: [Module]) -> (Text, Text) {
+  (modules[link.importer].name, modules[link.imported].name)
+}
