@@ -1,0 +1,94 @@
+// Checks a project against its rules, and decides which imports each check looks at.
+import ./chains { Chain, forbidden_chains, goes_up }
+import ./cycles { Cut, Tangle }
+import ./exceptions { unexcused, unmatched }
+import ./imports { Import, ImportGraph, is_chain }
+import ./modules
+import ./project { Project }
+import ./rules { Exception, Layer, Rules }
+
+pub data Findings {
+  chains: List<Chain>,
+  hinted_chains: List<Chain>,  // these rely on a type hint, and aren't problems
+  cuts: List<Cut>,
+  tangles: List<Tangle>,  // the same cuts, in groups
+  unmatched_exceptions: List<Exception>,
+  unmatched_members: List<(Layer, Text)>,
+}
+
+pub fn Findings.of(project: Project, rules: Rules, count_type_hints: Bool = false) -> Findings {
+  spec live = project.imports.filter(link => count_type_hints or not link.is_type_hint)
+  spec bound = unexcused(live, rules.exceptions, project.modules)
+  spec layers = depths_of(project, rules)
+
+  claim every chain in result.chains { chain.is_sound(bound, layers) }
+
+  // Whatever way a lower layer depends on a higher one, something is reported.
+  claim every links: [Import], from: Int, to: Int {
+    if is_chain(bound, links, from, to) and goes_up(layers, from, to) { result.chains.size > 0 }
+  } by {
+    chains.upward_chain_has_breach(bound, layers, links, from, to)
+  }
+
+  // No exception hides a cycle.
+  claim cycles.breaks_every_cycle(live, result.cuts)
+  claim every cut in result.cuts { cut.is_sound(live) }
+
+  // An exception for a type hint matches whether or not those count, so one file suits both modes.
+  claim result.unmatched_exceptions == unmatched(project.imports, rules.exceptions, project.modules)
+
+  depths = depths_of(project, rules)
+  counted = project.imports.filter(link => count_type_hints or not link.is_type_hint)
+  forbidden = forbidden_chains(unexcused_graph(counted, project, rules), depths)
+  graph = ImportGraph.new(project.modules.size, counted)
+  cuts = cycles.suggest_cuts(graph)
+  has_other_imports = counted.size < project.imports.size
+  Findings {
+    chains: forbidden,
+    hinted_chains: if has_other_imports {
+      hinted_chains(project, rules, depths, forbidden)
+    } else {
+      []
+    },
+    cuts,
+    tangles: cycles.group_cuts(graph, cuts),
+    unmatched_exceptions: unmatched(project.imports, rules.exceptions, project.modules),
+    unmatched_members: unmatched_members(project, rules),
+  }
+}
+
+pub fn Findings.problem_count(self) -> Int {
+  @chains.size + @cuts.size + @unmatched_exceptions.size + @unmatched_members.size
+}
+
+fn depths_of(project: Project, rules: Rules) -> List<Size?> {
+  project.modules.map(module => rules.depth_of(module.name))
+}
+
+fn unexcused_graph(imports: [Import], project: Project, rules: Rules) -> ImportGraph {
+  ImportGraph.new(project.modules.size, unexcused(imports, rules.exceptions, project.modules))
+}
+
+fn hinted_chains(
+  project: Project,
+  rules: Rules,
+  depths: [Size?],
+  reported: [Chain],
+) -> List<Chain> {
+  reported_ends = Set.of(reported.map(chain => (chain.from, chain.to)))
+  forbidden_chains(unexcused_graph(project.imports, project, rules), depths).filter(chain => {
+    chain.links.any(link => link.is_type_hint) and not reported_ends.has((chain.from, chain.to))
+  })
+}
+
+// A misspelled member would otherwise leave its code unchecked without a word.
+fn unmatched_members(project: Project, rules: Rules) -> List<(Layer, Text)> {
+  var known = Set<Text>()
+  for module in project.modules {
+    for name in modules.with_parents(module.name) { known.add(name) }
+  }
+
+  rules.layers.flat_map(layer => {
+    layer.members.filter(member => not known.has(member)).map(member => (layer, member))
+  })
+}

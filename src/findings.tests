@@ -1,0 +1,54 @@
+const ui = 0
+const db = 1
+const util = 2
+
+fn runs(importer: Size, imported: Size) -> Import { Import { importer, imported, line: 2 } }
+
+fn hints(importer: Size, imported: Size) -> Import {
+  Import { importer, imported, line: 1, is_type_hint: true }
+}
+
+fn findings(imports: [Import], more_rules: Str = "", count_type_hints: Bool = false) -> Findings {
+  sources: List<Text> = ["ui", "db", "util"]
+  project = Project { modules: sources.map(name => modules.Module { name, file: "" }), imports }
+  rules = Rules.parse("layer screens: ui\nlayer storage: db\n{more_rules}")
+  Findings.of(project, rules, count_type_hints)
+}
+
+test "a chain that relies on a type hint is kept apart, unless those count" {
+  imports = [runs(db, util), hints(util, ui), runs(ui, db)]
+  apart = findings(imports)
+  expect apart.problem_count() == 0
+  expect apart.hinted_chains == [Chain { from: db, to: ui, links: imports[..2] }]
+
+  counted = findings(imports, count_type_hints: true)
+  expect counted.chains == apart.hinted_chains and counted.hinted_chains == []
+  expect counted.cuts.size == 1
+}
+
+test "a shorter type hint doesn't hide a chain that runs" {
+  imports = [hints(db, ui), runs(db, util), runs(util, ui)]
+  expect findings(imports).chains == [Chain { from: db, to: ui, links: imports[1..] }]
+  expect findings(imports).hinted_chains == []
+}
+
+test "an exception doesn't hide another chain between the same ends" {
+  imports = [runs(db, ui), runs(db, util), runs(util, ui)]
+  expect findings(imports, "allow db -> ui").chains
+    == [Chain { from: db, to: ui, links: imports[1..] }]
+  expect findings(imports, "allow db -> ui\nallow util -> ui").problem_count() == 0
+}
+
+test "an exception doesn't hide a cycle" {
+  found = findings([runs(db, ui), runs(ui, db)], "allow db -> ui")
+  expect found.cuts.size == 1 and found.problem_count() == 1
+}
+
+test "an exception for a type hint matches in both modes" {
+  found = findings([hints(db, ui)], "allow db -> ui", each(false, true))
+  expect found.problem_count() == 0 and found.hinted_chains == []
+}
+
+test "a rule that matches nothing is a problem" {
+  expect findings([], each("allow db -> ui", "layer base: util, uti")).problem_count() == 1
+}
