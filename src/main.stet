@@ -1,20 +1,66 @@
-// layers SOURCE
+// layers SOURCE RULES [--count-type-hints]
 import cli
 import io
+import system
+import ./findings { Findings }
 import ./project { Project }
+import ./report
+import ./rules { InvalidRule, Rules }
 
-// Lists the imports between a Python project's modules.
-data Options { source: cli.File }
+// Checks the imports of the Python code in the folder SOURCE against the file RULES, and suggests
+// imports to remove to break each cycle. RULES lists the layers from the highest down, as in
+// "layer screens: shop.screens, shop.cli", and any exceptions, as in "allow shop.db -> shop.cli".
+data Options {
+  source: cli.File,
+  rules: cli.File,
+  count_type_hints: Bool,  // treat imports under TYPE_CHECKING like any others
+}
 
-Options is cli.Cli { source as "SOURCE" }
+Options is cli.Cli { source as "SOURCE", rules as "RULES" }
+
+table Verdict | exit_code: u8 {
+  passed      | 0
+  failed      | 1
+  incomplete  | 2
+}
+
+fn verdict(project: Project, findings: Findings) -> Verdict {
+  claim (result is :passed)
+    == (project.errors.is_empty()
+      and findings.chains.is_empty()
+      and findings.cuts.is_empty()
+      and findings.unmatched_exceptions.is_empty()
+      and findings.unmatched_members.is_empty())
+
+  if not project.errors.is_empty() { return :incomplete }
+  if findings.problem_count() > 0 { :failed } else { :passed }
+}
+
+fn run(options: Options) -> Verdict {
+  rules = Rules.parse(io.read_text(options.rules.path()))
+  project = Project.read(options.source.path())
+  if project.modules.is_empty() and project.errors.is_empty() { fail NoModules {} }
+
+  findings = Findings.of(project, rules, options.count_type_hints)
+  places = report.Places { source: options.source.text(), rules: options.rules.text() }
+  io.write_stdout(report.render(findings, project, rules, places))
+  verdict(project, findings)
+}
+
+// The user probably named the wrong folder, which mustn't look like a pass.
+type NoModules {}
 
 fn main() -> u8 {
   options = cli.read<Options>("layers") catch e { return cli.report(e) }
-  project = Project.read(options.source.path()) catch e { return io.report(2, "layers: {e}") }
-  for found in project.imports {
-    file = project.modules[found.importer].file
-    Console.print("{file}:{found.line}: imports {project.modules[found.imported].name}")
+  outcome = run(options) catch failure {
+    message = match failure {
+      io.Error(e) => e.unquoted()
+      InvalidRule(e) => "{options.rules.text()}:{e.line}: {e.message}"
+      NoModules(_) => "{options.source.text()}: there are no Python modules here"
+    }
+
+    return io.report(Verdict.incomplete.exit_code, "layers: {system.unquoted_line(message)}")
   }
 
-  0
+  outcome.exit_code
 }

@@ -1,8 +1,103 @@
-// These tests run the real main on a simulated machine.
-import server/scenarios { CommandResult, run_command }
+// These tests run the real main, and the real Python, on a simulated machine.
+import server/scenarios { CommandResult, run_command, write_file }
 
-test "a folder's imports are listed" with scenarios {
-  scenarios.run(main, autostart: false, files: [("src/a.py", "import b"), ("src/b.py", "")], () => {
-    expect run_command("src") == CommandResult { stdout: "a.py:1: imports b\n" }
+const two_layers = "layer screens: ui\nlayer storage: db\n"
+
+fn with_project(scene: fn()) {
+  files: List<(Str, [u8])> = [("rules", two_layers), ("src/ui.py", ""), ("src/db/rows.py", "")]
+  scenarios.run(main, autostart: false, files: files, scene)
+}
+
+fn printed(exit_code: u8, report: Str) -> CommandResult {
+  CommandResult { exit_code, stdout: "{report}\n" }
+}
+
+fn refused(message: Str) -> CommandResult {
+  CommandResult { exit_code: 2, stderr: "layers: {message}\n" }
+}
+
+test "a project that keeps its rules passes" with scenarios {
+  with_project(() => {
+    write_file("src/ui.py", "import os, db.rows")
+    expect run_command("src rules")
+      == printed(0, "Checked 2 modules (0 in no layer) and 1 import: 0 problems.")
+  })
+}
+
+test "chains and cuts are shown with their files and lines" with scenarios {
+  with_project(() => {
+    write_file("src/db/rows.py", "import util\nimport util")
+    write_file("src/util.py", "def f():\n  import ui\nimport ui")
+    write_file("src/ui.py", "from db import rows")
+    expect run_command("./src/ rules") == printed(1, """
+      Forbidden: db.rows (storage) depends on ui (screens)
+        src/db/rows.py:1: imports util (also line 2)
+        src/util.py:2: imports ui (also line 3)
+
+      Cycles among 3 modules: db.rows, ui, util
+        src/ui.py:1: remove the import of db.rows, which leads back here:
+          src/db/rows.py:1: imports util (also line 2)
+          src/util.py:2: imports ui (also line 3)
+
+      Checked 3 modules (1 in no layer) and 5 imports: 2 problems.
+      """)
+  })
+}
+
+test "a type hint only fails the check on request" with scenarios {
+  with_project(() => {
+    write_file("src/db/rows.py", "if TYPE_CHECKING: import ui")
+    expect run_command("src rules --count-type-hints").exit_code == 1
+    expect run_command("src rules") == printed(0, """
+      Through type hints, not counted: db.rows (storage) depends on ui (screens)
+        src/db/rows.py:1: imports ui for type hints
+
+      Checked 2 modules (0 in no layer) and 1 import: 0 problems.
+      """)
+  })
+}
+
+test "rules that match nothing fail the check" with scenarios {
+  with_project(() => {
+    write_file("rules", "{two_layers}layer base: utill\nallow db.rows -> ui")
+    expect run_command("src rules") == printed(1, """
+      Exceptions that match no import
+        rules:4: allow db.rows -> ui
+
+      Layer members that match no module
+        rules:3: utill
+
+      Checked 2 modules (0 in no layer) and 0 imports: 2 problems.
+      """)
+  })
+}
+
+test "a file that can't be parsed makes the check incomplete, and its name can't forge a line"
+    with scenarios {
+  with_project(() => {
+    write_file("src/a\nb.py", "import")
+    write_file("src/ui.old.py", "")
+    expect run_command("src rules") == printed(2, """
+      Skipped
+        src/ui.old.py: a dot in its path keeps it from being imported
+
+      Errors
+        src/a\u{fffd}b.py:1: invalid syntax
+
+      Checked 3 modules (1 in no layer) and 0 imports: 0 problems.
+      The check is incomplete, because of 1 error.
+      """)
+  })
+}
+
+test "operands that can't be used are refused" with scenarios {
+  with_project(() => {
+    write_file("docs/bad", "\nscreens: ui")
+    expect run_command("src nope") == refused("nope: no such file or folder")
+    expect run_command("nope rules") == refused("nope: no such file or folder")
+    expect run_command("docs rules") == refused("docs: there are no Python modules here")
+    expect run_command("src docs/bad")
+      == refused("docs/bad:2: a rule begins with 'layer' or 'allow'")
+    expect run_command("src").exit_code == 2
   })
 }

@@ -18,14 +18,28 @@ expect_text() {
   grep -qF -- "$2" "$1" || { echo "expected '$2' in $1, but got: $(cat "$1")"; exit 1; }
 }
 
-mkdir in
-echo 'import b' > in/a.py
-touch in/b.py
-echo 'a.py:1: imports b' > expected
-expect_exit 0 "$PROGRAM" in
-diff expected out
+mkdir shop
+echo 'from . import ui' > shop/db.py
+touch shop/__init__.py shop/ui.py
+printf 'layer screens: shop.ui\nlayer storage: shop.db\n' > rules
+expect_exit 1 "$PROGRAM" shop rules
+expect_text out '  shop/db.py:1: imports shop.ui'
 
-expect_exit 2 "$PROGRAM" missing
+# A package gets its real name, even when it's given as a dot.
+(
+  cd shop
+  expect_exit 1 "$PROGRAM" . ../rules
+  expect_text out '  db.py:1: imports shop.ui'
+)
+
+# A link out of the folder isn't read, and a pipe isn't waited for.
+touch outside.py
+ln -s ../outside.py shop/link.py
+mkfifo shop/pipe.py
+expect_exit 2 "$PROGRAM" shop rules
+expect_text out 'because of 2 errors'
+
+expect_exit 2 "$PROGRAM" missing rules
 expect_text err 'no such file or folder'
 
 expect_exit 0 "$PROGRAM" --help

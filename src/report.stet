@@ -1,0 +1,119 @@
+// Words the findings. Places are written as FILE:LINE, which editors and terminals can open.
+import printf
+import ./chains { Chain }
+import ./cycles { Tangle }
+import ./findings { Findings }
+import ./imports { Import }
+import ./project { Project, Remark }
+import ./rules { Rules }
+
+// The operands as the user wrote them, so that the report's paths work from the same folder.
+pub data Places { source: Str, rules: Str }
+
+pub fn render(findings: Findings, project: Project, rules: Rules, places: Places) -> Text {
+  by_ends = project.imports.group_by(link => link.ends())
+  var report = Report { project, rules, places, by_ends }
+
+  for chain in findings.chains { report.add_chain("Forbidden", chain) }
+  for tangle in findings.tangles { report.add_tangle(tangle) }
+  report.add_unmatched_rules(findings)
+  for chain in findings.hinted_chains { report.add_chain("Through type hints, not counted", chain) }
+  report.add_remarks("Skipped", project.skipped)
+  report.add_remarks("Errors", project.errors)
+  report.add_summary(findings.problem_count())
+  report.text
+}
+
+type Report {
+  project: read Project,
+  rules: read Rules,
+  places: Places,
+  by_ends: Map<(Int, Int), List<Import>>,
+  text: Text = "",
+}
+
+fn Report.add_chain(edit self, title: Str, chain: Chain) {
+  heading = "{title}: {@with_layer(chain.from)} depends on {@with_layer(chain.to)}"
+  @add_section(heading, chain.links.map(link => @step(link)))
+}
+
+fn Report.add_tangle(edit self, tangle: Tangle) {
+  var lines = List<Text>()
+  for cut in tangle.cuts {
+    imported = @name(cut.link.imported)
+    lines.push("{@place(cut.link)}: remove the import of {imported}, which leads back here:")
+    for link in cut.way_back { lines.push("  {@step(link)}") }
+  }
+
+  names = tangle.modules.map(module => @name(module))
+  @add_section("Cycles among {names.size.with_noun("module")}: {names.join(", ")}", lines)
+}
+
+fn Report.add_unmatched_rules(edit self, findings: Findings) {
+  file = @places.rules
+  exceptions = findings.unmatched_exceptions.map(exception => {
+    "{file}:{exception.line}: allow {exception.importer} -> {exception.imported}"
+  })
+
+  members = findings.unmatched_members.map(((layer, member)) => "{file}:{layer.line}: {member}")
+  @add_section("Exceptions that match no import", exceptions)
+  @add_section("Layer members that match no module", members)
+}
+
+fn Report.add_remarks(edit self, heading: Str, remarks: [Remark]) {
+  @add_section(heading, remarks.map(remark => {
+    line = remark.line.map(number => ":{number}") else ""
+    "{@path(remark.file)}{line}: {remark.message}"
+  }))
+}
+
+fn Report.add_summary(edit self, problem_count: Int) {
+  modules = @project.modules.size.with_noun("module")
+  unlayered = @project.modules.count(module => @rules.depth_of(module.name) is none).with_commas()
+  imports = @project.imports.size.with_noun("import")
+  problems = problem_count.with_noun("problem")
+  @add_line("Checked {modules} ({unlayered} in no layer) and {imports}: {problems}.")
+  if not @project.errors.is_empty() {
+    @add_line("The check is incomplete, because of {@project.errors.size.with_noun("error")}.")
+  }
+}
+
+// A section with nothing in it is left out.
+fn Report.add_section(edit self, heading: Str, lines: [Text]) {
+  if lines.is_empty() { return }
+  @add_line(heading)
+  for line in lines { @add_line("  {line}") }
+  @add_line("")
+}
+
+// Names come from other people's files, and mustn't be able to forge a line or drive the terminal.
+fn Report.add_line(edit self, line: Str) { @text.add("{printf.replace_control_chars(line)}\n") }
+
+// One step of a chain, with any other lines that would keep it alive if this one were removed.
+fn Report.step(self, link: Import) -> Text {
+  var step = "{@place(link)}: imports {@name(link.imported)}"
+  if link.is_type_hint { step.add(" for type hints") }
+
+  alike = @by_ends.get(link.ends()) else panic("a chain's imports are the project's")
+  repeats = alike.filter(other => other.is_type_hint == link.is_type_hint and other != link)
+  if not repeats.is_empty() {
+    step.add(" (also {repeats.map(other => "line {other.line}").join(", ")})")
+  }
+
+  step
+}
+
+fn Report.with_layer(self, module: Size) -> Text {
+  depth = @rules.depth_of(@name(module)) else panic("a forbidden chain's ends are in layers")
+  "{@name(module)} ({@rules.layers[depth].name})"
+}
+
+fn Report.name(self, module: Int) -> Str { @project.modules[module].name }
+
+fn Report.place(self, link: Import) -> Text {
+  "{@path(@project.modules[link.importer].file)}:{link.line}"
+}
+
+fn Report.path(self, file: Str) -> Text {
+  "{@places.source.trim_suffix("/")}/{file}".trim_prefix("./")
+}
