@@ -44,6 +44,33 @@ test "chains and cuts are shown with their files and lines" with scenarios {
   })
 }
 
+test "a chain that has no new import is counted, but not written out" with scenarios {
+  with_project(() => {
+    write_file("rules", "layer screens: cli, ui\nlayer storage: db")
+    write_file("src/cli.py", "")
+    write_file("src/util.py", "import cli, ui")
+    write_file("src/db/keys.py", "import util")
+    write_file("src/db/rows.py", "import util")
+    expect run_command("src rules") == printed(1, """
+      Forbidden: db.keys (storage) depends on cli (screens)
+        src/db/keys.py:1: imports util
+        src/util.py:1: imports cli
+
+      Forbidden: db.keys (storage) depends on ui (screens)
+        src/db/keys.py:1: imports util
+        src/util.py:1: imports ui
+
+      Forbidden: db.rows (storage) depends on cli (screens)
+        src/db/rows.py:1: imports util
+        src/util.py:1: imports cli
+
+      Forbidden: 1 more chain, made only of the imports above
+
+      Checked 5 modules (1 in no layer) and 4 imports: 4 problems.
+      """)
+  })
+}
+
 test "a type hint only fails the check on request" with scenarios {
   with_project(() => {
     write_file("src/db/rows.py", "if TYPE_CHECKING: import ui")

@@ -14,10 +14,10 @@ pub fn render(findings: Findings, project: Project, rules: Rules, places: Places
   by_ends = project.imports.group_by(link => link.ends())
   var report = Report { project, rules, places, by_ends }
 
-  for chain in findings.chains { report.add_chain("Forbidden", chain) }
+  report.add_chains("Forbidden", findings.chains)
   for tangle in findings.tangles { report.add_tangle(tangle) }
   report.add_unmatched_rules(findings)
-  for chain in findings.hinted_chains { report.add_chain("Through type hints, not counted", chain) }
+  report.add_chains("Through type hints, not counted", findings.hinted_chains)
   report.add_remarks("Skipped", project.skipped)
   report.add_remarks("Errors", project.errors)
   report.add_summary(findings.problem_count())
@@ -32,9 +32,25 @@ type Report {
   text: Text = "",
 }
 
-fn Report.add_chain(edit self, title: Str, chain: Chain) {
-  heading = "{title}: {@with_layer(chain.from)} depends on {@with_layer(chain.to)}"
-  @add_section(heading, chain.links.map(link => @step(link)))
+// A helper that 50 modules import, and that imports 50 screens, makes 2,500 chains out of 100
+// imports. So an indirect chain is only written out if it has an import that hasn't been shown.
+fn Report.add_chains(edit self, title: Str, chains: [Chain]) {
+  var shown = Set<Import>(), folded_count = 0
+  for chain in chains {
+    if chain.links.size > 1 and chain.links.all(link => shown.has(link)) {
+      folded_count += 1
+      continue
+    }
+
+    shown.extend(chain.links)
+    heading = "{title}: {@with_layer(chain.from)} depends on {@with_layer(chain.to)}"
+    @add_section(heading, chain.links.map(link => @step(link)))
+  }
+
+  if folded_count > 0 {
+    @add_line("{title}: {folded_count.with_noun("more chain")}, made only of the imports above")
+    @add_line("")
+  }
 }
 
 fn Report.add_tangle(edit self, tangle: Tangle) {
