@@ -21,23 +21,28 @@ pub fn positions(module_count: Size, imports: [Import]) -> List<Int> {
 }
 
 pub fn graph_of(module_count: Size, imports: [Import]) -> Graph {
-  Graph.from_edges(module_count, imports.map(link => link.ends()))
-    else panic("imports are between known modules")
+  Graph.of_lists(successors_of(module_count, imports))
+}
+
+fn successors_of(module_count: Size, imports: [Import]) -> List<List<Int>> {
+  var successors = List.filled(module_count, List<Int>())
+  for link in imports { successors[link.importer].push(link.imported) }
+  successors
 }
 
 // Removes the cuts, and then puts back each that closes no cycle. The pairs of modules with the
 // most statements get the first chance.
 fn without_needed_cuts(module_count: Size, imports: [Import], cuts: [Import]) -> Graph {
   by_ends = cuts.group_by(link => link.ends())
-  var kept = imports.filter(link => not by_ends.has(link.ends()))
-  var remaining = graph_of(module_count, kept)
+  var kept = successors_of(module_count, imports.filter(link => not by_ends.has(link.ends())))
+  var remaining = Graph.of_lists(kept)
   for statements in by_ends.values().sorted_by(links => -links.size) {
     (importer, imported) = statements[0].ends()
 
     // allow(slow-guard): it only tests the one start.
     if not remaining.reached([imported])[importer] {
-      kept.extend(statements)
-      remaining = graph_of(module_count, kept)
+      kept[importer].grow_by(statements.size, imported)
+      remaining = Graph.of_lists(kept)
     }
   }
 
