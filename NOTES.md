@@ -14,3 +14,16 @@
 5. An exception excuses the import that it names and no other, and I'm told of each that matches nothing.
 6. An import that's only for type hints is never mistaken for one that runs, or the other way round.
 7. The check never passes when a module couldn't be read.
+
+## Other rules
+- If several layers name a module or its packages, the closest name decides. The same name in two layers is refused.
+- A layer's member that matches no module fails the check, as an unmatched exception does. An exception that matches a harmless import, or only a type hint, isn't reported.
+- An empty rules file checks only for cycles. A folder with no modules is refused.
+- A module that only reaches a higher layer through another layered module isn't reported, since the chain that's at fault is.
+- An indirect chain whose imports have all been shown already is counted, but not written out.
+- Imports in functions, classes and `try` blocks count. Dynamic ones, such as `importlib.import_module`, aren't seen, and `from a import *` leads only to `a`, whatever its `__all__` says.
+- `from a import b` leads to the module `a.b` if there is one, and otherwise to `a`. A module with no source, such as a C extension, stands for its package, unless the importer is in that package.
+- Imports of other projects, and a module's import of itself, are ignored. A relative import that leaves the top-level package is an error.
+- Cuts are counted in statements, so an import that's written twice costs two. Cycles that need a type hint are only shown with `--count-type-hints`.
+- Only .py files are read, and folders needn't have an `__init__.py`. Hidden names and virtual environments are passed over silently.
+- A file with an extra dot in its path, a module that a package of the same name shadows, and a link that may be a package are listed as skipped, and don't fail the check. A link to a .py file is read, but is an error if it leads out of the source folder.

@@ -1,0 +1,6 @@
+from ..storage import orders
+
+
+class Receipt:
+    def show(self):
+        print(orders.describe(self))

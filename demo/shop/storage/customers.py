@@ -1,0 +1,7 @@
+NAME = "Ann"
+
+
+def balance():
+    from .orders import TOTAL
+
+    return -TOTAL

@@ -1,0 +1,3 @@
+from shop.screens import theme
+
+HEADER = f"customer,total ({theme.CURRENCY})"
