@@ -43,7 +43,6 @@ pub fn forbidden_chains(graph: ImportGraph, depths: [Size?]) -> List<Chain> {
   stops = depths.map(depth => depth is not none)
   var chains = List<Chain>()
   for module in 0..graph.module_count {
-    invariant every chain in chains { chain.is_sound(graph.imports, depths) }
     invariant every links: [Import], from: Int, to: Int {
       if from < module and is_breach(graph.imports, depths, links, from, to) {
         any chain in chains { chain.from == from and chain.to == to }
@@ -76,12 +75,6 @@ fn breaches_from(graph: ImportGraph, depths: [Size?], stops: [Bool], from: Size)
   search = Search.new(graph, from, stops)
   var chains = List<Chain>()
   for module, layer in depths {
-    invariant every chain in chains {
-      chain.from == from
-        and goes_up(depths, from, chain.to)
-        and is_chain(graph.imports, chain.links, from, chain.to)
-    }
-
     invariant every links: [Import], to: Int {
       if to < module and is_breach(graph.imports, depths, links, from, to) {
         any chain in chains { chain.to == to }

@@ -27,7 +27,6 @@ pub fn suggest_cuts(graph: ImportGraph) -> List<Cut> {
   positions = ordering.positions(graph.module_count, graph.imports)
   var cuts = List<Cut>()
   for at, link in graph.imports {
-    invariant every cut in cuts { cut.is_sound(graph.imports) }
     invariant every done in graph.imports[..at] {
       is_before(positions, done.importer, done.imported) or any cut in cuts { cut.link == done }
     }

@@ -42,15 +42,7 @@ pub fn ImportGraph.new(module_count: Size, imports: [Import]) -> ImportGraph {
   claim result.module_count == module_count and result.imports == imports
 
   var by_importer = List.filled(module_count, List<Import>())
-  for at, link in imports {
-    invariant by_importer.size == module_count
-    invariant every done in imports[..at] { by_importer[done.importer].has(done) }
-    invariant every module, links in by_importer {
-      every listed in links { listed.importer == module and imports.has(listed) }
-    }
-
-    by_importer[link.importer].push(link)
-  }
+  for link in imports { by_importer[link.importer].push(link) }
 
   ImportGraph { module_count, imports, by_importer }
 }

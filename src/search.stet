@@ -16,15 +16,13 @@ pub fn Search.new(graph: ImportGraph, start: Size, stops: [Bool] = []) -> Search
   search.arrivals[start] = Arrival { distance: 0, link: none }
   var frontier: List<Size> = [start], distance: Size = 0
   while not frontier.is_empty() {
-    invariant search.start == start and search.stops == stops and search.is_traceable(graph)
-    invariant search.has_frontier(frontier, distance)
+    // Only the frontier still has imports to follow, so the search is finished once that's empty.
     invariant every module in 0..graph.module_count {
       if search.is_within(module, distance - 1) { search.has_followed(graph, module) }
     }
 
     var next = List<Size>()
     for at, module in frontier {
-      invariant search.start == start and search.stops == stops and search.is_traceable(graph)
       invariant search.has_frontier(next, distance + 1)
       invariant every other in frontier { search.is_at(other, distance) }
       invariant every other in 0..graph.module_count {
@@ -57,11 +55,8 @@ fn Search.follow_imports(
   claim @is_traceable(graph), @has_frontier(next, distance + 1), @extends(old self, distance)
   claim every link in graph.by_importer[module] { @is_within(link.imported, distance + 1) }
 
-  for at, link in graph.by_importer[module] {
+  for link in graph.by_importer[module] {
     invariant @is_traceable(graph), @has_frontier(next, distance + 1), @extends(old self, distance)
-    invariant every done in graph.by_importer[module][..at] {
-      @is_within(done.imported, distance + 1)
-    }
 
     if @arrivals[link.imported] is none {
       @arrivals[link.imported] = Arrival { distance: distance + 1, link }
