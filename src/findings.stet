@@ -23,6 +23,12 @@ pub fn Findings.of(project: Project, rules: Rules, count_type_hints: Bool = fals
 
   claim every chain in result.chains { chain.is_sound(bound, layers) }
 
+  claim every links: [Import], from: Int, to: Int {
+    if chains.is_breach(bound, layers, links, from, to) {
+      any chain in result.chains { chain.from == from and chain.to == to }
+    }
+  }
+
   // Whatever way a lower layer depends on a higher one, something is reported.
   claim every links: [Import], from: Int, to: Int {
     if is_chain(bound, links, from, to) and goes_up(layers, from, to) { result.chains.size > 0 }
