@@ -5,6 +5,7 @@
 - **Shortest among which imports?** Among those that count. If an excused import or a type hint gives a shorter way between the same ends, the longer chain is still reported. Otherwise an exception would excuse more than it names.
 - **Which imports are "only for type hints"?** Those that can't run unless `TYPE_CHECKING` is true. An ordinary import whose name is only used in annotations still runs, so it counts.
 - **Does `import a.b.c` depend on `a` and `a.b`?** Python runs their `__init__.py` too, but here an import leads only to the module that it names. So what a parent's `__init__.py` imports isn't charged to those who import its children.
+- **Is a linked folder part of the project?** Here it isn't, since it's as likely to hold assets as code. It's listed as skipped, and the check can pass without it.
 
 ## Rules that must always hold
 1. Every chain that I'm shown is made of imports that are really in my code, each leading to the next.
@@ -25,5 +26,6 @@
 - `from a import b` leads to the module `a.b` if there is one, and otherwise to `a`. A module with no source, such as a C extension, stands for its package, unless the importer is in that package.
 - Imports of other projects, and a module's import of itself, are ignored. A relative import that leaves the top-level package is an error.
 - Cuts are counted in statements, so an import that's written twice costs two. Cycles that need a type hint are only shown with `--count-type-hints`.
+- A source folder that has an `__init__.py` is a package, so its own name begins every module's name.
 - Only .py files are read, and folders needn't have an `__init__.py`. Hidden names and virtual environments are passed over silently.
 - A file with an extra dot in its path, a module that a package of the same name shadows, and a link that may be a package are listed as skipped, and don't fail the check. A link to a .py file is read, but is an error if it leads out of the source folder.
