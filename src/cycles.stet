@@ -74,9 +74,38 @@ proof fn forward_chain_advances(
 // Modules that all depend on each other, and the cuts that break their cycles.
 pub data Tangle { modules: List<Int>, cuts: List<Cut> }
 
+// Whether `tangles` has all of `cuts` and no others, and repeats none.
+pub spec fn holds_exactly(tangles: [Tangle], cuts: [Cut]) -> Bool {
+  (every cut in cuts {
+    any tangle in tangles { tangle.cuts.has(cut) }
+  })
+    and (every tangle in tangles {
+      every cut in tangle.cuts { cuts.has(cut) }
+    })
+    and tangles.sum(tangle => tangle.cuts.size) == cuts.size
+}
+
 pub fn group_cuts(graph: ImportGraph, cuts: [Cut]) -> List<Tangle> {
+  claim holds_exactly(result, cuts)
+
   groups = ordering.graph_of(graph.module_count, graph.imports).strongly_connected_components()
-  cuts.group_by(cut => groups.labels[cut.link.importer]).map((label, own_cuts) => {
+  by_label = cuts.group_by(cut => groups.labels[cut.link.importer])
+  proof sum_by_groups(cuts, cut => groups.labels.get(cut.link.importer) else 0, by_label, _ => 1)
+  tangles = by_label.map((label, own_cuts) => {
     Tangle { modules: groups.members(label).map(module => Int(module)).sorted(), cuts: own_cuts }
   })
+
+  prove every at, entry in by_label.entry_list() { tangles[at].cuts == entry.value }
+  prove every cut in cuts {
+    any tangle in tangles { tangle.cuts.has(cut) }
+  }
+
+  prove every tangle in tangles {
+    every cut in tangle.cuts { cuts.has(cut) }
+  }
+
+  prove by_label.entry_list().sum(entry => entry.value.size) == cuts.size
+  prove tangles.sum(tangle => tangle.cuts.size)
+    == by_label.entry_list().sum(entry => entry.value.size)
+  tangles
 }

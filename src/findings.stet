@@ -40,6 +40,9 @@ pub fn Findings.of(project: Project, rules: Rules, count_type_hints: Bool = fals
   claim cycles.breaks_every_cycle(live, result.cuts)
   claim every cut in result.cuts { cut.is_sound(live) }
 
+  // The report prints the tangles, so what's true of the cuts has to be true of those.
+  claim cycles.holds_exactly(result.tangles, result.cuts)
+
   // An exception for a type hint matches whether or not those count, so one file suits both modes.
   claim result.unmatched_exceptions == unmatched(project.imports, rules.exceptions, project.modules)
 
