@@ -1,5 +1,6 @@
 // Finds cycles of imports, and the imports to remove to break them.
-import ./imports { Import, ImportGraph, is_chain, is_shortest_chain }
+import ./acyclic
+import ./imports { Import, ImportGraph, is_chain, is_shortest_chain, leads_to }
 import ./ordering
 import ./search { Search }
 
@@ -18,57 +19,44 @@ pub spec fn breaks_every_cycle(imports: [Import], cuts: [Cut]) -> Bool {
   }
 }
 
-// Cuts the imports that point backward in an order of the modules. The proof holds for any order,
-// which only decides how few they are.
+// If any one of the cuts weren't made, a cycle would be left, even with all the others made.
+pub spec fn are_all_needed(imports: [Import], cuts: [Cut]) -> Bool {
+  remaining = imports.filter(link => every cut in cuts { cut.link != link })
+  every cut in cuts { leads_to(remaining, cut.link.imported, cut.link.importer) }
+}
+
 pub fn suggest_cuts(graph: ImportGraph) -> List<Cut> {
   claim every cut in result { cut.is_sound(graph.imports) }
   claim breaks_every_cycle(graph.imports, result)
+  claim are_all_needed(graph.imports, result)
 
   positions = ordering.positions(graph.module_count, graph.imports)
-  var cuts = List<Cut>()
-  for at, link in graph.imports {
-    invariant every done in graph.imports[..at] {
-      is_before(positions, done.importer, done.imported) or any cut in cuts { cut.link == done }
-    }
-
-    if positions[link.importer] < positions[link.imported] { continue }
-
+  kept = acyclic.imports_to_keep(graph, positions)
+  is_kept = Set.of(kept)
+  cuts = graph.imports.filter(link => not is_kept.has(link)).map(link => {
     way_back = Search.new(graph, link.imported).chain_to(graph, link.importer)
-      else panic("only imports on cycles point backward")
-    cuts.push(Cut { link, way_back })
+      else panic("an import is only left out if the others lead back to it")
+    Cut { link, way_back }
+  })
+
+  prove every cut in cuts { graph.imports.has(cut.link) and not kept.has(cut.link) }
+  prove every link in graph.imports {
+    kept.has(link) or any cut in cuts { cut.link == link }
   }
 
   prove every cycle: [Import], module: Int {
-    if cycle.size > 0 and is_chain(graph.imports, cycle, module, module) {
-      any link in cycle { not is_before(positions, link.importer, link.imported) }
+    if is_chain(graph.imports, cycle, module, module) {
+      is_chain(kept, cycle, module, module) or any cut in cuts { cycle.has(cut.link) }
     }
-  } by {
-    forward_chain_advances(graph.imports, positions, cycle, module, module)
+  }
+
+  spec remaining = graph.imports.filter(link => every cut in cuts { cut.link != link })
+  prove every link in kept { remaining.has(link) }
+  prove every links: [Import], from: Int, to: Int {
+    if is_chain(kept, links, from, to) { is_chain(remaining, links, from, to) }
   }
 
   cuts
-}
-
-spec fn is_before(positions: [Int], earlier: Int, later: Int) -> Bool {
-  positions.get(earlier) is some(first) and positions.get(later) is some(second) and first < second
-}
-
-// A chain of forward imports ends after its start, so it can't be a cycle.
-proof fn forward_chain_advances(
-  imports: [Import],
-  positions: [Int],
-  links: [Import],
-  from: Int,
-  to: Int,
-) {
-  claim if links.size > 0 and is_chain(imports, links, from, to) {
-    is_before(positions, from, to)
-      or any link in links { not is_before(positions, link.importer, link.imported) }
-  }
-
-  if links.last() is some(link) {
-    forward_chain_advances(imports, positions, links[..links.size - 1], from, link.importer)
-  }
 }
 
 // Modules that all depend on each other, and the cuts that break their cycles.

@@ -28,3 +28,12 @@ test "the groups hold just the modules on cycles, and their cuts leave none" (
   kept = imports.filter(link => not found.any(tangle => tangle.cuts.any(cut => cut.link == link)))
   expect kept.all(link => distance(kept, link.imported, link.importer) is none)
 }
+
+test "each cut closes a cycle with the imports that stay" (pairs: [(Number, Number)]) {
+  imports = imports_of(pairs)
+  cuts = suggest_cuts(ImportGraph.new(module_count, imports)).map(cut => cut.link)
+  kept = imports.filter(link => not cuts.has(link))
+  for link in cuts {
+    expect distance(kept, link.imported, link.importer) is not none
+  }
+}

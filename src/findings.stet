@@ -39,6 +39,7 @@ pub fn Findings.of(project: Project, rules: Rules, count_type_hints: Bool = fals
   // No exception hides a cycle.
   claim cycles.breaks_every_cycle(live, result.cuts)
   claim every cut in result.cuts { cut.is_sound(live) }
+  claim cycles.are_all_needed(live, result.cuts)
 
   // The report prints the tangles, so what's true of the cuts has to be true of those.
   claim cycles.holds_exactly(result.tangles, result.cuts)

@@ -16,6 +16,10 @@ pub spec fn end_of(links: [Import], from: Int) -> Int {
   if links.size == 0 { from } else { links[links.size - 1].imported }
 }
 
+pub spec fn leads_to(imports: [Import], from: Int, to: Int) -> Bool {
+  any links: [Import] { is_chain(imports, links, from, to) }
+}
+
 pub spec fn is_shortest_chain(imports: [Import], links: [Import], from: Int, to: Int) -> Bool {
   is_chain(imports, links, from, to) and every other: [Import] {
     if is_chain(imports, other, from, to) { links.size <= other.size }
@@ -45,4 +49,12 @@ pub fn ImportGraph.new(module_count: Size, imports: [Import]) -> ImportGraph {
   for link in imports { by_importer[link.importer].push(link) }
 
   ImportGraph { module_count, imports, by_importer }
+}
+
+pub fn ImportGraph.add(edit self, link: Import) {
+  require link.importer < @module_count, link.imported < @module_count
+  claim @module_count == old @module_count and @imports == old @imports + [link]
+
+  @imports.push(link)
+  @by_importer[link.importer].push(link)
 }

@@ -3,50 +3,22 @@
 import graph { Graph }
 import ./imports { Import }
 
-// Returns each module's position. An import only points backward if it would close a cycle with
-// those that point forward.
+// Returns each module's position. An import only points backward if it's on a cycle.
 pub fn positions(module_count: Size, imports: [Import]) -> List<Int> {
   groups = graph_of(module_count, imports).strongly_connected_components()
   on_cycles = imports.filter(link => groups.labels[link.importer] == groups.labels[link.imported])
 
-  var order = Order.of(groups.order.reversed())
+  var order = Order.of(groups.order.reversed().map(module => Int(module)))
   order.improve(on_cycles)
 
-  // That order only took account of the imports on cycles, and may cut more of them than it needs.
-  backward =
-    on_cycles.filter(link => order.positions[link.importer] >= order.positions[link.imported])
-  kept = without_needed_cuts(module_count, imports, backward)
-  sorted = kept.reverse_toposort() catch _ { panic("every cycle had a backward import") }
-  Order.of(sorted.reversed()).positions
+  // That only took account of the imports on cycles, and may have moved a module out of its group.
+  Order.of(order.modules.sorted_by(module => -Int(groups.labels[module]))).positions
 }
 
 pub fn graph_of(module_count: Size, imports: [Import]) -> Graph {
-  Graph.of_lists(successors_of(module_count, imports))
-}
-
-fn successors_of(module_count: Size, imports: [Import]) -> List<List<Int>> {
   var successors = List.filled(module_count, List<Int>())
   for link in imports { successors[link.importer].push(link.imported) }
-  successors
-}
-
-// Removes the cuts, and then puts back each that closes no cycle. The pairs of modules with the
-// most statements get the first chance.
-fn without_needed_cuts(module_count: Size, imports: [Import], cuts: [Import]) -> Graph {
-  by_ends = cuts.group_by(link => link.ends())
-  var kept = successors_of(module_count, imports.filter(link => not by_ends.has(link.ends())))
-  var remaining = Graph.of_lists(kept)
-  for statements in by_ends.values().sorted_by(links => -links.size) {
-    (importer, imported) = statements[0].ends()
-
-    // allow(slow-guard): it only tests the one start.
-    if not remaining.reached([imported])[importer] {
-      kept[importer].grow_by(statements.size, imported)
-      remaining = Graph.of_lists(kept)
-    }
-  }
-
-  remaining
+  Graph.of_lists(successors)
 }
 
 // Each list is the inverse of the other.
@@ -55,12 +27,8 @@ type Order { modules: List<Int>, positions: List<Int> }
 // Moving a module from before this neighbor to after it adds `cost` backward imports.
 data Neighbor { module: Int, cost: Int }
 
-fn Order.of(modules: [u32]) -> Order {
-  var order = Order {
-    modules: modules.map(module => Int(module)),
-    positions: List.filled(modules.size, 0),
-  }
-
+fn Order.of(modules: [Int]) -> Order {
+  var order = Order { modules, positions: List.filled(modules.size, 0) }
   for at, module in modules { order.positions[module] = at }
   order
 }

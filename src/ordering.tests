@@ -18,13 +18,8 @@ test "the direction with fewer statements points backward" {
   expect backward([(0, 1), (1, 0), (1, 0)]) == [(0, 1)]
 }
 
-test "a cut that isn't needed is put back" {
-  ring = imports_of([(0, 1), (1, 2), (2, 0), (2, 0)])
-  expect without_needed_cuts(3, ring, ring[1..]).to_lists() == [[1], [], [0, 0]]
-}
-
-test "each backward import closes a cycle with the forward ones" (pairs: [(Number, Number)]) {
-  cuts = backward(pairs)
-  forward = imports_of(pairs).filter(link => not cuts.has(link.ends()))
-  for (importer, imported) in cuts { expect distance(forward, imported, importer) is not none }
+test "an import only points backward if it's on a cycle" (pairs: [(Number, Number)]) {
+  for (importer, imported) in backward(pairs) {
+    expect distance(imports_of(pairs), imported, importer) is not none
+  }
 }

@@ -1,0 +1,111 @@
+// Chooses which imports to keep, so that they have no cycle and no other could join them.
+import ./imports { Import, ImportGraph, is_chain, leads_to }
+import ./search { Search }
+
+pub spec fn is_acyclic(imports: [Import]) -> Bool {
+  every cycle: [Import], module: Int {
+    if is_chain(imports, cycle, module, module) { cycle.size == 0 }
+  }
+}
+
+// Keeps the imports that point forward in an order of the modules, and then puts back each other
+// one that closes no cycle. The proof holds for any order, which only decides how few are left out.
+pub fn imports_to_keep(graph: ImportGraph, positions: [Int]) -> List<Import> {
+  require positions.size == graph.module_count
+  claim every link in result { graph.imports.has(link) }
+  claim is_acyclic(result)
+  claim every link in graph.imports {
+    result.has(link) or leads_to(result, link.imported, link.importer)
+  }
+
+  forward = graph.imports.filter(link => positions[link.importer] < positions[link.imported])
+  backward = most_repeated_first(
+    graph.imports.filter(link => positions[link.importer] >= positions[link.imported])
+  )
+
+  prove every cycle: [Import], module: Int {
+    if is_chain(forward, cycle, module, module) { cycle.size == 0 }
+  } by {
+    forward_chain_advances(forward, positions, cycle, module, module)
+  }
+
+  var kept = ImportGraph.new(graph.module_count, forward)
+  for at, link in backward {
+    invariant kept.module_count == graph.module_count and is_acyclic(kept.imports)
+    invariant every other in kept.imports { graph.imports.has(other) }
+    invariant every other in forward { kept.imports.has(other) }
+    invariant every done in backward[..at] {
+      kept.imports.has(done) or leads_to(kept.imports, done.imported, done.importer)
+    }
+
+    put_back(edit kept, link)
+  }
+
+  kept.imports
+}
+
+// The pairs of modules with the most statements get the first chance to stay.
+fn most_repeated_first(imports: [Import]) -> List<Import> {
+  claim every link: Import { result.has(link) == imports.has(link) }
+
+  by_ends = imports.group_by(link => link.ends())
+  imports.sorted_by(link => -by_ends[link.ends()].size)
+}
+
+// Adds an import, unless it would close a cycle.
+fn put_back(edit kept: ImportGraph, link: Import) {
+  require link.importer < kept.module_count, link.imported < kept.module_count
+  proved require is_acyclic(kept.imports)
+  claim kept.module_count == old kept.module_count and is_acyclic(kept.imports)
+  claim kept.imports == old kept.imports + [link]
+    or (kept.imports == old kept.imports and leads_to(kept.imports, link.imported, link.importer))
+  claim every from: Int, to: Int {
+    if leads_to(old kept.imports, from, to) { leads_to(kept.imports, from, to) }
+  }
+
+  if Search.new(kept, link.imported).chain_to(kept, link.importer) is not none { return }
+
+  prove every cycle: [Import], module: Int {
+    if is_chain(kept.imports + [link], cycle, module, module) { cycle.size == 0 }
+  } by {
+    new_cycle_has_way_back(kept.imports, link, cycle, module)
+  }
+
+  kept.add(link)
+}
+
+spec fn is_before(positions: [Int], earlier: Int, later: Int) -> Bool {
+  positions.get(earlier) is some(first) and positions.get(later) is some(second) and first < second
+}
+
+// A chain of forward imports ends after its start, so it can't be a cycle.
+proof fn forward_chain_advances(
+  imports: [Import],
+  positions: [Int],
+  links: [Import],
+  from: Int,
+  to: Int,
+) {
+  require every link in imports { is_before(positions, link.importer, link.imported) }
+  claim if links.size > 0 and is_chain(imports, links, from, to) { is_before(positions, from, to) }
+
+  if links.last() is some(link) {
+    forward_chain_advances(imports, positions, links[..links.size - 1], from, link.importer)
+  }
+}
+
+// A cycle that needs an added import gives a way back from that import's end to its start.
+proof fn new_cycle_has_way_back(imports: [Import], added: Import, cycle: [Import], module: Int) {
+  require is_chain(imports + [added], cycle, module, module)
+  claim is_chain(imports, cycle, module, module)
+    or leads_to(imports, added.imported, added.importer)
+
+  // Go round the cycle from just after the added import, and stop on first meeting it again.
+  at = cycle.find(added) else return
+  around = cycle[at + 1..] + cycle[..at]
+  prove is_chain(imports + [added], cycle[at + 1..], added.imported, module)
+  prove is_chain(imports + [added], cycle[..at], module, added.importer)
+  prove is_chain(imports + [added], around, added.imported, added.importer)
+  way_back = around[..around.find(added) else around.size]
+  prove is_chain(imports, way_back, added.imported, added.importer)
+}
