@@ -1,6 +1,6 @@
 // Chooses which imports to keep, so that they have no cycle and no other could join them.
 import ./imports { Import, ImportGraph, is_chain, leads_to }
-import ./search { Search }
+import ./search
 
 pub spec fn is_acyclic(imports: [Import]) -> Bool {
   every cycle: [Import], module: Int {
@@ -63,7 +63,7 @@ fn put_back(edit kept: ImportGraph, link: Import) {
     if leads_to(old kept.imports, from, to) { leads_to(kept.imports, from, to) }
   }
 
-  if Search.new(kept, link.imported).chain_to(kept, link.importer) is not none { return }
+  if search.way_back(kept, link) is not none { return }
 
   prove every cycle: [Import], module: Int {
     if is_chain(kept.imports + [link], cycle, module, module) { cycle.size == 0 }

@@ -2,7 +2,7 @@
 import ./acyclic
 import ./imports { Import, ImportGraph, is_chain, is_shortest_chain, leads_to }
 import ./ordering
-import ./search { Search }
+import ./search
 
 // An import to remove, and the rest of a cycle that it's on.
 pub data Cut { link: Import, way_back: List<Import> }
@@ -34,7 +34,7 @@ pub fn suggest_cuts(graph: ImportGraph) -> List<Cut> {
   kept = acyclic.imports_to_keep(graph, positions)
   is_kept = Set.of(kept)
   cuts = graph.imports.filter(link => not is_kept.has(link)).map(link => {
-    way_back = Search.new(graph, link.imported).chain_to(graph, link.importer)
+    way_back = search.way_back(graph, link)
       else panic("an import is only left out if the others lead back to it")
     Cut { link, way_back }
   })

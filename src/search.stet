@@ -7,10 +7,21 @@ data Arrival { distance: Size, link: Import? }
 pub type Search { pub readonly start: Size, pub readonly stops: [Bool], arrivals: List<Arrival?> }
 
 // Finds the chains from `start` that don't pass through a module that's flagged in `stops`. They
-// may still begin or end at one. A missing flag counts as false.
-pub fn Search.new(graph: ImportGraph, start: Size, stops: [Bool] = []) -> Search {
+// may still begin or end at one. A missing flag counts as false. Given a `goal`, it goes no
+// further than that module, and can only be asked about that one.
+pub fn Search.new(
+  graph: ImportGraph,
+  start: Size,
+  stops: [Bool] = [],
+  goal: Size? = none,
+) -> Search {
   require start < graph.module_count
-  claim result.start == start and result.stops == stops and result.is_finished(graph)
+  claim result.start == start and result.stops == stops
+  claim if goal is some(module) {
+    result.has_settled(graph, module)
+  } else {
+    result.is_finished(graph)
+  }
 
   var search = Search { start, stops, arrivals: List.filled(graph.module_count, none) }
   search.arrivals[start] = Arrival { distance: 0, link: none }
@@ -20,6 +31,8 @@ pub fn Search.new(graph: ImportGraph, start: Size, stops: [Bool] = []) -> Search
     invariant every module in 0..graph.module_count {
       if search.is_within(module, distance - 1) { search.has_followed(graph, module) }
     }
+
+    if goal is some(module) and search.arrivals.get(module) is some(some(_)) { break }
 
     var next = List<Size>()
     for at, module in frontier {
@@ -68,14 +81,14 @@ fn Search.follow_imports(
 // A chain to `goal` that's as short as any that avoids the stops, or none if none avoids them.
 pub fn Search.chain_to(self, graph: ImportGraph, goal: Size) -> List<Import>? {
   require goal < graph.module_count
-  proved require @is_finished(graph)
+  proved require @has_settled(graph, goal)
   claim if result is some(links) { is_chain(graph.imports, links, @start, goal) }
   claim every other: [Import] {
     if is_chain(graph.imports, other, @start, goal) and avoids(other, @stops) {
       result is some(links) and links.size <= other.size
     }
   } by {
-    no_chain_is_shorter(self, graph, other, goal)
+    no_chain_is_shorter(self, graph, goal, other, goal)
   }
 
   var arrival = try @arrivals[goal], links = List<Import>()
@@ -150,19 +163,38 @@ pub spec fn Search.is_finished(self, graph: ImportGraph) -> Bool {
   @is_traceable(graph) and every module in 0..graph.module_count { @has_followed(graph, module) }
 }
 
+// Any module that still has imports to follow is at least as far away as the goal.
+pub spec fn Search.has_settled(self, graph: ImportGraph, goal: Int) -> Bool {
+  @is_traceable(graph) and every module in 0..graph.module_count {
+    @has_followed(graph, module)
+      or (@arrivals[module] is some(arrival) and @is_within(goal, arrival.distance))
+  }
+}
+
 // Whether no module between a chain's ends is a stop.
 pub spec fn avoids(links: [Import], stops: [Bool]) -> Bool {
   every at in 1..links.size { stops.get(links[at].importer) != true }
 }
 
-// A finished search reached the end of any chain that avoids the stops, in no more steps.
-proof fn no_chain_is_shorter(search: Search, graph: ImportGraph, links: [Import], goal: Int) {
-  require search.is_finished(graph)
-  claim if is_chain(graph.imports, links, search.start, goal) and avoids(links, search.stops) {
-    search.is_within(goal, links.size)
+// A search reached the end of any chain that avoids the stops, or else its goal, in no more steps.
+proof fn no_chain_is_shorter(
+  search: Search,
+  graph: ImportGraph,
+  goal: Int,
+  links: [Import],
+  end: Int,
+) {
+  require search.has_settled(graph, goal)
+  claim if is_chain(graph.imports, links, search.start, end) and avoids(links, search.stops) {
+    search.is_within(end, links.size) or search.is_within(goal, links.size)
   }
 
   if links.last() is some(link) {
-    no_chain_is_shorter(search, graph, links[..links.size - 1], link.importer)
+    no_chain_is_shorter(search, graph, goal, links[..links.size - 1], link.importer)
   }
+}
+
+// A shortest chain that leads from an import's end back to its start, and so closes a cycle.
+pub fn way_back(graph: ImportGraph, link: Import) -> List<Import>? {
+  Search.new(graph, link.imported, goal: link.importer).chain_to(graph, link.importer)
 }

@@ -12,4 +12,6 @@ test "a chain is as long as the model says" (pairs: [(Number, Number)], from: Nu
   graph = ImportGraph.new(module_count, imports_of(pairs))
   expect Search.new(graph, from).chain_to(graph, to)?.size
     == samples.distance(graph.imports, from, to)
+  expect Search.new(graph, from, goal: to).chain_to(graph, to)
+    == Search.new(graph, from).chain_to(graph, to)
 }
