@@ -29,6 +29,10 @@ pub spec fn Chain.is_sound(self, imports: [Import], depths: [Size?]) -> Bool {
   goes_up(depths, @from, @to) and is_shortest_chain(imports, @links, @from, @to)
 }
 
+pub spec fn joins(chains: [Chain], from: Int, to: Int) -> Bool {
+  any chain in chains { chain.from == from and chain.to == to }
+}
+
 // Returns a shortest chain between the ends of each breach. Any other chain that goes up has a
 // breach in it, so listing those too would repeat one mistake for every module that depends on it.
 pub fn forbidden_chains(graph: ImportGraph, depths: [Size?]) -> List<Chain> {

@@ -2,7 +2,7 @@
 import ./chains { Chain, forbidden_chains, goes_up }
 import ./cycles { Cut, Tangle }
 import ./exceptions { unexcused, unmatched }
-import ./imports { Import, ImportGraph, is_chain }
+import ./imports { Import, ImportGraph, is_chain, leads_to }
 import ./modules
 import ./project { Project }
 import ./rules { Exception, Layer, Rules }
@@ -19,6 +19,7 @@ pub data Findings {
 pub fn Findings.of(project: Project, rules: Rules, count_type_hints: Bool = false) -> Findings {
   spec live = project.imports.filter(link => count_type_hints or not link.is_type_hint)
   spec bound = unexcused(live, rules.exceptions, project.modules)
+  spec bound_with_hints = unexcused(project.imports, rules.exceptions, project.modules)
   spec layers = depths_of(project, rules)
 
   claim every chain in result.chains { chain.is_sound(bound, layers) }
@@ -36,6 +37,19 @@ pub fn Findings.of(project: Project, rules: Rules, count_type_hints: Bool = fals
     chains.upward_chain_has_breach(bound, layers, links, from, to)
   }
 
+  claim every chain in result.hinted_chains {
+    chain.is_sound(bound_with_hints, layers) and any link in chain.links { link.is_type_hint }
+  }
+
+  // A breach is only left off that list if imports that count join its ends, which fails the check.
+  claim every links: [Import], from: Int, to: Int {
+    if chains.is_breach(bound_with_hints, layers, links, from, to) {
+      chains.joins(result.hinted_chains, from, to) or leads_to(bound, from, to)
+    }
+  }
+
+  claim if count_type_hints { result.hinted_chains.is_empty() }
+
   // No exception hides a cycle.
   claim cycles.breaks_every_cycle(live, result.cuts)
   claim every cut in result.cuts { cut.is_sound(live) }
@@ -52,11 +66,19 @@ pub fn Findings.of(project: Project, rules: Rules, count_type_hints: Bool = fals
   forbidden = forbidden_chains(unexcused_graph(counted, project, rules), depths)
   graph = ImportGraph.new(project.modules.size, counted)
   cuts = cycles.suggest_cuts(graph)
+  spec running = bound_with_hints.filter(link => not link.is_type_hint)
+  prove every link in running { bound.has(link) }
+  prove every links: [Import], from: Int, to: Int {
+    if is_chain(running, links, from, to) { is_chain(bound, links, from, to) }
+  }
+
+  prove every chain in forbidden { leads_to(bound, chain.from, chain.to) }
+
   has_other_imports = counted.size < project.imports.size
   Findings {
     chains: forbidden,
     hinted_chains: if has_other_imports {
-      hinted_chains(project, rules, depths, forbidden)
+      hinted_chains(unexcused_graph(project.imports, project, rules), depths, forbidden)
     } else {
       []
     },
@@ -79,14 +101,34 @@ fn unexcused_graph(imports: [Import], project: Project, rules: Rules) -> ImportG
   ImportGraph.new(project.modules.size, unexcused(imports, rules.exceptions, project.modules))
 }
 
-fn hinted_chains(
-  project: Project,
-  rules: Rules,
-  depths: [Size?],
-  reported: [Chain],
-) -> List<Chain> {
+// The chains that need a type hint, apart from any whose ends have been reported.
+fn hinted_chains(graph: ImportGraph, depths: [Size?], reported: [Chain]) -> List<Chain> {
+  require depths.size == graph.module_count
+  claim every chain in result {
+    chain.is_sound(graph.imports, depths) and any link in chain.links { link.is_type_hint }
+  }
+
+  claim every links: [Import], from: Int, to: Int {
+    if chains.is_breach(graph.imports, depths, links, from, to) {
+      chains.joins(result, from, to)
+        or chains.joins(reported, from, to)
+        or leads_to(graph.imports.filter(link => not link.is_type_hint), from, to)
+    }
+  }
+
   reported_ends = Set.of(reported.map(chain => (chain.from, chain.to)))
-  forbidden_chains(unexcused_graph(project.imports, project, rules), depths).filter(chain => {
+  upward = forbidden_chains(graph, depths)
+  prove every chain in upward {
+    (any link in chain.links { link.is_type_hint })
+      or is_chain(
+        graph.imports.filter(link => not link.is_type_hint),
+        chain.links,
+        chain.from,
+        chain.to,
+      )
+  }
+
+  upward.filter(chain => {
     chain.links.any(link => link.is_type_hint) and not reported_ends.has((chain.from, chain.to))
   })
 }

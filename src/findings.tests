@@ -52,3 +52,15 @@ test "an exception for a type hint matches in both modes" {
 test "a rule that matches nothing is a problem" {
   expect findings([], each("allow db -> ui", "layer base: util, uti")).problem_count() == 1
 }
+
+test "a type hint isn't listed while a shorter chain that runs joins the same ends" {
+  sources: List<Text> = ["ui", "db", "util", "db.rows", "text"]
+  named = sources.map(name => modules.Module { name, file: "" })
+  rules = Rules.parse("layer screens: ui\nlayer storage: db")
+  hinted = [runs(db, util), runs(util, 4), hints(4, ui), runs(db, 3)]
+  expect Findings.of(Project { modules: named, imports: hinted }, rules).hinted_chains
+    == [Chain { from: db, to: ui, links: hinted[..3] }]
+
+  found = Findings.of(Project { modules: named, imports: hinted + [runs(3, ui)] }, rules)
+  expect found.hinted_chains == [] and found.chains.map(chain => chain.from) == [3]
+}

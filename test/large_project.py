@@ -15,7 +15,7 @@ from pathlib import Path
 SIZE = int(sys.argv[1]) if len(sys.argv) > 1 else 3000
 LAYERS = ["ui", "core", "db"]
 PACKAGES = [*LAYERS, "util"]
-STEP = re.compile(r" +(\S+)\.py:(\d+): (?:imports|remove the import of) ([\w.]+)")
+STEP = re.compile(r" +(\S+)\.py:(\d+): (?:imports|remove the import of) ([\w.]+)( for type hints)?")
 
 random.seed(1)
 names = [f"app.{PACKAGES[number * len(PACKAGES) // SIZE]}.m{number}" for number in range(SIZE)]
@@ -30,8 +30,8 @@ def file_of(name):
 
 
 def write_project():
-    """Returns the target of each import that runs, by its importer and line."""
-    imports = {}
+    """Returns the targets of the imports that run, and of the type hints, by importer and line."""
+    imports, hints = {}, {}
     for number, name in enumerate(names):
         lines = []
         for line in range(1, 9):
@@ -41,11 +41,11 @@ def write_project():
             forms = [f"import {target}", f"from ..{folder} import {leaf}", f"from {target} import f, g"]
             is_hint = random.random() < 0.1
             lines.append("if TYPE_CHECKING: " * is_hint + random.choice(forms))
-            if not is_hint and target != name:
-                imports[name, line] = target
+            if target != name:
+                (hints if is_hint else imports)[name, line] = target
         file_of(name).parent.mkdir(parents=True, exist_ok=True)
         file_of(name).write_text("\n".join(lines))
-    return imports
+    return imports, hints
 
 
 def graph_of(pairs):
@@ -76,61 +76,86 @@ def run():
     return result.stdout
 
 
-def follow(text):
+def follow(text, allowed_hints):
     """Checks that printed steps are real and joined up, and returns the modules along them."""
     route = []
-    for path, line, target in STEP.findall(text):
+    for path, line, target, is_hint in STEP.findall(text):
         importer = path.replace("/", ".")
         route = route or [importer]
-        assert route[-1] == importer and imports[importer, int(line)] == target, text
+        written = allowed_hints if is_hint else imports
+        assert route[-1] == importer and written[importer, int(line)] == target, text
         route.append(target)
     return route
 
 
-imports = write_project()
-pairs = {(importer, target) for (importer, _), target in imports.items()}
-excused = random.sample(sorted(pairs), SIZE // 10)
-rules = [f"layer {layer}: app.{layer}" for layer in LAYERS] + [f"allow {a} -> {b}" for a, b in excused]
+def pairs_of(written):
+    return {(importer, target) for (importer, _), target in written.items()}
+
+
+def breaches(graph):
+    """Returns the distance between each two modules that are joined upward with no layer between them."""
+    return {
+        (start, end): distance
+        for start in names
+        for end, distance in distances(graph, start, lambda name: package(name) == "util").items()
+        if goes_up(start, end)
+    }
+
+
+def check_chains(title, graph, allowed_hints, expected_ends):
+    """Checks that the chains under one title are real and shortest, and returns how many there are."""
+    distances_from = functools.lru_cache(1)(lambda start: distances(graph, start))
+    reported_ends = []
+    for start, end, steps in re.findall(rf"^{title}: (\S+) .* depends on (\S+) .*\n((?:  .*\n)+)", report, re.M):
+        route = follow(steps, allowed_hints)
+        assert (route[0], route[-1]) == (start, end) and len(route) - 1 == distances_from(start)[end], steps
+        assert all(imported in graph[importer] for importer, imported in zip(route, route[1:])), steps
+        assert ("for type hints" in steps) == bool(allowed_hints), steps
+        reported_ends.append((start, end))
+
+    folded_count = int(re.search(rf"^{title}: ([\d,]+) more", report, re.M)[1].replace(",", ""))
+    print(f"{title}: {len(reported_ends)} chains, and {folded_count} folded")
+    assert sorted(reported_ends) == sorted(set(reported_ends) & set(expected_ends))
+    return len(reported_ends) + folded_count
+
+
+imports, hints = write_project()
+pairs, all_pairs = pairs_of(imports), pairs_of(imports | hints)
+excused = set(random.sample(sorted(all_pairs), SIZE // 10))
+rules = [f"layer {layer}: app.{layer}" for layer in LAYERS] + [f"allow {a} -> {b}" for a, b in sorted(excused)]
 Path("rules").write_text("\n".join(rules))
 report = run()
 assert "match no" not in report
 
-whole, unexcused = graph_of(pairs), graph_of(pairs - set(excused))
-unexcused_distances = functools.lru_cache(1)(lambda start: distances(unexcused, start))
-reported_ends = []
-for steps in re.findall(r"^Forbidden.*\n((?:  .*\n)+)", report, re.M):
-    route = follow(steps)
-    assert len(route) - 1 == unexcused_distances(route[0])[route[-1]], steps
-    reported_ends.append((route[0], route[-1]))
+whole, unexcused, with_hints = graph_of(pairs), graph_of(pairs - excused), graph_of(all_pairs - excused)
+forbidden = breaches(unexcused)
+assert check_chains("Forbidden", unexcused, {}, forbidden) == len(forbidden)
 
-expected_ends = [
-    (start, end)
-    for start in names
-    for end in distances(unexcused, start, lambda name: package(name) == "util")
-    if goes_up(start, end)
-]
-folded_count = int(re.search(r"^Forbidden: ([\d,]+) more", report, re.M)[1].replace(",", ""))
-assert sorted(reported_ends) == sorted(set(reported_ends) & set(expected_ends))
-assert len(reported_ends) + folded_count == len(expected_ends)
+# A pair that's nearer by way of a layer is only listed if that way has a type hint too.
+hinted = {ends: distance for ends, distance in breaches(with_hints).items() if ends not in forbidden}
+hinted_distances = functools.lru_cache(1)(lambda start: distances(with_hints, start))
+nearest_count = sum(distance == hinted_distances(start)[end] for (start, end), distance in hinted.items())
+assert nearest_count <= check_chains("Through type hints, not counted", with_hints, hints, hinted) <= len(hinted)
 
 cuts = re.findall(r"^  \S+ remove.*\n(?:    .*\n)+", report, re.M)
 for steps in cuts:
-    route = follow(steps)
+    route = follow(steps, {})
     assert route[0] == route[-1] and len(route) - 2 == distances(whole, route[1])[route[0]], steps
 
 # Removing the imports that were planted upward would do, so the suggestion has to be no worse.
 numbers = {name: number for number, name in enumerate(names)}
 planted = sum(numbers[target] < numbers[importer] for (importer, _), target in imports.items())
-print(f"{len(reported_ends)} chains, and {len(cuts)} cuts for {planted} planted imports")
+print(f"{len(cuts)} cuts for {planted} planted imports")
 assert 0 < len(cuts) <= planted
 
 for steps in cuts:
-    path, line, _ = STEP.match(steps).groups()
+    path, line, *_ = STEP.match(steps).groups()
     importer = path.replace("/", ".")
     lines = file_of(importer).read_text().split("\n")
     lines[int(line) - 1] = ""
     file_of(importer).write_text("\n".join(lines))
     del imports[importer, int(line)]
 
-graphlib.TopologicalSorter(graph_of((importer, target) for (importer, _), target in imports.items())).prepare()
+remaining = graph_of(pairs_of(imports))
+graphlib.TopologicalSorter(remaining).prepare()
 assert "Cycles among" not in run()
