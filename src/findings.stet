@@ -22,6 +22,9 @@ pub fn Findings.of(project: Project, rules: Rules, count_type_hints: Bool = fals
   spec bound_with_hints = unexcused(project.imports, rules.exceptions, project.modules)
   spec layers = depths_of(project, rules)
 
+  claim layers.size == project.modules.size
+  claim every number, module in project.modules { rules.assigns(module.name, layers[number]) }
+
   claim every chain in result.chains { chain.is_sound(bound, layers) }
 
   claim every links: [Import], from: Int, to: Int {
@@ -60,6 +63,12 @@ pub fn Findings.of(project: Project, rules: Rules, count_type_hints: Bool = fals
 
   // An exception for a type hint matches whether or not those count, so one file suits both modes.
   claim result.unmatched_exceptions == unmatched(project.imports, rules.exceptions, project.modules)
+  claim every layer: Layer, member: Text {
+    result.unmatched_members.has((layer, member))
+      == (rules.layers.has(layer)
+        and layer.members.has(member)
+        and matches_nothing(member, project))
+  }
 
   depths = depths_of(project, rules)
   counted = project.imports.filter(link => count_type_hints or not link.is_type_hint)
@@ -133,14 +142,46 @@ fn hinted_chains(graph: ImportGraph, depths: [Size?], reported: [Chain]) -> List
   })
 }
 
+spec fn matches_nothing(member: Str, project: Project) -> Bool {
+  every module in project.modules { not modules.is_within(module.name, member) }
+}
+
 // A misspelled member would otherwise leave its code unchecked without a word.
 fn unmatched_members(project: Project, rules: Rules) -> List<(Layer, Text)> {
-  var known = Set<Text>()
-  for module in project.modules {
-    for name in modules.with_parents(module.name) { known.add(name) }
+  claim every layer: Layer, member: Text {
+    result.has((layer, member))
+      == (rules.layers.has(layer)
+        and layer.members.has(member)
+        and matches_nothing(member, project))
   }
 
+  known = names_with_parents(project.modules)
   rules.layers.flat_map(layer => {
     layer.members.filter(member => not known.has(member)).map(member => (layer, member))
   })
+}
+
+fn names_with_parents(all: [modules.Module]) -> Set<Text> {
+  claim every name: Text {
+    result.has(name) == any module in all { modules.is_within(module.name, name) }
+  }
+
+  var known = Set<Text>()
+  for at, module in all {
+    invariant every name: Text {
+      known.has(name) == any done in all[..at] { modules.is_within(done.name, name) }
+    }
+
+    spec before = known
+    names = modules.with_parents(module.name)
+    for index, name in names {
+      invariant every other: Text {
+        known.has(other) == (before.has(other) or names[..index].has(other))
+      }
+
+      known.add(name)
+    }
+  }
+
+  known
 }

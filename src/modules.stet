@@ -23,10 +23,34 @@ fn Module.own_package(self) -> Str? {
 
 pub fn parent(name: Str) -> Str? { name[..try name.find_last('.')] }
 
+// Whether a module is `outer` itself, or anywhere inside a package of that name.
+pub spec fn is_within(name: [u8], outer: [u8]) -> Bool {
+  outer.is_prefix_of(name) and (outer.size == name.size or name[outer.size] == '.')
+}
+
 // A name, followed by each package around it, from the innermost out.
 pub fn with_parents(name: Str) -> List<Str> {
+  claim every outer in result { is_within(name, outer) }
+  claim every outer: Str {
+    if is_within(name, outer) { result.has(outer) }
+  }
+
+  claim every at, inner in result {
+    every outer in result[at..] { outer.size <= inner.size }
+  }
+
   var names: List<Str> = [name], current = name
   while parent(current) is some(outer) {
+    invariant is_within(name, current)
+    invariant every done in names { is_within(name, done) and done.size >= current.size }
+    invariant every other: Str {
+      if is_within(name, other) and other.size >= current.size { names.has(other) }
+    }
+
+    invariant every at, inner in names {
+      every later in names[at..] { later.size <= inner.size }
+    }
+
     names.push(outer)
     current = outer
   }

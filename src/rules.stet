@@ -4,7 +4,7 @@
 //     layer screens: shop.screens, shop.cli
 //     layer storage: shop.storage
 //     allow shop.storage.export -> shop.screens.tables
-import ./modules
+import ./modules { is_within }
 import ./scanner { Line }
 
 // Each member is a module, or a package with all that's in it.
@@ -19,9 +19,22 @@ pub data Rules {
 
 pub data InvalidRule { line: Line, message: Text }
 
+// No name is a member of two layers, so there's never a tie for the closest.
+pub spec fn Rules.is_unambiguous(self) -> Bool {
+  every at, layer in @layers {
+    every higher in @layers[..at] {
+      every member in layer.members { not higher.members.has(member) }
+    }
+  }
+}
+
 pub fn Rules.parse(text: Str) -> Rules {
+  claim if succeeds { result.is_unambiguous() }
+
   var rules = Rules {}
   for index, whole_line in text.trim_prefix("\u{feff}").lines() {
+    invariant rules.is_unambiguous()
+
     line = index + 1
     rule = whole_line.cut('#').0.trim()
     keyword = rule.words().first() else continue
@@ -36,8 +49,26 @@ pub fn Rules.parse(text: Str) -> Rules {
   rules
 }
 
-// The depth of a module's layer, if it's in one. The member that names it most closely decides.
+pub spec fn Layer.covers(self, module: Str) -> Bool {
+  any member in @members { is_within(module, member) }
+}
+
+// A module is in the layer whose member names it most closely, and in none if no member names it.
+pub spec fn Rules.assigns(self, module: Str, depth: Size?) -> Bool {
+  some(at) = depth else return every layer in @layers { not layer.covers(module) }
+  at < @layers.size and any closest in @layers[at].members {
+    is_within(module, closest) and every layer in @layers {
+      every member in layer.members {
+        if is_within(module, member) { member.size <= closest.size }
+      }
+    }
+  }
+}
+
+// The depth of a module's layer, if it's in one.
 pub fn Rules.depth_of(self, module: Str) -> Size? {
+  claim @assigns(module, result)
+
   for name in modules.with_parents(module) {
     if @layers.find_where(layer => layer.members.has(name)) is some(depth) { return depth }
   }
@@ -46,6 +77,8 @@ pub fn Rules.depth_of(self, module: Str) -> Size? {
 }
 
 fn Rules.add_layer(edit self, text: Str, line: Line) {
+  claim if (old self).is_unambiguous() { @is_unambiguous() }
+
   malformed = InvalidRule { line, message: "expected 'layer NAME: MODULE, MODULE'" }
   (heading, some(list)) = text.cut(':') else fail malformed
   name = heading.trim()
