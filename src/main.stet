@@ -24,19 +24,38 @@ table Verdict | exit_code: u8 {
   incomplete  | 2
 }
 
+// An error comes first, since with a module unread the problems that were found may not be all.
+spec fn exit_code_for(project: Project, findings: Findings) -> Int {
+  is_clean = findings.chains.is_empty()
+    and findings.cuts.is_empty()
+    and findings.unmatched_exceptions.is_empty()
+    and findings.unmatched_members.is_empty()
+
+  if project.errors.size > 0 { 2 } else if is_clean { 0 } else { 1 }
+}
+
 fn verdict(project: Project, findings: Findings) -> Verdict {
-  claim (result is :passed)
-    == (project.errors.is_empty()
-      and findings.chains.is_empty()
-      and findings.cuts.is_empty()
-      and findings.unmatched_exceptions.is_empty()
-      and findings.unmatched_members.is_empty())
+  claim result.exit_code == exit_code_for(project, findings)
 
   if not project.errors.is_empty() { return :incomplete }
   if findings.problem_count() > 0 { :failed } else { :passed }
 }
 
 fn run(options: Options) -> Verdict {
+  // The verdict and the report are both about the whole project that was read, under its rules.
+  claim before Findings.of(project, rules, count_type_hints) {
+    (any Project.read(_) returned found { found == project })
+      and (any Rules.parse(_) returned parsed { parsed == rules })
+      and count_type_hints == options.count_type_hints
+  }
+
+  claim if succeeds {
+    any Findings.of(project, _, _) returned findings {
+      result.exit_code == exit_code_for(project, findings)
+        and report.render(findings, project, _, _) called
+    }
+  }
+
   rules = Rules.parse(io.read_text(options.rules.path()))
   project = Project.read(options.source.path())
   if project.modules.is_empty() and project.errors.is_empty() { fail NoModules {} }
@@ -51,6 +70,10 @@ fn run(options: Options) -> Verdict {
 type NoModules {}
 
 fn main() -> u8 {
+  claim every run(_) returned outcome { result == outcome.exit_code }
+  claim if run failed _ { result == 2 }
+  claim run called or cli.report called
+
   options = cli.read<Options>("layers") catch e { return cli.report(e) }
   outcome = run(options) catch failure {
     message = match failure {

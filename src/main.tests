@@ -117,6 +117,17 @@ test "a file that can't be parsed makes the check incomplete, and its name can't
   })
 }
 
+test "an error outranks the problems that were found, which are still shown" with scenarios {
+  with_project(() => {
+    write_file("src/db/rows.py", "import ui")
+    expect run_command("src rules").exit_code == 1
+
+    write_file("src/ui.py", each("import", "from . import db"))
+    result = run_command("src rules")
+    expect result.exit_code == 2 and result.stdout.starts_with("Forbidden: db.rows")
+  })
+}
+
 test "operands that can't be used are refused" with scenarios {
   with_project(() => {
     write_file("docs/bad", "\nscreens: ui")

@@ -15,6 +15,14 @@ pub data Project {
 }
 
 pub fn Project.read(folder: Path) -> Project {
+  // Each module is scanned, unless there's an error to show for it.
+  claim if succeeds and result.errors.is_empty() {
+    io.read never failed
+      and Scanner.find_imports never failed
+      and modules.resolve never failed
+      and Scanner.find_imports.calls.size == result.modules.size
+  }
+
   var project = Project {}
   entries = io.walk(
     folder,

@@ -68,3 +68,14 @@ test "each error is kept, and the rest is still read" {
 test "a missing source folder is a failure" {
   expect Project.read("shop") fails io.Error { reason: :missing, .. }
 }
+
+test "whichever reads fail, an import is only lost along with an error" {
+  for file in ["a.py", "p/__init__.py", "p/q/b.py"] { write(file, "import c") }
+  write("c.py")
+  write("env/pyvenv.cfg")
+  simulate(() => {
+    project = Project.read("shop") catch _ { return }
+    expect not project.errors.is_empty()
+      or (project.modules.size == 4 and project.imports.size == 3)
+  })
+}
