@@ -8,6 +8,7 @@ import ./project { Project }
 import ./rules { Exception, Layer, Rules }
 
 pub data Findings {
+  count_type_hints: Bool,
   chains: List<Chain>,
   hinted_chains: List<Chain>,  // these rely on a type hint, and aren't problems
   cuts: List<Cut>,
@@ -85,6 +86,7 @@ pub fn Findings.of(project: Project, rules: Rules, count_type_hints: Bool = fals
 
   has_other_imports = counted.size < project.imports.size
   Findings {
+    count_type_hints,
     chains: forbidden,
     hinted_chains: if has_other_imports {
       hinted_chains(unexcused_graph(project.imports, project, rules), depths, forbidden)

@@ -84,6 +84,15 @@ test "a type hint only fails the check on request" with scenarios {
   })
 }
 
+test "a type hint that repeats an import is shown if it counts" with scenarios {
+  with_project(() => {
+    write_file("src/db/rows.py", "if TYPE_CHECKING: import ui\nimport ui")
+    expect run_command("src rules").stdout.contains("rows.py:2: imports ui\n")
+    expect run_command("src rules --count-type-hints").stdout
+      .contains("rows.py:1: imports ui for type hints (also line 2)\n")
+  })
+}
+
 test "rules that match nothing fail the check" with scenarios {
   with_project(() => {
     write_file("rules", "{two_layers}layer base: utill\nallow db.rows -> ui")

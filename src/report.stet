@@ -14,10 +14,10 @@ pub fn render(findings: Findings, project: Project, rules: Rules, places: Places
   by_ends = project.imports.group_by(link => link.ends())
   var report = Report { project, rules, places, by_ends }
 
-  report.add_chains("Forbidden", findings.chains)
-  for tangle in findings.tangles { report.add_tangle(tangle) }
+  report.add_chains("Forbidden", findings.chains, findings.count_type_hints)
+  for tangle in findings.tangles { report.add_tangle(tangle, findings.count_type_hints) }
   report.add_unmatched_rules(findings)
-  report.add_chains("Through type hints, not counted", findings.hinted_chains)
+  report.add_chains("Through type hints, not counted", findings.hinted_chains, with_hints: true)
   report.add_remarks("Skipped", project.skipped)
   report.add_remarks("Errors", project.errors)
   report.add_summary(findings.problem_count())
@@ -34,7 +34,7 @@ type Report {
 
 // A helper that 50 modules import, and that imports 50 screens, makes 2,500 chains out of 100
 // imports. So an indirect chain is only written out if it has an import that hasn't been shown.
-fn Report.add_chains(edit self, title: Str, chains: [Chain]) {
+fn Report.add_chains(edit self, title: Str, chains: [Chain], with_hints: Bool) {
   var shown = Set<Import>(), folded_count = 0
   for chain in chains {
     if chain.links.size > 1 and chain.links.all(link => shown.has(link)) {
@@ -44,7 +44,7 @@ fn Report.add_chains(edit self, title: Str, chains: [Chain]) {
 
     shown.extend(chain.links)
     heading = "{title}: {@with_layer(chain.from)} depends on {@with_layer(chain.to)}"
-    @add_section(heading, chain.links.map(link => @step(link)))
+    @add_section(heading, chain.links.map(link => @step(link, with_hints)))
   }
 
   if folded_count > 0 {
@@ -53,12 +53,12 @@ fn Report.add_chains(edit self, title: Str, chains: [Chain]) {
   }
 }
 
-fn Report.add_tangle(edit self, tangle: Tangle) {
+fn Report.add_tangle(edit self, tangle: Tangle, with_hints: Bool) {
   var lines = List<Text>()
   for cut in tangle.cuts {
     imported = @name(cut.link.imported)
     lines.push("{@place(cut.link)}: remove the import of {imported}, which leads back here:")
-    for link in cut.way_back { lines.push("  {@step(link)}") }
+    for link in cut.way_back { lines.push("  {@step(link, with_hints)}") }
   }
 
   names = tangle.modules.map(module => @name(module))
@@ -106,12 +106,13 @@ fn Report.add_section(edit self, heading: Str, lines: [Text]) {
 fn Report.add_line(edit self, line: Str) { @text.add("{printf.replace_control_chars(line)}\n") }
 
 // One step of a chain, with any other lines that would keep it alive if this one were removed.
-fn Report.step(self, link: Import) -> Text {
+// `with_hints` says whether a type hint would.
+fn Report.step(self, link: Import, with_hints: Bool) -> Text {
   var step = "{@place(link)}: imports {@name(link.imported)}"
   if link.is_type_hint { step.add(" for type hints") }
 
   alike = @by_ends.get(link.ends()) else panic("a chain's imports are the project's")
-  repeats = alike.filter(other => other.is_type_hint == link.is_type_hint and other != link)
+  repeats = alike.filter(other => other != link and (with_hints or not other.is_type_hint))
   if not repeats.is_empty() {
     step.add(" (also {repeats.map(other => "line {other.line}").join(", ")})")
   }
