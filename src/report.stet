@@ -34,19 +34,43 @@ type Report {
 
 // A helper that 50 modules import, and that imports 50 screens, makes 2,500 chains out of 100
 // imports. So an indirect chain is only written out if it has an import that hasn't been shown.
-fn Report.add_chains(edit self, title: Str, chains: [Chain], with_hints: Bool) {
-  var shown = Set<Import>(), folded_count = 0
-  for chain in chains {
-    if chain.links.size > 1 and chain.links.all(link => shown.has(link)) {
-      folded_count += 1
-      continue
+fn worth_writing(chains: [Chain]) -> List<Chain> {
+  claim every chain in result { chains.has(chain) }
+  claim every chain in chains {
+    every link in chain.links { shows(result, link) }
+  }
+
+  var written = List<Chain>(), shown = Set<Import>()
+  for at, chain in chains {
+    invariant every link: Import {
+      if shown.has(link) { shows(written, link) }
     }
 
+    invariant every done in chains[..at] {
+      every link in done.links { shown.has(link) }
+    }
+
+    if chain.links.size > 1 and chain.links.all(link => shown.has(link)) { continue }
+
     shown.extend(chain.links)
+    written.push(chain)
+  }
+
+  written
+}
+
+spec fn shows(chains: [Chain], link: Import) -> Bool {
+  any chain in chains { chain.links.has(link) }
+}
+
+fn Report.add_chains(edit self, title: Str, chains: [Chain], with_hints: Bool) {
+  written = worth_writing(chains)
+  for chain in written {
     heading = "{title}: {@with_layer(chain.from)} depends on {@with_layer(chain.to)}"
     @add_section(heading, chain.links.map(link => @step(link, with_hints)))
   }
 
+  folded_count = chains.size - written.size
   if folded_count > 0 {
     @add_line("{title}: {folded_count.with_noun("more chain")}, made only of the imports above")
     @add_line("")
