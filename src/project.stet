@@ -58,14 +58,19 @@ fn Project.add_entry(edit self, entry: io.WalkEntry, root_package: Str) {
   }
 }
 
-// Given both a.py and a/__init__.py, Python only ever loads the package.
+// Given both a.py and a/__init__.py, Python only ever loads the package. If the folder a has no
+// __init__.py, it only ever loads a.py.
 fn Project.skip_shadowed_modules(edit self) {
   packages = Set.of(@modules.filter(module => module.is_package()).map(module => module.name))
+  plain = Set.of(@modules.map(module => module.name).filter(name => not packages.has(name)))
   for module in replace(edit @modules, []) {
-    if module.is_package() or not packages.has(module.name) {
-      @modules.push(module)
+    file = module.file
+    if modules.with_parents(module.name)[1..].any(outer => plain.has(outer)) {
+      @skipped.push(Remark { file, message: "a module has the same name as a folder that it's in" })
+    } else if not module.is_package() and packages.has(module.name) {
+      @skipped.push(Remark { file, message: "a package has the same name" })
     } else {
-      @skipped.push(Remark { file: module.file, message: "a package has the same name" })
+      @modules.push(module)
     }
   }
 }

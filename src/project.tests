@@ -50,6 +50,13 @@ test "files that can't be imported, and linked folders, are listed as skipped" {
   expect project.skipped.map(remark => remark.file).sorted() == ["a.py", "b.old.py", "c"]
 }
 
+test "a module hides a folder of the same name that has no __init__.py" {
+  for file in ["a.py", "a/b.py", "a/c/__init__.py", "ab/b.py"] { write(file) }
+  write("main.py", "from a import b\nfrom ab import b")
+  expect imports_found() == ["main:1 a", "main:2 ab.b"]
+  expect Project.read("shop").skipped.map(remark => remark.file) == ["a/b.py", "a/c/__init__.py"]
+}
+
 test "each error is kept, and the rest is still read" {
   write("a.py", "\nimport")
   write("b.py", "from . import c\nimport a")
