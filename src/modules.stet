@@ -67,11 +67,17 @@ pub data BeyondTopLevel {}
 
 // The full dotted name of what a statement imports, which may be a module or something in one.
 fn absolute_name(statement: Statement, importer: Module) -> Text {
-  name = joined(statement.module, statement.member else "")
-  if statement.dots == 0 { return name }
+  module = absolute_module(statement, importer)
+
+  // `from .__init__ import b` runs the package's own file again, and never reaches a module in it.
+  module.strip_suffix(".__init__") else joined(module, statement.member else "")
+}
+
+fn absolute_module(statement: Statement, importer: Module) -> Text {
+  if statement.dots == 0 { return statement.module }
 
   packages = with_parents(importer.own_package() else fail BeyondTopLevel {})
-  joined(packages.get(statement.dots - 1) else fail BeyondTopLevel {}, name)
+  joined(packages.get(statement.dots - 1) else fail BeyondTopLevel {}, statement.module)
 }
 
 // Returns the number of the module that a statement imports, or none if it's outside the project.

@@ -44,6 +44,11 @@ test "dots count from the importer's package" {
   expect target("a/b/__init__.py", "from .. import x") == "a/x.py"
 }
 
+test "naming __init__ leads to the package's own file, even from inside it" {
+  source = each("from .__init__ import f", "from .__init__ import z", "import a.b.__init__")
+  expect target("a/b/y.py", source) == "a/b/__init__.py"
+}
+
 test "dots can't leave the top-level package" {
   expect target("top.py", "from . import a") fails BeyondTopLevel {}
   expect target("a/x.py", "from .. import top") fails BeyondTopLevel {}
