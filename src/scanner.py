@@ -5,6 +5,7 @@ import warnings
 from stet import InvalidSource, Statement
 
 FLAG = "TYPE_CHECKING"
+DEFINITIONS = (ast.FunctionDef, ast.AsyncFunctionDef, ast.ClassDef)
 
 # The parser warns of things like invalid escapes, which have no bearing on imports.
 warnings.simplefilter("ignore")
@@ -12,8 +13,11 @@ warnings.simplefilter("ignore")
 
 def find_imports(source: bytes) -> list[Statement]:
     tree = parse(source)
+
+    # Finding the scopes visits every expression, and most modules have no need of it.
+    scopes = scopes_of_conditions(tree) if FLAG.encode() in source else {}
     statements = []
-    for node, is_type_hint in walk(tree, flag_names(tree)):
+    for node, is_type_hint in walk(tree, scopes):
         if isinstance(node, ast.Import):
             for alias in node.names:
                 statements.append(Statement(node.lineno, 0, alias.name, None, is_type_hint))
@@ -35,7 +39,7 @@ def parse(source):
         raise InvalidSource(None, "too complex for Python to parse")
 
 
-def walk(tree, flags):
+def walk(tree, scopes):
     """Yields each statement in source order, with whether it's only there for a type checker.
 
     It doesn't recurse, since each `elif` nests one level deeper.
@@ -45,8 +49,8 @@ def walk(tree, flags):
         node, is_type_hint = pending.pop()
         yield node, is_type_hint
 
-        if isinstance(node, ast.If):
-            value = value_at_run_time(node.test, flags)
+        if node in scopes:
+            value = value_at_run_time(node.test, scopes[node])
             children = [(child, is_type_hint or value is False) for child in node.body]
             children += [(child, is_type_hint or value is True) for child in node.orelse]
         else:
@@ -56,41 +60,126 @@ def walk(tree, flags):
         pending.extend(reversed(children))
 
 
-def flag_names(tree):
-    """Returns TYPE_CHECKING and its aliases, apart from any that the module may set to true."""
-    names, reassigned = {FLAG}, set()
-    for node, _ in walk(tree, set()):
-        if isinstance(node, ast.ImportFrom):
-            names.update(alias.asname for alias in node.names if alias.name == FLAG and alias.asname)
-        elif isinstance(node, (ast.Assign, ast.AnnAssign, ast.AugAssign)) and node.value:
-            if not stays_false(node.value):
-                targets = node.targets if isinstance(node, ast.Assign) else [node.target]
-                reassigned.update(target.id for target in targets if isinstance(target, ast.Name))
-    return names - reassigned
+class Scope:
+    """What each name is given in a module, a class or a function, wherever in it that happens.
+
+    A value is an expression, the `ast.alias` of an import, or None if it could be anything.
+    """
+
+    def __init__(self, outer=None):
+        self.outer, self.values = outer, {}
+
+    def bind(self, name, value=None):
+        self.values.setdefault(name, []).append((value, self))
+
+    def look_up(self, name):
+        """Returns each value with its scope. Shadowed ones are included, which errs toward counting."""
+        return self.values.get(name, []) + (self.outer.look_up(name) if self.outer else [])
 
 
-def stays_false(value):
-    return is_flag(value, {FLAG}) or (isinstance(value, ast.Constant) and not value.value)
+def scopes_of_conditions(tree):
+    """Returns the scope of each `if`, or of none if the module may set another module's flag."""
+    module, scopes, assigned, shared = Scope(), {}, {}, []
+    pending = [(tree, module)]
+    while pending:
+        node, scope = pending.pop()
+        children = ast.iter_child_nodes(node)
+        if isinstance(node, ast.Name):
+            if isinstance(node.ctx, ast.Store):
+                scope.bind(node.id, assigned.get(node))
+        elif isinstance(node, ast.Attribute):
+            if node.attr == FLAG and isinstance(node.ctx, ast.Store) and not is_false(assigned.get(node)):
+                return {}
+        elif isinstance(node, ast.If):
+            scopes[node] = scope
+        elif isinstance(node, ast.Assign):
+            assigned.update(dict.fromkeys(node.targets, node.value))
+        elif isinstance(node, ast.AnnAssign):
+            assigned[node.target] = node.value or ast.Constant(None)
+        elif isinstance(node, ast.alias):
+            scope.bind(node.asname or node.name.partition(".")[0], node)
+        elif isinstance(node, (ast.ExceptHandler, ast.MatchAs, ast.MatchStar)):
+            scope.bind(node.name)
+        elif isinstance(node, ast.MatchMapping):
+            scope.bind(node.rest)
+        elif isinstance(node, (ast.Global, ast.Nonlocal)):
+            shared += [(name, scope) for name in node.names]
+        elif isinstance(node, ast.comprehension):
+            children = [node.iter, *node.ifs]  # Its variable isn't visible outside it.
+        elif isinstance(node, DEFINITIONS):
+            scope.bind(node.name)
+            inner = function_or_class_scope(node, scope)
+            pending += [(child, inner) for child in node.body]
+            children = [child for child in children if not isinstance(child, ast.stmt)]
+        pending += [(child, scope) for child in children]
+
+    for name, scope in set(shared):
+        if scope is not module:
+            module.values.setdefault(name, []).extend(scope.values.get(name, []))
+    return scopes
 
 
-def is_flag(node, flags):
-    if isinstance(node, ast.Attribute):
-        return node.attr == FLAG
-    return isinstance(node, ast.Name) and node.id in flags
+def function_or_class_scope(definition, outer):
+    scope = Scope(outer)
+    if not isinstance(definition, ast.ClassDef):
+        for node in ast.iter_child_nodes(definition.args):
+            if isinstance(node, ast.arg):
+                scope.bind(node.arg)
+    return scope
 
 
-def value_at_run_time(test, flags):
+def is_false(value):
+    return isinstance(value, ast.Constant) and not value.value
+
+
+def is_flag(node, scope):
+    """Whether an expression is TYPE_CHECKING, or an alias of it, and is given nothing that may be true."""
+    has_flag, seen, pending = False, set(), [(node, scope)]
+    while pending:
+        value, scope = pending.pop()
+        if value in seen or is_false(value):
+            continue
+        seen.add(value)
+
+        if isinstance(value, ast.Name):
+            values = scope.look_up(value.id)
+            if not values and value.id != FLAG:
+                return False
+            pending += values
+            has_flag = has_flag or value.id == FLAG
+        elif is_flag_of_another_module(value, scope):
+            has_flag = True
+        else:
+            return False
+    return has_flag
+
+
+def is_flag_of_another_module(value, scope):
+    """Whether it's imported by that name, or is that attribute of something that's imported."""
+    if isinstance(value, ast.alias):
+        return value.name == FLAG
+    if not isinstance(value, ast.Attribute) or value.attr != FLAG:
+        return False
+
+    while isinstance(value, (ast.Attribute, ast.Call)):
+        value = value.func if isinstance(value, ast.Call) else value.value
+    return isinstance(value, ast.Name) and all(
+        isinstance(owner, ast.alias) or is_false(owner) for owner, _ in scope.look_up(value.id)
+    )
+
+
+def value_at_run_time(test, scope):
     """Returns a condition's value if the flag being false settles it, and otherwise None."""
     is_negated = False
     while isinstance(test, ast.UnaryOp) and isinstance(test.op, ast.Not):
         test, is_negated = test.operand, not is_negated
 
     value = None
-    if is_flag(test, flags):
+    if is_flag(test, scope):
         value = False
     elif isinstance(test, ast.BoolOp):
         deciding_value = isinstance(test.op, ast.Or)
-        operands = [value_at_run_time(operand, flags) for operand in test.values]
+        operands = [value_at_run_time(operand, scope) for operand in test.values]
         if deciding_value in operands:
             value = deciding_value
         elif None not in operands:

@@ -68,6 +68,29 @@ test "a module's own TYPE_CHECKING only marks imports if it stays false" {
   expect hinted("TYPE_CHECKING = {each("True", "f()")}\n{guarded}") == []
 }
 
+test "a name isn't the flag where anything else may have been given to it" {
+  start = each(
+    "def f(TC):",
+    "for TC in x:",
+    "if (TC := x):",
+    "from x import y as TC\nif x:",
+    "def f():\n  global TC\n  TC = x\nif x:",
+    "typing.TYPE_CHECKING = True\nif x:",
+  )
+
+  expect hinted("from typing import TYPE_CHECKING as TC\n{start}\n  if TC: import a") == []
+}
+
+test "an attribute is only the flag if its owner is imported" {
+  expect hinted("def f(self):\n  if self.TYPE_CHECKING: import a") == []
+  expect hinted("import typing as t\ndef f(t): pass\nif t.TYPE_CHECKING: import a") == ["a"]
+}
+
+test "an alias can be made by assignment, but not out of nothing" {
+  expect hinted("a = TYPE_CHECKING\nb = a\na = b\nif b: import c") == ["c"]
+  expect hinted("TYPE_CHECKING\na = False\nb = b\nif {each("a", "b")}: import c") == []
+}
+
 test "a file's own encoding is used" {
   latin1 = concat(["# coding: latin-1\r\nimport caf", [0xe9]])
   expect Scanner.find_imports(latin1) == [Statement { line: 2, module: "café" }]
