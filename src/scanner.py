@@ -1,11 +1,14 @@
 """The Python side of scanner.stet. It parses the source, and never runs it."""
 import ast
+import operator
 import warnings
 
 from stet import InvalidSource, Statement
 
 FLAG = "TYPE_CHECKING"
 DEFINITIONS = (ast.FunctionDef, ast.AsyncFunctionDef, ast.ClassDef)
+EXITS = (ast.Return, ast.Raise, ast.Break, ast.Continue)
+COMPARISONS = {ast.Is: operator.is_, ast.IsNot: operator.is_not, ast.Eq: operator.eq, ast.NotEq: operator.ne}
 
 # The parser warns of things like invalid escapes, which have no bearing on imports.
 warnings.simplefilter("ignore")
@@ -16,8 +19,11 @@ def find_imports(source: bytes) -> list[Statement]:
 
     # Finding the scopes visits every expression, and most modules have no need of it.
     scopes = scopes_of_conditions(tree) if FLAG.encode() in source else {}
+    settled = {
+        node: value_at_run_time(node.test, scope) for node, scope in scopes.items() if has_flag(node.test, scope)
+    }
     statements = []
-    for node, is_type_hint in walk(tree, scopes):
+    for node, is_type_hint in walk(tree, settled):
         if isinstance(node, ast.Import):
             for alias in node.names:
                 statements.append(Statement(node.lineno, 0, alias.name, None, is_type_hint))
@@ -39,9 +45,10 @@ def parse(source):
         raise InvalidSource(None, "too complex for Python to parse")
 
 
-def walk(tree, scopes):
+def walk(tree, settled):
     """Yields each statement in source order, with whether it's only there for a type checker.
 
+    `settled` has the value at run time of each `if` that the flag decides.
     It doesn't recurse, since each `elif` nests one level deeper.
     """
     pending = [(tree, False)]
@@ -49,15 +56,20 @@ def walk(tree, scopes):
         node, is_type_hint = pending.pop()
         yield node, is_type_hint
 
-        if node in scopes:
-            value = value_at_run_time(node.test, scopes[node])
-            children = [(child, is_type_hint or value is False) for child in node.body]
-            children += [(child, is_type_hint or value is True) for child in node.orelse]
-        else:
-            children = [
-                (child, is_type_hint) for child in ast.iter_child_nodes(node) if not isinstance(child, ast.expr)
-            ]
+        unused_branch = {True: "orelse", False: "body"}.get(settled.get(node))
+        children = []
+        for field, block in ast.iter_fields(node):
+            is_unreached = is_type_hint or field == unused_branch
+            for child in block if isinstance(block, list) else []:
+                if isinstance(child, (ast.stmt, ast.ExceptHandler, ast.match_case)):
+                    children.append((child, is_unreached))
+                    is_unreached = is_unreached or always_exits(child, settled.get(child))
         pending.extend(reversed(children))
+
+
+def always_exits(node, value):
+    """Whether it's like `if not TYPE_CHECKING: return`, so that the rest of its block never runs."""
+    return value is not None and any(isinstance(child, EXITS) for child in (node.body if value else node.orelse))
 
 
 class Scope:
@@ -132,9 +144,14 @@ def is_false(value):
     return isinstance(value, ast.Constant) and not value.value
 
 
+def has_flag(test, scope):
+    """A condition like `if False:` is settled too, but has nothing to do with type hints."""
+    return any(is_flag(node, scope) for node in ast.walk(test) if isinstance(node, (ast.Name, ast.Attribute)))
+
+
 def is_flag(node, scope):
     """Whether an expression is TYPE_CHECKING, or an alias of it, and is given nothing that may be true."""
-    has_flag, seen, pending = False, set(), [(node, scope)]
+    is_found, seen, pending = False, set(), [(node, scope)]
     while pending:
         value, scope = pending.pop()
         if value in seen or is_false(value):
@@ -146,12 +163,12 @@ def is_flag(node, scope):
             if not values and value.id != FLAG:
                 return False
             pending += values
-            has_flag = has_flag or value.id == FLAG
+            is_found = is_found or value.id == FLAG
         elif is_flag_of_another_module(value, scope):
-            has_flag = True
+            is_found = True
         else:
             return False
-    return has_flag
+    return is_found
 
 
 def is_flag_of_another_module(value, scope):
@@ -177,6 +194,12 @@ def value_at_run_time(test, scope):
     value = None
     if is_flag(test, scope):
         value = False
+    elif isinstance(test, ast.Constant):
+        value = bool(test.value)
+    elif isinstance(test, ast.Compare):
+        compare, right = COMPARISONS.get(type(test.ops[0])), test.comparators[0]
+        if compare and len(test.ops) == 1 and isinstance(right, ast.Constant) and is_flag(test.left, scope):
+            value = compare(False, right.value)
     elif isinstance(test, ast.BoolOp):
         deciding_value = isinstance(test.op, ast.Or)
         operands = [value_at_run_time(operand, scope) for operand in test.values]

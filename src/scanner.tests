@@ -58,6 +58,16 @@ test "any other condition marks nothing" {
   expect hinted("if {condition}: import a\nelse: import b") == []
 }
 
+test "the flag may be compared with a constant, or joined to one" {
+  condition = each("TYPE_CHECKING is True", "TYPE_CHECKING != False", "False or TYPE_CHECKING")
+  expect hinted("if {condition}: import a\nelse: import b") == ["a"]
+}
+
+test "leaving a block unless TYPE_CHECKING marks the rest of that block" {
+  source = "def f():\n  import a\n  if not TYPE_CHECKING: {each("return", "raise E")}\n  import b\nimport c"
+  expect hinted(source) == ["b"]
+}
+
 test "the mark covers nested blocks, and ends with its own" {
   expect hinted("if x: import a\nelif TYPE_CHECKING:\n  if y: import b\nimport c") == ["b"]
 }

@@ -30,6 +30,23 @@ FLAGS = [
     ("try: from typing import TYPE_CHECKING\nexcept ImportError: TYPE_CHECKING = False", "TYPE_CHECKING"),
 ]
 
+READINGS = [
+    *["FLAG"] * 6,
+    *(f"(FLAG {operator} {value})" for operator in ["is", "is not", "==", "!="] for value in [True, False]),
+    "(False or FLAG)",
+    "(FLAG and 1)",
+]
+
+# Each leaves early if CONDITION holds, and otherwise runs BODY.
+EXITS = [
+    "def f():\n  if CONDITION: return\n  BODY\nf()",
+    "for _ in [0]:\n  if CONDITION: continue\n  BODY",
+    "for _ in [0]:\n  if CONDITION: pass\n  else: break\n  BODY",
+    "try:\n  if CONDITION: raise KeyError\n  BODY\nexcept KeyError: pass",
+    "def f():\n  if CONDITION:\n    if maybe(): return\n  BODY\nf()",
+    "try:\n  if CONDITION: raise KeyError\nexcept KeyError: pass\nBODY",
+]
+
 # Each gives NAME a value that may be true, and then runs BODY. `maybe()` is true on some paths.
 REBINDINGS = [
     "NAME = maybe()\nBODY",
@@ -93,13 +110,15 @@ def condition(flag, depth):
         return f"(not {condition(flag, depth - 1)})"
     if kind in ("and", "or"):
         return f"({condition(flag, depth - 1)} {kind} {condition(flag, depth - 1)})"
-    return flag if kind == "flag" else "maybe()"
+    return random.choice(READINGS).replace("FLAG", flag) if kind == "flag" else "maybe()"
 
 
 def block(flag, depth):
-    kind = random.choice(["import", "if", "if", "elif", "other"][: 5 if depth else 1])
+    kind = random.choice(["import", "if", "if", "elif", "exit", "other"][: 6 if depth else 1])
     if kind == "import":
         return random.choice(["import target", "from target import f"])
+    if kind == "exit":
+        return fill(random.choice(EXITS).replace("CONDITION", condition(flag, 1)), block(flag, depth - 1))
     if kind == "other":
         return fill(random.choice(BLOCKS), block(flag, depth - 1))
 
