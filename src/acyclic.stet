@@ -100,12 +100,19 @@ proof fn new_cycle_has_way_back(imports: [Import], added: Import, cycle: [Import
   claim is_chain(imports, cycle, module, module)
     or leads_to(imports, added.imported, added.importer)
 
-  // Go round the cycle from just after the added import, and stop on first meeting it again.
   at = cycle.find(added) else return
   around = cycle[at + 1..] + cycle[..at]
+
+  // What follows the added import leads on to where the cycle began.
   prove is_chain(imports + [added], cycle[at + 1..], added.imported, module)
+
+  // What comes before it leads from there back to it.
   prove is_chain(imports + [added], cycle[..at], module, added.importer)
+
+  // So together they're a way back, though one that may use the added import again.
   prove is_chain(imports + [added], around, added.imported, added.importer)
+
+  // Stopping just before that still ends at its importer.
   way_back = around[..around.find(added) else around.size]
   prove is_chain(imports, way_back, added.imported, added.importer)
 }

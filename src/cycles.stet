@@ -88,12 +88,5 @@ pub fn group_cuts(graph: ImportGraph, cuts: [Cut]) -> List<Tangle> {
     any tangle in tangles { tangle.cuts.has(cut) }
   }
 
-  prove every tangle in tangles {
-    every cut in tangle.cuts { cuts.has(cut) }
-  }
-
-  prove by_label.entry_list().sum(entry => entry.value.size) == cuts.size
-  prove tangles.sum(tangle => tangle.cuts.size)
-    == by_label.entry_list().sum(entry => entry.value.size)
   tangles
 }

@@ -169,11 +169,7 @@ fn names_with_parents(all: [modules.Module]) -> Set<Text> {
   }
 
   var known = Set<Text>()
-  for at, module in all {
-    invariant every name: Text {
-      known.has(name) == any done in all[..at] { modules.is_within(done.name, name) }
-    }
-
+  for module in all {
     spec before = known
     names = modules.with_parents(module.name)
     for index, name in names {

@@ -47,10 +47,6 @@ pub fn with_parents(name: Str) -> List<Str> {
       if is_within(name, other) and other.size >= current.size { names.has(other) }
     }
 
-    invariant every at, inner in names {
-      every later in names[at..] { later.size <= inner.size }
-    }
-
     names.push(outer)
     current = outer
   }

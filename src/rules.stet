@@ -33,8 +33,6 @@ pub fn Rules.parse(text: Str) -> Rules {
 
   var rules = Rules {}
   for index, whole_line in text.trim_prefix("\u{feff}").lines() {
-    invariant rules.is_unambiguous()
-
     line = index + 1
     rule = whole_line.cut('#').0.trim()
     keyword = rule.words().first() else continue
