@@ -4,6 +4,7 @@
 - **Does an exception excuse a cycle too?** Here it doesn't. It only lifts the layer rule, so that removing the suggested imports really leaves no cycle. A project with a cycle can't pass until the cycle is gone.
 - **Shortest among which imports?** Among those that count. If an excused import or a type hint gives a shorter way between the same ends, the longer chain is still reported. Otherwise an exception would excuse more than it names.
 - **Which imports are "only for type hints"?** Those that can't run unless `TYPE_CHECKING` is true. An ordinary import whose name is only used in annotations still runs, so it counts.
+- **What if the source doesn't show whether an import can run?** Then it counts, since passing over one that runs is the worse mistake. Each module is judged alone, so another module's `TYPE_CHECKING` is taken to be false. "Other rules" lists the forms that are recognized.
 - **Does `import a.b.c` depend on `a` and `a.b`?** Python runs their `__init__.py` too, but here an import leads only to the module that it names. So what a parent's `__init__.py` imports isn't charged to those who import its children.
 - **Is a linked folder part of the project?** Here it isn't, since it's as likely to hold assets as code. It's listed as skipped, and the check can pass without it.
 
@@ -22,10 +23,14 @@
 - An empty rules file checks only for cycles. A folder with no modules is refused.
 - A module that only reaches a higher layer through another layered module isn't reported, since the chain that's at fault is.
 - An indirect chain whose imports have all been shown already is counted, but not written out.
+- A step of a chain lists the other lines that import the same module. Type hints are among them if they count, or if the chain is one through type hints.
+- A chain through type hints isn't listed if a forbidden chain has the same ends, or if the shortest way between them is one that runs. The check fails in both cases.
+- An import is a type hint if it's in a branch of an `if` that's ruled out by the flag being false, or comes later in the block than one like `if not TYPE_CHECKING: return`, which may also use `raise`, `break` or `continue`. The condition may use `not`, `and`, `or`, constants, and `is`, `is not`, `==` or `!=` between the flag and a constant.
+- The flag is `TYPE_CHECKING`, that attribute of something imported, or an alias made by an import or an assignment. A name isn't the flag if it may be given anything true in that scope or one around it. Nothing is, in a module that may set such an attribute to true.
 - Imports in functions, classes and `try` blocks count. Dynamic ones, such as `importlib.import_module`, aren't seen, and `from a import *` leads only to `a`, whatever its `__all__` says.
-- `from a import b` leads to the module `a.b` if there is one, and otherwise to `a`. A module with no source, such as a C extension, stands for its package, unless the importer is in that package.
+- `from a import b` leads to the module `a.b` if there is one, and otherwise to `a`. `a.__init__` means `a`'s own file. A module with no source, such as a C extension, stands for its package, unless the importer is in that package.
 - Imports of other projects, and a module's import of itself, are ignored. A relative import that leaves the top-level package is an error.
 - Cuts are counted in statements, so an import that's written twice costs two. Cycles that need a type hint are only shown with `--count-type-hints`.
 - A source folder that has an `__init__.py` is a package, so its own name begins every module's name.
 - Only .py files are read, and folders needn't have an `__init__.py`. Hidden names and virtual environments are passed over silently.
-- A file with an extra dot in its path, a module that a package of the same name shadows, and a link that may be a package are listed as skipped, and don't fail the check. A link to a .py file is read, but is an error if it leads out of the source folder.
+- A file with an extra dot in its path, a module that a package of the same name shadows, a file in a folder that has no `__init__.py` and that a module of the same name shadows, and a link that may be a package are listed as skipped, and don't fail the check. A link to a .py file is read, but is an error if it leads out of the source folder.

@@ -38,16 +38,22 @@ It exits with 0 if all is well, 1 if it found problems, and 2 if it couldn't che
     Checked 7 modules (2 in no layer) and 7 imports: 3 problems.
 
 ## What's proved
-These hold for the findings, given the imports that were found and each module's layer.
+The proofs start from the modules, imports and rules that were read, and end at the findings and the exit code.
+- Each module is in the layer whose member names it most closely, and in none if no member names it or a package around it. Rules that put one name in two layers are never accepted.
 - Each forbidden chain leads step by step from a lower layer to a higher one, by imports that count and aren't excused. No chain of such imports between its ends is shorter.
 - If there's any such chain at all, at least one is found. One is found for each pair of modules that's joined upward directly, or through modules in no layer.
-- Every cycle of imports that count includes a suggested cut, so removing those leaves none. Each cut is a real import, and its way back is a shortest one.
-- An exception excuses exactly the imports from its first module to its second. It's found to match nothing exactly when there's no such import.
-- The verdict is a pass exactly when there's no recorded error, forbidden chain, cut or unmatched rule.
-
-That each cut lies on a cycle is checked on every run.
+- Each chain through type hints has a type hint in it, and leads upward by imports that aren't excused. No chain of such imports between its ends is shorter. A pair of modules that's joined upward directly, or through modules in no layer, is only left off this list if imports that count join it too.
+- The chains that are chosen to be written out have every import of those that are folded into a count.
+- Every cycle of imports that count includes a suggested cut, so removing those leaves none. No cut could have stayed: with all the others made, it would still close a cycle. Each cut is a real import, and its way back is a shortest one.
+- The groups of cycles that the report is given hold all of those cuts and no others.
+- An exception excuses exactly the imports from its first module to its second. It's found to match nothing exactly when there's no such import, and so is a layer's member when there's no such module or package.
+- If a module's file can't be read or parsed, or one of its imports is refused for leaving the top-level package, an error is recorded. With no error, as many files were parsed as there are modules.
+- The exit code is 2 if there's an error or the check couldn't be run. Otherwise it's 1 if there's a forbidden chain, a cut or an unmatched rule, and 0 if there's none. The report is made from the same findings. The codes for `--help` and a wrong command line are only tested.
 
 ## What's only tested
-- Finding files and imports, recording errors, resolving names, recognizing type hints, reading the rules and giving each module its layer.
-- That no suggested cut could be left out. They aren't always the fewest possible.
-- The separate list of chains through type hints, layer members that match nothing, the grouping of cycles, and the printed report. test/large_project.py holds the report against a generated project of 3,000 modules, and then makes the cuts.
+- Finding the files, and recording an error for a folder that can't be listed. A simulation makes the disk fail as they're read.
+- Finding imports and resolving their names. test/real_imports.py has Python run each form of import in generated trees of folders, and expects the same targets. Imports of a module with no source, or of a folder with no `__init__.py`, only have chosen examples.
+- Recognizing type hints. test/real_type_hints.py has Python run generated modules down every path, with `TYPE_CHECKING` false and then true. It covers the forms that NOTES.md lists.
+- Reading the rules from their text.
+- Which modules are named in each group of cycles, and that the cuts are few. They aren't always the fewest possible.
+- The printed text. Drawn tests check that it shows every line that keeps a chain alive. test/large_project.py holds its chains of both kinds, and its cuts, against a generated project of 3,000 modules, and then makes the cuts.
