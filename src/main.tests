@@ -148,3 +148,43 @@ test "operands that can't be used are refused" with scenarios {
     expect run_command("src").exit_code == 2
   })
 }
+
+test "a module with no .py file is in its layer like any other" with scenarios {
+  with_project(() => {
+    write_file("rules", "layer screens: app.ui\nlayer storage: db")
+    write_file("src/app/ui/theme.py", "")
+    write_file("src/app/ui/_fast.pyx", "")
+    write_file("src/db/rows.py", "from app.ui._fast import draw\nfrom app import ui")
+    expect run_command("src rules") == printed(1, """
+      Forbidden: db.rows (storage) depends on app.ui._fast (screens)
+        src/db/rows.py:1: imports app.ui._fast
+
+      Forbidden: db.rows (storage) depends on app.ui (screens)
+        src/db/rows.py:2: imports app.ui
+
+      Checked 3 modules (1 in no layer) and 2 imports: 2 problems.
+      """)
+  })
+}
+
+test "an exception names a module with no .py file, and not its package" with scenarios {
+  with_project(() => {
+    write_file("src/ui/__init__.py", "")
+    write_file("src/db/rows.py", "from ui.messages_pb2 import Row")
+    write_file("rules", "{two_layers}allow db.rows -> ui.messages_pb2")
+    expect run_command("src rules").exit_code == 0
+
+    write_file("rules", "{two_layers}allow db.rows -> ui")
+    expect run_command("src rules").exit_code == 1
+  })
+}
+
+test "importing an extension from its own package makes no cycle" with scenarios {
+  with_project(() => {
+    write_file("src/db/__init__.py", "from . import rows")
+    write_file("src/db/rows.py", "from . import _fast")
+    write_file("src/db/_fast.cpython-311-x86_64-linux-gnu.so", "")
+    expect run_command("src rules")
+      == printed(0, "Checked 3 modules (0 in no layer) and 2 imports: 0 problems.")
+  })
+}
