@@ -4,7 +4,7 @@
 Python runs each statement, and the program has to lead it to the file that it got its value from.
 An argument sets the number of trees.
 """
-import importlib
+import importlib.machinery
 import itertools
 import random
 import sys
@@ -19,6 +19,9 @@ BEYOND_TOP_LEVEL = "beyond the top level"
 
 sys.dont_write_bytecode = True
 
+# A .pyx file stands in for a compiled module. Python can import it, but the program doesn't read it.
+sys.path_hooks.insert(0, importlib.machinery.FileFinder.path_hook((importlib.machinery.SourceFileLoader, [".py", ".pyx"])))
+
 
 def write_module(file, members):
     """Each member's value is the file that it's from."""
@@ -26,7 +29,7 @@ def write_module(file, members):
 
 
 def write_folder(folder, depth, is_package):
-    """Each name may be a module, a folder with or without an __init__.py, both or neither."""
+    """Each name may be a module, a folder with or without an __init__.py, both, or else compiled or unused."""
     folder.mkdir(parents=True)
     unused = []
     for name in NAMES:
@@ -36,7 +39,10 @@ def write_folder(folder, depth, is_package):
         if is_folder:
             write_folder(folder / name, depth + 1, random.random() < 0.6)
         if not is_module and not is_folder:
-            unused.append(name)
+            if random.random() < 0.5:
+                write_module(folder / f"{name}.pyx", ["f", *NAMES])
+            else:
+                unused.append(name)
     if is_package:
         write_module(folder / "__init__.py", ["f", *unused])
 
@@ -71,17 +77,23 @@ def outcome(statement, importer, modules):
     except ImportError as error:
         return BEYOND_TOP_LEVEL if "attempted relative import" in str(error) else None
 
-    # A folder with no __init__.py has no file, so there's nothing to compare with.
     value = scope.get("f")
-    return modules.get(getattr(value, "__file__", value))
+    return modules.get(getattr(value, "__file__", None) or getattr(value, "__name__", value))
+
+
+def folders_around(names):
+    """A folder is a module too, if it holds one. But at the top it may be shared with other projects."""
+    return {name.rsplit(".", count)[0] for name in names for count in range(1, name.count("."))}
 
 
 def ask_python(top, source):
-    """Returns each file's module if it has one, and each working statement with where it leads."""
+    """Returns each .py file's module if it has one, all the modules, and where each working statement leads."""
     sys.path.insert(0, str(top.absolute()))
     known = set(sys.modules)
     loaded = {file: load(file, top) for file in sorted(source.rglob("*.py"))}
-    modules = {module.__file__: module.__name__ for module in loaded.values() if module}
+    compiled = [load(file, top) for file in sorted(source.rglob("*.pyx"))]
+    modules = {module.__file__: module.__name__ for module in [*loaded.values(), *compiled] if module}
+    modules |= {name: name for name in folders_around(modules.values())}
     outcomes = [
         (file, statement, reached)
         for file, importer in loaded.items()
@@ -93,14 +105,14 @@ def ask_python(top, source):
     sys.path.pop(0)
     for name in set(sys.modules) - known:
         del sys.modules[name]
-    return {file: module and module.__name__ for file, module in loaded.items()}, outcomes
+    return {file: module and module.__name__ for file, module in loaded.items()}, set(modules.values()), outcomes
 
 
 def check_tree(top, is_package):
     """Returns the number of imports that were compared."""
     source = top / "shop" if is_package else top
     write_folder(source, 1, is_package)
-    names, outcomes = ask_python(top, source)
+    names, modules, outcomes = ask_python(top, source)
     if not names:
         return 0
 
@@ -116,7 +128,7 @@ def check_tree(top, is_package):
         file.write_text("\n".join(lines[file]))
 
     # With a layer for each module, each import is forbidden in one order of them or the other.
-    layers = [f"layer {name}: {name}" for name in names.values() if name]
+    layers = [f"layer {name}: {name}" for name in sorted(modules)]
     report = reports.run(source, layers)
     found = reports.steps(report, "Forbidden") | reports.steps(reports.run(source, layers[::-1]), "Forbidden")
 
