@@ -28,7 +28,9 @@
 - An import is a type hint if it's in a branch of an `if` that's ruled out by the flag being false, or comes later in the block than one like `if not TYPE_CHECKING: return`, which may also use `raise`, `break` or `continue`. The condition may use `not`, `and`, `or`, constants, and `is`, `is not`, `==` or `!=` between the flag and a constant.
 - The flag is `TYPE_CHECKING`, that attribute of something imported, or an alias made by an import or an assignment. A name isn't the flag if it may be given anything true in that scope or one around it. Nothing is, in a module that may set such an attribute to true.
 - Imports in functions, classes and `try` blocks count. Dynamic ones, such as `importlib.import_module`, aren't seen, and `from a import *` leads only to `a`, whatever its `__all__` says.
-- `from a import b` leads to the module `a.b` if there is one, and otherwise to `a`. `a.__init__` means `a`'s own file. A module with no source, such as a C extension, stands for its package, unless the importer is in that package.
+- `from a import b` leads to the module `a.b` if there is one, and otherwise to `a`. `a.__init__` means `a`'s own file.
+- A module with no .py file has its own name and layer, and imports nothing. The summary doesn't count it among those checked. It may be compiled (b.pyx, b.pyi, b.pyd or b.TAG.so), a folder of modules with no `__init__.py`, or just a name that's imported from inside one of the project's packages, as one that's yet to be generated is.
+- A top-level folder with no `__init__.py` may share its name with another project, as alembic/ does. So there, a name that no file or folder shows is taken to be that project's.
 - Imports of other projects, and a module's import of itself, are ignored. A relative import that leaves the top-level package is an error.
 - Cuts are counted in statements, so an import that's written twice costs two. Cycles that need a type hint are only shown with `--count-type-hints`.
 - A source folder that has an `__init__.py` is a package, so its own name begins every module's name.

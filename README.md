@@ -47,12 +47,12 @@ The proofs start from the modules, imports and rules that were read, and end at 
 - Every cycle of imports that count includes a suggested cut, so removing those leaves none. No cut could have stayed: with all the others made, it would still close a cycle. Each cut is a real import, and its way back is a shortest one.
 - The groups of cycles that the report is given hold all of those cuts and no others.
 - An exception excuses exactly the imports from its first module to its second. It's found to match nothing exactly when there's no such import, and so is a layer's member when there's no such module or package.
-- If a module's file can't be read or parsed, or one of its imports is refused for leaving the top-level package, an error is recorded. With no error, as many files were parsed as there are modules.
+- If a module's file can't be read or parsed, or one of its imports is refused for leaving the top-level package, an error is recorded. With no error, as many files were parsed as there are modules with a .py file.
 - The exit code is 2 if there's an error or the check couldn't be run. Otherwise it's 1 if there's a forbidden chain, a cut or an unmatched rule, and 0 if there's none. The report is made from the same findings. The codes for `--help` and a wrong command line are only tested.
 
 ## What's only tested
 - Finding the files, and recording an error for a folder that can't be listed. A simulation makes the disk fail as they're read.
-- Finding imports and resolving their names. test/real_imports.py has Python run each form of import in generated trees of folders, and expects the same targets. Imports of a module with no source, or of a folder with no `__init__.py`, only have chosen examples.
+- Finding imports and resolving their names. test/real_imports.py has Python run each form of import in generated trees of folders and compiled modules, and expects the same targets. Imports of a module that has no file at all only have chosen examples.
 - Recognizing type hints. test/real_type_hints.py has Python run generated modules down every path, with `TYPE_CHECKING` false and then true. It covers the forms that NOTES.md lists.
 - Reading the rules from their text.
 - Which modules are named in each group of cycles, and that the cuts are few. They aren't always the fewest possible.

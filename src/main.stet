@@ -58,7 +58,7 @@ fn run(options: Options) -> Verdict {
 
   rules = Rules.parse(io.read_text(options.rules.path()))
   project = Project.read(options.source.path())
-  if project.modules.is_empty() and project.errors.is_empty() { fail NoModules {} }
+  if project.sources().is_empty() and project.errors.is_empty() { fail NoModules {} }
 
   findings = Findings.of(project, rules, options.count_type_hints)
   places = report.Places { source: options.source.text(), rules: options.rules.text() }

@@ -2,19 +2,34 @@
 import ./scanner { Statement }
 
 pub data Module {
-  name: Text,  // such as shop.storage.orders
-  file: Text,  // its path below the source folder
+  name: Text,          // such as shop.storage.orders
+  file: Text? = none,  // its .py file below the source folder. Without one, it's never read
 }
 
 // Returns the module in a .py file, or none if a dot in its path keeps Python from importing it.
 // `root_package` is the source folder's name if that's a package itself, and otherwise empty.
 pub fn Module.in_file(file: Str, root_package: Str) -> Module? {
-  stem = try file.strip_suffix(".py")
-  if stem.has('.') { return none }
-  Module { name: joined(root_package, stem.replace("/", ".")).trim_suffix(".__init__"), file }
+  Module { name: try name_at(try file.strip_suffix(".py"), root_package), file }
 }
 
-pub fn Module.is_package(self) -> Bool { @file == "__init__.py" or @file.ends_with("/__init__.py") }
+// Returns the module that a file such as a.pyx or a.abi3.so shows there to be. A plain a.so is more
+// often a C library.
+pub fn compiled_name(file: Str, root_package: Str) -> Text? {
+  (stem, some(ending)) = file.cut('.') else return none
+  is_compiled = ending.ends_with(".so") or [".pyd", ".pyi", ".pyx"].any(end => file.ends_with(end))
+  if is_compiled and not ending.has('/') { name_at(stem, root_package) } else { none }
+}
+
+fn name_at(path: Str, root_package: Str) -> Text? {
+  if path.has('.') { return none }
+  Text(joined(root_package, path.replace("/", ".")).trim_suffix(".__init__"))
+}
+
+pub fn Module.source_file(self) -> Str { @file else panic("only a module with a .py file is read") }
+
+pub fn Module.is_package(self) -> Bool {
+  @file is some(file) and (file == "__init__.py" or file.ends_with("/__init__.py"))
+}
 
 // The package that one dot means in this module. A top-level module has none.
 fn Module.own_package(self) -> Str? {
@@ -61,14 +76,6 @@ fn joined(outer: Str, inner: Str) -> Text {
 // A relative import has more dots than there are packages around it.
 pub data BeyondTopLevel {}
 
-// The full dotted name of what a statement imports, which may be a module or something in one.
-fn absolute_name(statement: Statement, importer: Module) -> Text {
-  module = absolute_module(statement, importer)
-
-  // `from .__init__ import b` runs the package's own file again, and never reaches a module in it.
-  module.strip_suffix(".__init__") else joined(module, statement.member else "")
-}
-
 fn absolute_module(statement: Statement, importer: Module) -> Text {
   if statement.dots == 0 { return statement.module }
 
@@ -76,17 +83,58 @@ fn absolute_module(statement: Statement, importer: Module) -> Text {
   joined(packages.get(statement.dots - 1) else fail BeyondTopLevel {}, statement.module)
 }
 
-// Returns the number of the module that a statement imports, or none if it's outside the project.
-pub fn resolve(statement: Statement, importer: Module, numbers: Map<Text, Size>) -> Size? {
-  name = absolute_name(statement, importer)
-  candidates = with_parents(name)
-  depth = try candidates.find_where(candidate => numbers.has(candidate))
+type Kind =
+  | plain    // a .py file, which has no modules inside it
+  | package  // a folder with an __init__.py
+  | folder   // one without, which has nothing but modules inside it
+  | compiled
 
-  // `from a import b` means the module a.b if there is one, and otherwise a. A module that has no
-  // source, such as a C extension, stands for the package that it's in. But if the importer is in
-  // that package too, the statement doesn't load it, and counting it would make up a cycle.
-  is_named = depth == 0 or (depth == 1 and statement.member is not none)
-  if not is_named and with_parents(importer.name).has(candidates[depth]) { return none }
+// The names that the project's files show there to be.
+pub type Catalog { kinds: Map<Text, Kind> }
 
-  numbers.get(candidates[depth])
+pub fn Catalog.of(sources: [Module], compiled: [Text]) -> Catalog {
+  var catalog = Catalog {
+    kinds: Map.of(sources, module => {
+      (module.name, if module.is_package() { Kind.package } else { Kind.plain })
+    }),
+  }
+
+  for name in compiled { catalog.add(name, :compiled) }
+  for name in catalog.names() {
+    for outer in with_parents(name) {
+      // At the top, such a folder gives way to an installed package, as alembic/ does.
+      if outer.has('.') { catalog.add(outer, :folder) }
+    }
+  }
+
+  catalog
+}
+
+// Adds a name, unless it's taken or a .py file hides the folder that it's in.
+fn Catalog.add(edit self, name: Str, kind: Kind) {
+  is_hidden = with_parents(name).any(outer => @kinds.get(outer) is some(:plain))
+  if not is_hidden and not @kinds.has(name) { @kinds[name] = kind }
+}
+
+pub fn Catalog.names(self) -> List<Text> { @kinds.keys() }
+
+// Returns the name of the module that a statement imports, or none if it's outside the project.
+// That may have no file here at all, as when it's yet to be generated.
+pub fn Catalog.resolve(self, statement: Statement, importer: Module) -> Text? {
+  written = absolute_module(statement, importer)
+
+  // `from .__init__ import b` runs the package's own file again, and never reaches a module in it.
+  module = written.trim_suffix(".__init__")
+  name: Text = match statement.member {
+    some(member) if member != "*" and module == written => joined(module, member)
+    else => module
+  }
+
+  // `from a import b` means the module a.b if there is one, and otherwise a.
+  nearest = try with_parents(name).first_where(outer => @kinds.has(outer))
+  match @kinds[nearest] {
+    :plain => nearest
+    :folder if nearest == module => name
+    else => if nearest == name { name } else { module }
+  }
 }

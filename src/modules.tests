@@ -7,6 +7,9 @@ expect Module.in_file("__init__.py", "shop")?.name == "shop"
 expect Module.in_file("a.b.py", "") is none
 expect Module.in_file("a.old/b.py", "") is none
 
+expect compiled_name("a/b.{each("pyx", "pyi", "pyd", "cp311-win32.pyd", "abi3.so")}", "") == "a.b"
+expect compiled_name(each("a/b.py", "a/libb.so", "a/libb.so.1", "a.old/b.pyx"), "") is none
+
 const files: List<Text> = [
   "top.py",
   "a/__init__.py",
@@ -14,14 +17,17 @@ const files: List<Text> = [
   "a/b/__init__.py",
   "a/b/y.py",
   "a/b/z.py",
+  "a/b/_fast.abi3.so",
+  "a/folder/w.py",
   "namespace/n.py",
 ]
 
-// The file that a statement in `file` leads to.
+// The file that a statement in `file` leads to, or the module's name if it has no .py file.
 fn target(file: Str, source: Str) -> Text? {
-  var numbers = Map<Text, Size>()
-  for number, known in files { numbers[(try Module.in_file(known, "")).name] = number }
-  files[try resolve(Scanner.find_imports(source)[0], try Module.in_file(file, ""), numbers)]
+  sources = files.filter_map(known => Module.in_file(known, ""))
+  catalog = Catalog.of(sources, files.filter_map(known => compiled_name(known, "")))
+  name = try catalog.resolve(Scanner.find_imports(source)[0], try Module.in_file(file, ""))
+  sources.first_where(module => module.name == name)?.file else name
 }
 
 test "an absolute import leads to the module that it names" {
@@ -59,7 +65,17 @@ test "other projects' modules lead nowhere, even if a neighbor has the same name
   expect target("a/b/y.py", each("import os.path", "import z", "import namespace")) is none
 }
 
-test "a module with no source stands for its package, but only from outside it" {
-  expect target("a/x.py", "from .b._native import f") == "a/b/__init__.py"
-  expect target("a/b/y.py", each("from ._native import f", "import a.b._native")) is none
+test "a module with no .py file is imported by its own name, from inside its package or outside" {
+  importer = each("a/x.py", "a/b/y.py")
+  expect target(importer, each("from a.b import _fast", "from a.b._fast import f")) == "a.b._fast"
+  expect target(importer, each("import a.b.absent", "from a.b.absent import f")) == "a.b.absent"
+  expect target(importer, each("from a import folder", "from a.folder import *")) == "a.folder"
+}
+
+test "a folder with no __init__.py has nothing but modules to import" {
+  expect target("top.py", "from a.folder import absent") == "a.folder.absent"
+}
+
+test "a name inside a plain module, such as six.moves, leads to that module" {
+  expect target("top.py", each("import a.x.moves", "from a.x.moves import f")) == "a/x.py"
 }

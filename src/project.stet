@@ -1,7 +1,7 @@
 // Reads a source folder into its modules and the imports between them.
 import io
 import ./imports { Import }
-import ./modules { Module }
+import ./modules { Catalog, Module }
 import ./scanner { Line, Scanner }
 
 // Something to tell the user about a file or a folder below the source folder.
@@ -14,14 +14,20 @@ pub data Project {
   skipped: List<Remark> = [],
 }
 
+// The modules that have a .py file.
+pub fn Project.sources(self) -> List<Module> { @modules.filter(module => module.file is not none) }
+
+// Whether this many files have been read and parsed, and all of their imports resolved.
+spec fn has_scanned(file_count: Int) -> Bool {
+  io.read never failed
+    and Scanner.find_imports never failed
+    and Catalog.resolve never failed
+    and Scanner.find_imports.calls.size == file_count
+}
+
 pub fn Project.read(folder: Path) -> Project {
-  // Each module is scanned, unless there's an error to show for it.
-  claim if succeeds and result.errors.is_empty() {
-    io.read never failed
-      and Scanner.find_imports never failed
-      and modules.resolve never failed
-      and Scanner.find_imports.calls.size == result.modules.size
-  }
+  // Each .py file is scanned, unless there's an error to show for it.
+  claim if succeeds and result.errors.is_empty() { has_scanned(result.sources().size) }
 
   var project = Project {}
   entries = io.walk(
@@ -32,15 +38,41 @@ pub fn Project.read(folder: Path) -> Project {
 
   is_package = entries.any(entry => entry.name == "__init__.py")
   root_package: Text = if is_package { last_name(io.real_path(folder)) } else { "" }
-  for entry in entries {
-    if not is_hidden(entry.name) { project.add_entry(entry, root_package) }
+  visible = entries.filter(entry => not is_hidden(entry.name))
+  for entry in visible { project.add_entry(entry, root_package) }
+  project.skip_shadowed_modules()
+
+  compiled = visible.filter_map(entry => modules.compiled_name(entry.name, root_package))
+  catalog = Catalog.of(project.modules, compiled)
+  var numbers = Map<Text, Size>()
+  sources = project.sources()
+  for number, module in project.modules { numbers[module.name] = number }
+  for name in catalog.names() {
+    invariant project.sources().size == sources.size
+
+    _ = project.number_of(name, edit numbers)
   }
 
-  project.skip_shadowed_modules()
-  var numbers = Map<Text, Size>()
-  for number, module in project.modules { numbers[module.name] = number }
-  for number in 0..project.modules.size { project.scan(folder, number, numbers) }
+  for at, module in sources {
+    invariant project.sources().size == sources.size
+    invariant if project.errors.is_empty() { has_scanned(at) }
+
+    project.scan(folder, module, catalog, edit numbers)
+  }
+
   project
+}
+
+// Adds the module if it's new. An import may be all that shows there to be one.
+fn Project.number_of(edit self, name: Str, edit numbers: Map<Text, Size>) -> Size {
+  claim @sources().size == (old self).sources().size
+
+  if not numbers.has(name) {
+    numbers[name] = @modules.size
+    @modules.push(Module { name })
+  }
+
+  numbers[name]
 }
 
 fn Project.add_entry(edit self, entry: io.WalkEntry, root_package: Str) {
@@ -64,7 +96,7 @@ fn Project.skip_shadowed_modules(edit self) {
   packages = Set.of(@modules.filter(module => module.is_package()).map(module => module.name))
   plain = Set.of(@modules.map(module => module.name).filter(name => not packages.has(name)))
   for module in replace(edit @modules, []) {
-    file = module.file
+    file = module.source_file()
     if modules.with_parents(module.name)[1..].any(outer => plain.has(outer)) {
       @skipped.push(Remark { file, message: "a module has the same name as a folder that it's in" })
     } else if not module.is_package() and packages.has(module.name) {
@@ -76,9 +108,18 @@ fn Project.skip_shadowed_modules(edit self) {
 }
 
 // Adds one module's imports, or else the reason that they can't be found.
-fn Project.scan(edit self, folder: Path, importer: Size, numbers: Map<Text, Size>) {
-  module = @modules[importer]
-  file = module.file
+fn Project.scan(
+  edit self,
+  folder: Path,
+  module: Module,
+  catalog: Catalog,
+  edit numbers: Map<Text, Size>,
+) {
+  claim @sources().size == (old self).sources().size
+  claim if @errors.is_empty() { (old @errors).is_empty() and has_scanned(1) }
+
+  file = module.source_file()
+  importer = numbers[module.name]
   statements = Scanner.find_imports(io.read(path_below(folder, file))) catch e {
     @errors.push(match e {
       io.Error(error) => unreadable(file, error)
@@ -91,13 +132,16 @@ fn Project.scan(edit self, folder: Path, importer: Size, numbers: Map<Text, Size
   // `from a import f, g` is one import of a.
   var found = Set<Import>()
   for statement in statements {
+    invariant @sources().size == (old self).sources().size
+
     line = statement.line
-    target = modules.resolve(statement, module, numbers) catch _ {
+    target = catalog.resolve(statement, module) catch _ {
       @errors.push(Remark { file, line, message: "relative import beyond the top-level package" })
       continue
     }
 
-    if target is some(imported) and imported != importer {
+    imported = @number_of(target else continue, edit numbers)
+    if imported != importer {
       found.add(Import { importer, imported, line, is_type_hint: statement.is_type_hint })
     }
   }

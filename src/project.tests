@@ -46,7 +46,7 @@ test "files that can't be imported, and linked folders, are listed as skipped" {
   for file in ["a.py", "a/__init__.py", "b.old.py"] { write(file) }
   file_details.make_symlink("a", "shop/c")
   project = Project.read("shop")
-  expect project.modules == [Module { name: "a", file: "a/__init__.py" }]
+  expect project.sources() == [Module { name: "a", file: "a/__init__.py" }]
   expect project.skipped.map(remark => remark.file).sorted() == ["a.py", "b.old.py", "c"]
 }
 
@@ -83,6 +83,6 @@ test "whichever reads fail, an import is only lost along with an error" {
   simulate(() => {
     project = Project.read("shop") catch _ { return }
     expect not project.errors.is_empty()
-      or (project.modules.size == 4 and project.imports.size == 3)
+      or (project.sources().size == 4 and project.imports.size == 3)
   })
 }

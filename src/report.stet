@@ -108,8 +108,9 @@ fn Report.add_remarks(edit self, heading: Str, remarks: [Remark]) {
 }
 
 fn Report.add_summary(edit self, problem_count: Int) {
-  modules = @project.modules.size.with_noun("module")
-  unlayered = @project.modules.count(module => @rules.depth_of(module.name) is none).with_commas()
+  sources = @project.sources()
+  modules = sources.size.with_noun("module")
+  unlayered = sources.count(module => @rules.depth_of(module.name) is none).with_commas()
   imports = @project.imports.size.with_noun("import")
   problems = problem_count.with_noun("problem")
   @add_line("Checked {modules} ({unlayered} in no layer) and {imports}: {problems}.")
@@ -152,7 +153,7 @@ fn Report.with_layer(self, module: Size) -> Text {
 fn Report.name(self, module: Int) -> Str { @project.modules[module].name }
 
 fn Report.place(self, link: Import) -> Text {
-  "{@path(@project.modules[link.importer].file)}:{link.line}"
+  "{@path(@project.modules[link.importer].source_file())}:{link.line}"
 }
 
 fn Report.path(self, file: Str) -> Text {
