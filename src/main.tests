@@ -188,3 +188,18 @@ test "importing an extension from its own package makes no cycle" with scenarios
       == printed(0, "Checked 3 modules (0 in no layer) and 2 imports: 0 problems.")
   })
 }
+
+test "a star imports the modules that the package's __all__ lists" with scenarios {
+  with_project(() => {
+    write_file("src/db/rows.py", "from util import *")
+    write_file("src/util/__init__.py", "__all__ = ['tables']")
+    write_file("src/util/tables.py", "import ui")
+    expect run_command("src rules") == printed(1, """
+      Forbidden: db.rows (storage) depends on ui (screens)
+        src/db/rows.py:1: imports util.tables
+        src/util/tables.py:1: imports ui
+
+      Checked 4 modules (2 in no layer) and 3 imports: 1 problem.
+      """)
+  })
+}
