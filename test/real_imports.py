@@ -1,7 +1,7 @@
 #!/usr/bin/env python3
 """Holds the resolving of names against what Python imports, in generated trees of folders.
 
-Python runs each statement, and the program has to lead it to the file that it got its value from.
+Python runs each statement, and the program has to lead it to the modules that it got its values from.
 An argument sets the number of trees.
 """
 import importlib.machinery
@@ -16,6 +16,17 @@ TREE_COUNT = int(sys.argv[1]) if len(sys.argv) > 1 else 12
 NAMES = ["a", "ab"]
 MAX_DEPTH = 3
 BEYOND_TOP_LEVEL = "beyond the top level"
+
+# Each is a way to list NAME for `import *`, or else only looks like one.
+LISTINGS = [
+    '__all__ += ["NAME"]',
+    '__all__ = __all__ + ["NAME"]',
+    '__all__: list = [*__all__, "NAME"]',
+    '__all__.append("NAME")',
+    'if True: __all__.extend(("NAME",))',
+    '__all__ = [name for name in __all__ if name != "NAME"]',
+    '_others = ["NAME"]',
+]
 
 sys.dont_write_bytecode = True
 
@@ -45,6 +56,10 @@ def write_folder(folder, depth, is_package):
                 unused.append(name)
     if is_package:
         write_module(folder / "__init__.py", ["f", *unused])
+        if random.random() < 0.7:
+            listings = [random.choice(LISTINGS).replace("NAME", name) for name in NAMES]
+            with open(folder / "__init__.py", "a") as file:
+                print('__all__ = ["f"]', *listings, sep="\n", file=file)
 
 
 def load(file, top):
@@ -70,15 +85,19 @@ def statements(roots):
 
 
 def outcome(statement, importer, modules):
-    """Runs a statement in a module, and returns the name of the module that it reaches, if any."""
+    """Runs a statement in a module, and returns the names of the modules that it reaches."""
     scope = {key: value for key, value in vars(importer).items() if key.startswith("__")}
     try:
         exec(statement, scope)
     except ImportError as error:
-        return BEYOND_TOP_LEVEL if "attempted relative import" in str(error) else None
+        return {BEYOND_TOP_LEVEL} if "attempted relative import" in str(error) else set()
+    except AttributeError:
+        return set()  # The star in `from a.__init__ import *` can't load a module that's listed.
 
-    value = scope.get("f")
-    return modules.get(getattr(value, "__file__", None) or getattr(value, "__name__", value))
+    # With no __all__, a star also copies whichever modules happen to have been loaded already.
+    source = sys.modules.get(modules.get(scope.get("f")))
+    values = [scope.get(name) for name in getattr(source, "__all__", ["f"])]
+    return {modules.get(getattr(value, "__file__", None) or getattr(value, "__name__", value)) for value in values} - {None}
 
 
 def folders_around(names):
@@ -120,10 +139,10 @@ def check_tree(top, is_package):
     imports, errors = set(), set()
     for file, statement, reached in outcomes:
         lines[file].append(statement)
-        if reached == BEYOND_TOP_LEVEL:
+        if reached == {BEYOND_TOP_LEVEL}:
             errors.add(f"{file}:{len(lines[file])}")
-        elif reached != names[file]:
-            imports.add((str(file), len(lines[file]), reached))
+        else:
+            imports.update((str(file), len(lines[file]), name) for name in reached - {names[file]})
     for file in names:
         file.write_text("\n".join(lines[file]))
 
