@@ -1,5 +1,5 @@
 // Names a project's modules, and works out which of them an import statement means.
-import ./scanner { Statement }
+import ./scanner { Contents, Statement }
 
 pub data Module {
   name: Text,          // such as shop.storage.orders
@@ -118,9 +118,27 @@ fn Catalog.add(edit self, name: Str, kind: Kind) {
 
 pub fn Catalog.names(self) -> List<Text> { @kinds.keys() }
 
+// Returns the names of the project's modules that a statement imports. `contents` is by module.
+pub fn Catalog.targets(
+  self,
+  statement: Statement,
+  importer: Module,
+  contents: Map<Text, Contents>,
+) -> List<Text> {
+  var statements: List<Statement> = [statement]
+
+  // `from a import *` also imports each name in the __all__ of a.
+  if statement.member == "*"
+      and contents.get(absolute_module(statement, importer)) is some(source) {
+    statements += source.star_names.map(name => Statement { ..statement, member: name })
+  }
+
+  statements.filter_map(single => @resolve(single, importer))
+}
+
 // Returns the name of the module that a statement imports, or none if it's outside the project.
 // That may have no file here at all, as when it's yet to be generated.
-pub fn Catalog.resolve(self, statement: Statement, importer: Module) -> Text? {
+fn Catalog.resolve(self, statement: Statement, importer: Module) -> Text? {
   written = absolute_module(statement, importer)
 
   // `from .__init__ import b` runs the package's own file again, and never reaches a module in it.

@@ -26,7 +26,7 @@ const files: List<Text> = [
 fn target(file: Str, source: Str) -> Text? {
   sources = files.filter_map(known => Module.in_file(known, ""))
   catalog = Catalog.of(sources, files.filter_map(known => compiled_name(known, "")))
-  name = try catalog.resolve(Scanner.find_imports(source)[0], try Module.in_file(file, ""))
+  name = try catalog.resolve(Scanner.scan(source).statements[0], try Module.in_file(file, ""))
   sources.first_where(module => module.name == name)?.file else name
 }
 

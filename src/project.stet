@@ -2,7 +2,7 @@
 import io
 import ./imports { Import }
 import ./modules { Catalog, Module }
-import ./scanner { Line, Scanner }
+import ./scanner { Contents, Line, Scanner }
 
 // Something to tell the user about a file or a folder below the source folder.
 pub data Remark { file: Text, line: Line? = none, message: Text }
@@ -17,17 +17,14 @@ pub data Project {
 // The modules that have a .py file.
 pub fn Project.sources(self) -> List<Module> { @modules.filter(module => module.file is not none) }
 
-// Whether this many files have been read and parsed, and all of their imports resolved.
-spec fn has_scanned(file_count: Int) -> Bool {
-  io.read never failed
-    and Scanner.find_imports never failed
-    and Catalog.resolve never failed
-    and Scanner.find_imports.calls.size == file_count
-}
-
 pub fn Project.read(folder: Path) -> Project {
   // Each .py file is scanned, unless there's an error to show for it.
-  claim if succeeds and result.errors.is_empty() { has_scanned(result.sources().size) }
+  claim if succeeds and result.errors.is_empty() {
+    io.read never failed
+      and Scanner.scan never failed
+      and Catalog.targets never failed
+      and Scanner.scan.calls.size == result.sources().size
+  }
 
   var project = Project {}
   entries = io.walk(
@@ -44,35 +41,9 @@ pub fn Project.read(folder: Path) -> Project {
 
   compiled = visible.filter_map(entry => modules.compiled_name(entry.name, root_package))
   catalog = Catalog.of(project.modules, compiled)
-  var numbers = Map<Text, Size>()
-  sources = project.sources()
-  for number, module in project.modules { numbers[module.name] = number }
-  for name in catalog.names() {
-    invariant project.sources().size == sources.size
-
-    _ = project.number_of(name, edit numbers)
-  }
-
-  for at, module in sources {
-    invariant project.sources().size == sources.size
-    invariant if project.errors.is_empty() { has_scanned(at) }
-
-    project.scan(folder, module, catalog, edit numbers)
-  }
-
+  contents = project.scan(folder)
+  project.link(contents, catalog)
   project
-}
-
-// Adds the module if it's new. An import may be all that shows there to be one.
-fn Project.number_of(edit self, name: Str, edit numbers: Map<Text, Size>) -> Size {
-  claim @sources().size == (old self).sources().size
-
-  if not numbers.has(name) {
-    numbers[name] = @modules.size
-    @modules.push(Module { name })
-  }
-
-  numbers[name]
 }
 
 fn Project.add_entry(edit self, entry: io.WalkEntry, root_package: Str) {
@@ -107,46 +78,91 @@ fn Project.skip_shadowed_modules(edit self) {
   }
 }
 
-// Adds one module's imports, or else the reason that they can't be found.
-fn Project.scan(
-  edit self,
-  folder: Path,
-  module: Module,
-  catalog: Catalog,
-  edit numbers: Map<Text, Size>,
-) {
+// Returns what's in each .py file, by its module's name, and adds an error for any that's left out.
+fn Project.scan(edit self, folder: Path) -> Map<Text, Contents> {
+  claim @modules == old @modules
+  claim if @errors.is_empty() {
+    io.read never failed
+      and Scanner.scan never failed
+      and Scanner.scan.calls.size == @sources().size
+  }
+
+  var contents = Map<Text, Contents>()
+  sources = @sources()
+  for at, module in sources {
+    invariant @modules == old @modules
+    invariant if @errors.is_empty() {
+      io.read never failed and Scanner.scan never failed and Scanner.scan.calls.size == at
+    }
+
+    file = module.source_file()
+    contents[module.name] = Scanner.scan(io.read(path_below(folder, file))) catch e {
+      @errors.push(match e {
+        io.Error(error) => unreadable(file, error)
+        scanner.InvalidSource(error) => Remark { file, line: error.line, message: error.message }
+      })
+
+      continue
+    }
+  }
+
+  contents
+}
+
+// Adds the imports that the statements make, and the modules that have no .py file.
+fn Project.link(edit self, contents: Map<Text, Contents>, catalog: Catalog) {
   claim @sources().size == (old self).sources().size
-  claim if @errors.is_empty() { (old @errors).is_empty() and has_scanned(1) }
+  claim if @errors.is_empty() { (old @errors).is_empty() and Catalog.targets never failed }
 
-  file = module.source_file()
-  importer = numbers[module.name]
-  statements = Scanner.find_imports(io.read(path_below(folder, file))) catch e {
-    @errors.push(match e {
-      io.Error(error) => unreadable(file, error)
-      scanner.InvalidSource(error) => Remark { file, line: error.line, message: error.message }
-    })
+  var numbers = Map<Text, Size>()
+  for number, module in @modules { numbers[module.name] = number }
+  for name in catalog.names() {
+    invariant @sources().size == (old self).sources().size
 
-    return
+    _ = @number_of(name, edit numbers)
   }
 
   // `from a import f, g` is one import of a.
   var found = Set<Import>()
-  for statement in statements {
+  for name, source in contents {
     invariant @sources().size == (old self).sources().size
 
-    line = statement.line
-    target = catalog.resolve(statement, module) catch _ {
-      @errors.push(Remark { file, line, message: "relative import beyond the top-level package" })
-      continue
-    }
+    importer = numbers[name]
+    module = @modules[importer]
+    for statement in source.statements {
+      invariant @sources().size == (old self).sources().size
 
-    imported = @number_of(target else continue, edit numbers)
-    if imported != importer {
-      found.add(Import { importer, imported, line, is_type_hint: statement.is_type_hint })
+      line = statement.line
+      targets = catalog.targets(statement, module, contents) catch _ {
+        message = "relative import beyond the top-level package"
+        @errors.push(Remark { file: module.source_file(), line, message })
+        continue
+      }
+
+      for target in targets {
+        invariant @sources().size == (old self).sources().size
+
+        imported = @number_of(target, edit numbers)
+        if imported != importer {
+          found.add(Import { importer, imported, line, is_type_hint: statement.is_type_hint })
+        }
+      }
     }
   }
 
-  @imports.extend(found.keys())
+  @imports = found.keys()
+}
+
+// Adds the module if it's new. An import may be all that shows there to be one.
+fn Project.number_of(edit self, name: Str, edit numbers: Map<Text, Size>) -> Size {
+  claim @sources().size == (old self).sources().size
+
+  if not numbers.has(name) {
+    numbers[name] = @modules.size
+    @modules.push(Module { name })
+  }
+
+  numbers[name]
 }
 
 fn unreadable(file: Str, error: io.Error) -> Remark { Remark { file, message: "{error.reason}" } }

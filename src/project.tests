@@ -67,8 +67,8 @@ test "each error is kept, and the rest is still read" {
   expect Project.read("shop").errors == [
     Remark { file: "d", message: "access is denied" },
     Remark { file: "a.py", line: 2, message: "invalid syntax" },
-    Remark { file: "b.py", line: 1, message: "relative import beyond the top-level package" },
     Remark { file: "c.py", message: "no such file or folder" },
+    Remark { file: "b.py", line: 1, message: "relative import beyond the top-level package" },
   ]
 }
 

@@ -3,7 +3,7 @@ import ast
 import operator
 import warnings
 
-from stet import InvalidSource, Statement
+from stet import Contents, InvalidSource, Statement
 
 FLAG = "TYPE_CHECKING"
 DEFINITIONS = (ast.FunctionDef, ast.AsyncFunctionDef, ast.ClassDef)
@@ -14,7 +14,7 @@ COMPARISONS = {ast.Is: operator.is_, ast.IsNot: operator.is_not, ast.Eq: operato
 warnings.simplefilter("ignore")
 
 
-def find_imports(source: bytes) -> list[Statement]:
+def scan(source: bytes) -> Contents:
     tree = parse(source)
 
     # Finding the scopes visits every expression, and most modules have no need of it.
@@ -22,7 +22,7 @@ def find_imports(source: bytes) -> list[Statement]:
     settled = {
         node: value_at_run_time(node.test, scope) for node, scope in scopes.items() if has_flag(node.test, scope)
     }
-    statements = []
+    statements, star_names = [], []
     for node, is_type_hint in walk(tree, settled):
         if isinstance(node, ast.Import):
             for alias in node.names:
@@ -30,7 +30,34 @@ def find_imports(source: bytes) -> list[Statement]:
         elif isinstance(node, ast.ImportFrom):
             for alias in node.names:
                 statements.append(Statement(node.lineno, node.level, node.module or "", alias.name, is_type_hint))
-    return statements
+        elif not is_type_hint:
+            star_names += strings_in(values_given_to_all(node))
+    return Contents(statements, star_names)
+
+
+def values_given_to_all(statement):
+    """Returns the expressions that a statement assigns or adds to __all__."""
+    match statement:
+        case ast.Assign(targets=[ast.Name(id="__all__")]):
+            return [statement.value]
+        case ast.AnnAssign(target=ast.Name(id="__all__")) | ast.AugAssign(target=ast.Name(id="__all__"), op=ast.Add()):
+            return [statement.value]
+        case ast.Expr(value=ast.Call(func=ast.Attribute(value=ast.Name(id="__all__"), attr="append" | "extend"))):
+            return statement.value.args
+    return []
+
+
+def strings_in(values):
+    """Yields the names that are written out in lists, tuples and sums. Any others are computed."""
+    pending = values[::-1]
+    while pending:
+        match pending.pop():
+            case ast.Constant(value=str(name)) if name.isidentifier():
+                yield name
+            case ast.List(elts=items) | ast.Tuple(elts=items):
+                pending += reversed(items)
+            case ast.BinOp(left=left, op=ast.Add(), right=right):
+                pending += [right, left]
 
 
 def parse(source):

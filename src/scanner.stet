@@ -11,9 +11,14 @@ pub data Statement {
   is_type_hint: Bool = false,  // whether it only runs if TYPE_CHECKING is true
 }
 
+pub data Contents {
+  statements: List<Statement> = [],
+  star_names: List<Text> = [],  // those that are written out in __all__
+}
+
 pub data InvalidSource { line: Line?, message: Text }
 
 pub port Scanner {
   // The source is passed as bytes, so that Python applies the file's own encoding declaration.
-  find_imports(source: [u8]) readonly -> List<Statement> fails InvalidSource
+  scan(source: [u8]) readonly -> Contents fails InvalidSource
 }

@@ -1,6 +1,6 @@
 // The modules that the source imports only for type hints.
 fn hinted(source: Str) -> List<Text> {
-  Scanner.find_imports(source).filter(found => found.is_type_hint).map(found => found.module)
+  Scanner.scan(source).statements.filter(found => found.is_type_hint).map(found => found.module)
 }
 
 test "each form of import is found, with the line where it begins" {
@@ -13,7 +13,7 @@ test "each form of import is found, with the line where it begins" {
     from .j import *
     """
 
-  expect Scanner.find_imports(source) == [
+  expect Scanner.scan(source).statements == [
     Statement { line: 1, module: "a" },
     Statement { line: 1, module: "b.c" },
     Statement { line: 2, module: "e", member: "f" },
@@ -39,7 +39,18 @@ test "imports are found in every kind of block, but not in strings or comments" 
         else: import g
     """
 
-  expect Scanner.find_imports(source).map(found => found.module).join("") == "abcdefg"
+  expect Scanner.scan(source).statements.map(found => found.module).join("") == "abcdefg"
+}
+
+test "only the names that are written out in __all__ are found" {
+  source = """
+    __all__ = ["a", name, 1] + other.__all__ + [n for n in dir() if n != "no"]
+    __all__ += ("b", "\\ud800")
+    __all__.remove("no")
+    if TYPE_CHECKING: __all__.append("no")
+    """
+
+  expect Scanner.scan(source).star_names == ["a", "b"]
 }
 
 test "a condition that needs TYPE_CHECKING marks its body" {
@@ -103,15 +114,15 @@ test "an alias can be made by assignment, but not out of nothing" {
 
 test "a file's own encoding is used" {
   latin1 = concat(["# coding: latin-1\r\nimport caf", [0xe9]])
-  expect Scanner.find_imports(latin1) == [Statement { line: 2, module: "café" }]
-  expect Scanner.find_imports(concat([[0xef, 0xbb, 0xbf], "import a"])).size == 1
+  expect Scanner.scan(latin1).statements == [Statement { line: 2, module: "café" }]
+  expect Scanner.scan(concat([[0xef, 0xbb, 0xbf], "import a"])).statements.size == 1
 }
 
 test "source that Python rejects is a failure" {
-  expect Scanner.find_imports("import a\nimport") fails InvalidSource { line: some(2), .. }
-  expect Scanner.find_imports("# coding: nonsense") fails InvalidSource { line: none, .. }
-  expect Scanner.find_imports([0]) fails InvalidSource { .. }
-  expect Scanner.find_imports([0xff]) fails InvalidSource { .. }
+  expect Scanner.scan("import a\nimport") fails InvalidSource { line: some(2), .. }
+  expect Scanner.scan("# coding: nonsense") fails InvalidSource { line: none, .. }
+  expect Scanner.scan([0]) fails InvalidSource { .. }
+  expect Scanner.scan([0xff]) fails InvalidSource { .. }
 }
 
 test "deep nesting doesn't crash the scanner" {
