@@ -86,3 +86,12 @@ test "whichever reads fail, an import is only lost along with an error" {
       or (project.sources().size == 4 and project.imports.size == 3)
   })
 }
+
+test "an import from a linked folder makes the check incomplete" {
+  write("db/rows.py", "from db.util import tables")
+  write("common/tables.py", "import ui")
+  write("ui.py")
+  file_details.make_symlink("../common", "shop/db/util")
+  expect Project.read("shop").errors
+    == [Remark { file: "db/rows.py", line: 1, message: "db.util is a folder that isn't read" }]
+}
