@@ -95,3 +95,34 @@ test "an import from a linked folder makes the check incomplete" {
   expect Project.read("shop").errors
     == [Remark { file: "db/rows.py", line: 1, message: "db.util is a folder that isn't read" }]
 }
+
+test "however a folder of a package goes unread, what it imports is only lost along with an error" {
+  write("ui.py")
+  write("p/__init__.py", "__all__ = ['util']")
+  write(
+    "p/rows.py",
+    each(
+      "import p.util",
+      "import p.util.text",
+      "from . import util",
+      "from . import *",
+      "from .util.text import f",
+      "if TYPE_CHECKING: from p.util import text",
+    ),
+  )
+
+  hindrance = each("link", "virtual environment", "denied", "none")
+  for file in ["__init__.py", "text.py"] {
+    write("{if hindrance == "link" { ".common" } else { "p/util" }}/{file}", "import ui")
+  }
+
+  match hindrance {
+    "link" => file_details.make_symlink("../.common", "shop/p/util")
+    "virtual environment" => write("p/util/pyvenv.cfg")
+    "denied" => Fs.denied = ["shop/p/util/text.py"]
+    else => {}
+  }
+
+  is_seen = imports_found().has("p.util.text:1 ui")
+  expect Project.read("shop").errors.is_empty() == is_seen
+}
