@@ -6,7 +6,7 @@
 - **Which imports are "only for type hints"?** Those that can't run unless `TYPE_CHECKING` is true. An ordinary import whose name is only used in annotations still runs, so it counts.
 - **What if the source doesn't show whether an import can run?** Then it counts, since passing over one that runs is the worse mistake. Each module is judged alone, so another module's `TYPE_CHECKING` is taken to be false. "Other rules" lists the forms that are recognized.
 - **Does `import a.b.c` depend on `a` and `a.b`?** Python runs their `__init__.py` too, but here an import leads only to the module that it names. So what a parent's `__init__.py` imports isn't charged to those who import its children.
-- **Is a linked folder part of the project?** Here it isn't, since it's as likely to hold assets as code. It's listed as skipped, and the check can pass without it.
+- **Is a linked folder part of the project?** It's never read, since it's as likely to hold assets as code, and is listed as skipped. An import that leads into one is an error, so such a project can't pass. A link at the top of a source folder that isn't a package is taken to be another project, so chains through it are missed, as are those that start in any linked folder.
 
 ## Rules that must always hold
 1. Every chain that I'm shown is made of imports that are really in my code, each leading to the next.
@@ -34,5 +34,5 @@
 - Imports of other projects, and a module's import of itself, are ignored. A relative import that leaves the top-level package is an error.
 - Cuts are counted in statements, so an import that's written twice costs two. Cycles that need a type hint are only shown with `--count-type-hints`.
 - A source folder that has an `__init__.py` is a package, so its own name begins every module's name.
-- Only .py files are read, and folders needn't have an `__init__.py`. Hidden names and virtual environments are passed over silently.
-- A file with an extra dot in its path, a module that a package of the same name shadows, a file in a folder that has no `__init__.py` and that a module of the same name shadows, and a link that may be a package are listed as skipped, and don't fail the check. A link to a .py file is read, but is an error if it leads out of the source folder.
+- Only .py files are read, and folders needn't have an `__init__.py`. Hidden names and virtual environments are passed over silently, but importing from a virtual environment inside a package is an error.
+- A file with an extra dot in its path, a module that a package of the same name shadows, a file in a folder that has no `__init__.py` and that a module of the same name shadows, and a link that may be a package are listed as skipped, which alone doesn't fail the check. A link to a .py file is read, but is an error if it leads out of the source folder.

@@ -47,7 +47,7 @@ The proofs start from the modules, imports and rules that were read, and end at 
 - Every cycle of imports that count includes a suggested cut, so removing those leaves none. No cut could have stayed: with all the others made, it would still close a cycle. Each cut is a real import, and its way back is a shortest one.
 - The groups of cycles that the report is given hold all of those cuts and no others.
 - An exception excuses exactly the imports from its first module to its second. It's found to match nothing exactly when there's no such import, and so is a layer's member when there's no such module or package.
-- If a module's file can't be read or parsed, or one of its imports is refused for leaving the top-level package, an error is recorded. With no error, as many files were parsed as there are modules with a .py file.
+- If a module's file can't be read or parsed, or one of its imports is refused, as for leaving the top-level package, an error is recorded. With no error, as many files were parsed as there are modules with a .py file.
 - The exit code is 2 if there's an error or the check couldn't be run. Otherwise it's 1 if there's a forbidden chain, a cut or an unmatched rule, and 0 if there's none. The report is made from the same findings. The codes for `--help` and a wrong command line are only tested.
 
 ## What's only tested

@@ -20,7 +20,8 @@ pub fn compiled_name(file: Str, root_package: Str) -> Text? {
   if is_compiled and not ending.has('/') { name_at(stem, root_package) } else { none }
 }
 
-fn name_at(path: Str, root_package: Str) -> Text? {
+// The name of the module at a path that has no ending, unless a dot keeps it from being imported.
+pub fn name_at(path: Str, root_package: Str) -> Text? {
   if path.has('.') { return none }
   Text(joined(root_package, path.replace("/", ".")).trim_suffix(".__init__"))
 }
@@ -76,6 +77,9 @@ fn joined(outer: Str, inner: Str) -> Text {
 // A relative import has more dots than there are packages around it.
 pub data BeyondTopLevel {}
 
+// An import leads into a folder that wasn't entered, so there's no telling where it leads on to.
+pub data UnreadFolder { name: Text }
+
 fn absolute_module(statement: Statement, importer: Module) -> Text {
   if statement.dots == 0 { return statement.module }
 
@@ -88,11 +92,12 @@ type Kind =
   | package  // a folder with an __init__.py
   | folder   // one without, which has nothing but modules inside it
   | compiled
+  | unread  // a folder that wasn't entered
 
 // The names that the project's files show there to be.
 pub type Catalog { kinds: Map<Text, Kind> }
 
-pub fn Catalog.of(sources: [Module], compiled: [Text]) -> Catalog {
+pub fn Catalog.of(sources: [Module], compiled: [Text], unread: [Text] = []) -> Catalog {
   var catalog = Catalog {
     kinds: Map.of(sources, module => {
       (module.name, if module.is_package() { Kind.package } else { Kind.plain })
@@ -107,6 +112,11 @@ pub fn Catalog.of(sources: [Module], compiled: [Text]) -> Catalog {
     }
   }
 
+  // One at the top is as much another project as anything that's installed.
+  for name in unread {
+    if name.has('.') { catalog.add(name, :unread) }
+  }
+
   catalog
 }
 
@@ -116,7 +126,10 @@ fn Catalog.add(edit self, name: Str, kind: Kind) {
   if not is_hidden and not @kinds.has(name) { @kinds[name] = kind }
 }
 
-pub fn Catalog.names(self) -> List<Text> { @kinds.keys() }
+// The modules that there are known to be.
+pub fn Catalog.names(self) -> List<Text> {
+  @kinds.keys().filter(name => @kinds[name] is not :unread)
+}
 
 // Returns the names of the project's modules that a statement imports. `contents` is by module.
 pub fn Catalog.targets(
@@ -151,6 +164,7 @@ fn Catalog.resolve(self, statement: Statement, importer: Module) -> Text? {
   // `from a import b` means the module a.b if there is one, and otherwise a.
   nearest = try with_parents(name).first_where(outer => @kinds.has(outer))
   match @kinds[nearest] {
+    :unread => fail UnreadFolder { name: nearest }
     :plain => nearest
     :folder if nearest == module => name
     else => if nearest == name { name } else { module }

@@ -26,10 +26,14 @@ pub fn Project.read(folder: Path) -> Project {
       and Scanner.scan.calls.size == result.sources().size
   }
 
-  var project = Project {}
+  var project = Project {}, unread = List<Text>()
   entries = io.walk(
     folder,
-    enter: below => not is_hidden(below) and not is_virtual_environment(folder, below),
+    enter: below => {
+      is_entered = not is_hidden(below) and not is_virtual_environment(folder, below)
+      if not is_entered { unread.push(below) }
+      is_entered
+    },
     on_failure: (below, e) => project.errors.push(unreadable(below, e)),
   )
 
@@ -40,7 +44,9 @@ pub fn Project.read(folder: Path) -> Project {
   project.skip_shadowed_modules()
 
   compiled = visible.filter_map(entry => modules.compiled_name(entry.name, root_package))
-  catalog = Catalog.of(project.modules, compiled)
+  unread += visible.filter(entry => entry.stat.kind is :link).map(entry => entry.name)
+  unread_names = unread.filter_map(path => modules.name_at(path, root_package))
+  catalog = Catalog.of(project.modules, compiled, unread_names)
   contents = project.scan(folder)
   project.link(contents, catalog)
   project
@@ -133,8 +139,12 @@ fn Project.link(edit self, contents: Map<Text, Contents>, catalog: Catalog) {
       invariant @sources().size == (old self).sources().size
 
       line = statement.line
-      targets = catalog.targets(statement, module, contents) catch _ {
-        message = "relative import beyond the top-level package"
+      targets = catalog.targets(statement, module, contents) catch failure {
+        message: Text = match failure {
+          modules.BeyondTopLevel(_) => "relative import beyond the top-level package"
+          modules.UnreadFolder(unread) => "{unread.name} is a folder that isn't read"
+        }
+
         @errors.push(Remark { file: module.source_file(), line, message })
         continue
       }

@@ -96,6 +96,14 @@ test "an import from a linked folder makes the check incomplete" {
     == [Remark { file: "db/rows.py", line: 1, message: "db.util is a folder that isn't read" }]
 }
 
+test "a link is no error unless it's imported from inside a package" {
+  write("p/rows.py", "import datasets, p.keys")
+  write("p/keys.py")
+  file_details.make_symlink("/data", "shop/datasets")
+  for name in ["assets", "keys"] { file_details.make_symlink("/data", "shop/p/{name}") }
+  expect imports_found() == ["p.rows:1 p.keys"] and Project.read("shop").errors == []
+}
+
 test "however a folder of a package goes unread, what it imports is only lost along with an error" {
   write("ui.py")
   write("p/__init__.py", "__all__ = ['util']")
