@@ -203,3 +203,16 @@ test "a star imports the modules that the package's __all__ lists" with scenario
       """)
   })
 }
+
+test "a project that imports itself through the source folder's name doesn't pass" with scenarios {
+  with_project(() => {
+    write_file("src/db/rows.py", "import os\nfrom src import ui")
+    expect run_command("src rules") == printed(2, """
+      Errors
+        src/db/rows.py:2: src is imported as a package, so SOURCE may be the wrong folder
+
+      Checked 2 modules (0 in no layer) and 0 imports: 0 problems.
+      The check is incomplete, because of 1 error.
+      """)
+  })
+}

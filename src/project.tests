@@ -134,3 +134,10 @@ test "however a folder of a package goes unread, what it imports is only lost al
   is_seen = imports_found().has("p.util.text:1 ui")
   expect Project.read("shop").errors.is_empty() == is_seen
 }
+
+test "a package that's reached through a link has the link's name, as it does in Python" {
+  Fs.files["v2/__init__.py"] = copy "import shop.a".bytes
+  Fs.files["v2/a.py"] = []
+  file_details.make_symlink("v2", "shop")
+  expect imports_found() == ["shop:1 shop.a"]
+}
