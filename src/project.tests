@@ -141,3 +141,18 @@ test "a package that's reached through a link has the link's name, as it does in
   file_details.make_symlink("v2", "shop")
   expect imports_found() == ["shop:1 shop.a"]
 }
+
+test "whichever folder is named, from the top of the project down, no import is lost in silence" {
+  for package in ["top/acme", "top/acme/shop"] {
+    if each(false, true) { Fs.files["{package}/__init__.py"] = [] }
+  }
+
+  statement = each("import acme.shop.b", "from acme.shop import b", "from acme.shop.b import f")
+  Fs.files["top/acme/shop/a.py"] = copy statement.bytes
+  Fs.files["top/acme/shop/b.py"] = []
+  file_details.make_symlink("top/acme", "current")
+
+  folders: List<Path> = ["top", "top/acme", "top/acme/", "top/acme/.", "top/acme/shop", "current"]
+  project = Project.read(folders[each(0..folders.size)])
+  expect project.imports.size + project.errors.size == 1
+}
