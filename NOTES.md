@@ -33,6 +33,7 @@
 - A top-level folder with no `__init__.py` may share its name with another project, as alembic/ does. So there, a name that no file or folder shows is taken to be that project's.
 - Imports of other projects, and a module's import of itself, are ignored. A relative import that leaves the top-level package is an error.
 - Cuts are counted in statements, so an import that's written twice costs two. Cycles that need a type hint are only shown with `--count-type-hints`.
-- A source folder that has an `__init__.py` is a package, so its own name begins every module's name.
+- A source folder that has an `__init__.py` is a package, so its own name begins every module's name. If SOURCE is a link, that's the link's name.
+- It's an error if the code imports its own modules through another name for the source folder, as in `from src import ui`. That's taken to be so when most of the imports that begin with that name fit modules here.
 - Only .py files are read, and folders needn't have an `__init__.py`. Hidden names and virtual environments are passed over silently, but importing from a virtual environment inside a package is an error.
 - A file with an extra dot in its path, a module that a package of the same name shadows, a file in a folder that has no `__init__.py` and that a module of the same name shadows, and a link that may be a package are listed as skipped, which alone doesn't fail the check. A link to a .py file is read, but is an error if it leads out of the source folder.

@@ -6,7 +6,7 @@ Build it with `stet build`, which needs Python 3.11 or later and a C compiler. T
 
     tmp/main SOURCE RULES [--count-type-hints]
 
-SOURCE is a top-level package, or the folder that holds your top-level packages and modules. RULES is a file like demo/layers.txt:
+SOURCE is a top-level package that has an `__init__.py`, or the folder that holds your top-level packages and modules, and has none. From a folder that's further out, your absolute imports look like another project's and aren't checked, so look at the count of imports in the last line. RULES is a file like demo/layers.txt:
 
     # The highest layer comes first.
     layer screens: shop.screens

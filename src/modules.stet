@@ -70,7 +70,7 @@ pub fn with_parents(name: Str) -> List<Str> {
   names
 }
 
-fn joined(outer: Str, inner: Str) -> Text {
+pub fn joined(outer: Str, inner: Str) -> Text {
   if outer.is_empty() or inner.is_empty() { outer + inner } else { "{outer}.{inner}" }
 }
 

@@ -2,6 +2,7 @@
 import io
 import ./imports { Import }
 import ./modules { Catalog, Module }
+import ./roots { Root }
 import ./scanner { Contents, Line, Scanner }
 
 // Something to tell the user about a file or a folder below the source folder.
@@ -37,17 +38,17 @@ pub fn Project.read(folder: Path) -> Project {
     on_failure: (below, e) => project.errors.push(unreadable(below, e)),
   )
 
-  is_package = entries.any(entry => entry.name == "__init__.py")
-  root_package: Text = if is_package { last_name(io.real_path(folder)) } else { "" }
+  root = Root.of(folder, is_package: entries.any(entry => entry.name == "__init__.py"))
   visible = entries.filter(entry => not is_hidden(entry.name))
-  for entry in visible { project.add_entry(entry, root_package) }
+  for entry in visible { project.add_entry(entry, root.package) }
   project.skip_shadowed_modules()
 
-  compiled = visible.filter_map(entry => modules.compiled_name(entry.name, root_package))
+  compiled = visible.filter_map(entry => modules.compiled_name(entry.name, root.package))
   unread += visible.filter(entry => entry.stat.kind is :link).map(entry => entry.name)
-  unread_names = unread.filter_map(path => modules.name_at(path, root_package))
+  unread_names = unread.filter_map(path => modules.name_at(path, root.package))
   catalog = Catalog.of(project.modules, compiled, unread_names)
   contents = project.scan(folder)
+  project.check_root(root, contents)
   project.link(contents, catalog)
   project
 }
@@ -113,6 +114,15 @@ fn Project.scan(edit self, folder: Path) -> Map<Text, Contents> {
   }
 
   contents
+}
+
+fn Project.check_root(edit self, root: Root, contents: Map<Text, Contents>) {
+  stray = root.first_stray(@modules, contents) else return
+  @errors.push(Remark {
+    file: stray.importer.source_file(),
+    line: stray.line,
+    message: "{stray.root_name} is imported as a package, so SOURCE may be the wrong folder",
+  })
 }
 
 // Adds the imports that the statements make, and the modules that have no .py file.

@@ -142,6 +142,16 @@ test "a package that's reached through a link has the link's name, as it does in
   expect imports_found() == ["shop:1 shop.a"]
 }
 
+test "a source folder may share its name with a library, or with a package inside it" {
+  write("urls.py")
+  write("a.py", "from shop.urls import path\nfrom shop.db import models")
+  expect Project.read("shop").errors == []
+
+  write("a.py", "from shop import urls")
+  write("shop/__init__.py")
+  expect Project.read("shop").errors == []
+}
+
 test "whichever folder is named, from the top of the project down, no import is lost in silence" {
   for package in ["top/acme", "top/acme/shop"] {
     if each(false, true) { Fs.files["{package}/__init__.py"] = [] }
