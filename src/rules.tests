@@ -34,3 +34,7 @@ test "damaged rules are read or refused, without a panic" (position: u8, inserte
   text.insert(Int(position) % text.size, inserted)
   _ = Rules.parse(text) catch e { expect e.line <= text.lines().size }
 }
+
+test "a comment ends at a carriage return" {
+  expect Rules.parse("# top first\rlayer screens: ui\rlayer storage: db").layers.size == 2
+}
