@@ -38,3 +38,20 @@ test "damaged rules are read or refused, without a panic" (position: u8, inserte
 test "a comment ends at a carriage return" {
   expect Rules.parse("# top first\rlayer screens: ui\rlayer storage: db").layers.size == 2
 }
+
+type LineKind = comment | blank | layer | exception
+
+test "every rule is read, on its own line, however the lines end" (kinds: [LineKind]) {
+  lines = List.filled_by(kinds.size, at => match kinds[at] {
+    :comment => "# note"
+    :blank => ""
+    :layer => "layer l{at}: m{at} # note"
+    :exception => "allow a -> m{at}"
+  })
+
+  rules = Rules.parse(lines.join(each("\n", "\r\n", "\r")))
+  expect rules.layers.size == kinds.count(kind => kind is :layer)
+  expect rules.exceptions.size == kinds.count(kind => kind is :exception)
+  for layer in rules.layers { expect layer.members == ["m{layer.line - 1}"] }
+  for exception in rules.exceptions { expect exception.imported == "m{exception.line - 1}" }
+}
