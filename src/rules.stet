@@ -32,7 +32,8 @@ pub fn Rules.parse(text: Str) -> Rules {
   claim if succeeds { result.is_unambiguous() }
 
   var rules = Rules {}
-  for index, whole_line in text.trim_prefix("\u{feff}").lines() {
+  lines = text.trim_prefix("\u{feff}").replace("\r\n", "\n")
+  for index, whole_line in lines.split_in(ascii_set("\r\n")) {
     line = index + 1
     rule = whole_line.cut('#').0.trim()
     keyword = rule.words().first() else continue

@@ -32,7 +32,9 @@ test "the closest member decides a module's layer, by whole names" {
 test "damaged rules are read or refused, without a panic" (position: u8, inserted: Text) {
   var text = "layer top: a.b, c # note\nallow c -> a.b"
   text.insert(Int(position) % text.size, inserted)
-  _ = Rules.parse(text) catch e { expect e.line <= text.lines().size }
+  _ = Rules.parse(text) catch e {
+    expect e.line <= text.replace("\r\n", "\n").replace("\r", "\n").lines().size
+  }
 }
 
 test "a comment ends at a carriage return" {
