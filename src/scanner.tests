@@ -74,6 +74,11 @@ test "the flag may be compared with a constant, or joined to one" {
   expect hinted("if {condition}: import a\nelse: import b") == ["a"]
 }
 
+test "a flag that may be None or 0 isn't compared as if it were False" {
+  expect hinted("TYPE_CHECKING = None\nif TYPE_CHECKING is None: import a") == []
+  expect hinted("TYPE_CHECKING = 0\nif TYPE_CHECKING is not False: import a") == []
+}
+
 test "leaving a block unless TYPE_CHECKING marks the rest of that block" {
   source = "def f():\n  import a\n  if not TYPE_CHECKING: {each("return", "raise E")}\n  import b\nimport c"
   expect hinted(source) == ["b"]
