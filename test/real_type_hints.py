@@ -6,10 +6,12 @@ ever runs with it false has to count. One that only runs with it true has to be 
 An argument sets the number of modules.
 """
 import contextlib
+import itertools
 import random
 import sys
 import textwrap
 import types
+import warnings
 from pathlib import Path
 
 import reports
@@ -139,6 +141,16 @@ def module_source():
     return f"{header}\n{body}\n"
 
 
+def comparison_sources():
+    """Yields a module for each comparison of a flag that's false, but on some paths isn't False."""
+    constants = ["True", "False", "None", "0", "''"]
+    for value, operator, constant in itertools.product(constants[1:], ["is", "is not", "==", "!="], constants):
+        yield (
+            f"from typing import TYPE_CHECKING as TC\nif not TC and maybe(): TC = {value}\n"
+            f"if TC {operator} {constant}: import target\nelse: import target\n"
+        )
+
+
 def lines_run(source, is_type_checking):
     """Returns the lines that import `target`, on any path through a module."""
     code, lines, paths = compile(source, "module", "exec"), set(), [[]]
@@ -168,7 +180,9 @@ def lines_run(source, is_type_checking):
 
 
 random.seed(1)
-sources = {f"src/low/m{number}.py": module_source() for number in range(MODULE_COUNT)}
+warnings.simplefilter("ignore", SyntaxWarning)  # Python frowns on `is 0`.
+texts = [*(module_source() for _ in range(MODULE_COUNT)), *comparison_sources()]
+sources = {f"src/low/m{number}.py": text for number, text in enumerate(texts)}
 Path("src/low").mkdir(parents=True)
 Path("src/target.py").touch()
 for file, source in sources.items():
