@@ -25,7 +25,7 @@
 - An indirect chain whose imports have all been shown already is counted, but not written out.
 - A step of a chain lists the other lines that import the same module. Type hints are among them if they count, or if the chain is one through type hints.
 - A chain through type hints isn't listed if a forbidden chain has the same ends, or if the shortest way between them is one that runs. The check fails in both cases.
-- An import is a type hint if it's in a branch of an `if` that's ruled out by the flag being false, or comes later in the block than one like `if not TYPE_CHECKING: return`, which may also use `raise`, `break` or `continue`. The condition may use `not`, `and`, `or`, constants, and `is`, `is not`, `==` or `!=` between the flag and a constant.
+- An import is a type hint if it's in a branch of an `if` that's ruled out by the flag being false, or comes later in the block than one like `if not TYPE_CHECKING: return`, which may also use `raise`, `break` or `continue`. The condition may use `not`, `and`, `or`, constants, and `is`, `is not`, `==` or `!=` between the flag and a constant. If the flag may be given another false value, such as `None`, a comparison only rules a branch out if it does for each.
 - The flag is `TYPE_CHECKING`, that attribute of something imported, or an alias made by an import or an assignment. A name isn't the flag if it may be given anything true in that scope or one around it. Nothing is, in a module that may set such an attribute to true.
 - Imports in functions, classes and `try` blocks count. Dynamic ones, such as `importlib.import_module`, aren't seen. `from a import *` leads to `a`, and to each module whose name is written out in `a`'s `__all__`. Names that are computed there aren't seen.
 - `from a import b` leads to the module `a.b` if there is one, and otherwise to `a`. `a.__init__` means `a`'s own file.

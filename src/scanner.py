@@ -134,7 +134,7 @@ def scopes_of_conditions(tree):
         elif isinstance(node, ast.Assign):
             assigned.update(dict.fromkeys(node.targets, node.value))
         elif isinstance(node, ast.AnnAssign):
-            assigned[node.target] = node.value or ast.Constant(None)
+            assigned[node.target] = node.value or ast.Constant(False)
         elif isinstance(node, ast.alias):
             scope.bind(node.asname or node.name.partition(".")[0], node)
         elif isinstance(node, (ast.ExceptHandler, ast.MatchAs, ast.MatchStar)):
@@ -173,29 +173,34 @@ def is_false(value):
 
 def has_flag(test, scope):
     """A condition like `if False:` is settled too, but has nothing to do with type hints."""
-    return any(is_flag(node, scope) for node in ast.walk(test) if isinstance(node, (ast.Name, ast.Attribute)))
+    return any(flag_values(node, scope) for node in ast.walk(test) if isinstance(node, (ast.Name, ast.Attribute)))
 
 
-def is_flag(node, scope):
-    """Whether an expression is TYPE_CHECKING, or an alias of it, and is given nothing that may be true."""
-    is_found, seen, pending = False, set(), [(node, scope)]
+def flag_values(node, scope):
+    """Returns what an expression may be at run time, such as False or None, if it's the flag.
+
+    That's TYPE_CHECKING or an alias of it, if it's given nothing that may be true.
+    """
+    is_found, constants, seen, pending = False, [False], set(), [(node, scope)]
     while pending:
         value, scope = pending.pop()
-        if value in seen or is_false(value):
+        if value in seen:
             continue
         seen.add(value)
 
-        if isinstance(value, ast.Name):
+        if is_false(value):
+            constants.append(value.value)
+        elif isinstance(value, ast.Name):
             values = scope.look_up(value.id)
             if not values and value.id != FLAG:
-                return False
+                return []
             pending += values
             is_found = is_found or value.id == FLAG
         elif is_flag_of_another_module(value, scope):
             is_found = True
         else:
-            return False
-    return is_found
+            return []
+    return constants if is_found else []
 
 
 def is_flag_of_another_module(value, scope):
@@ -219,14 +224,15 @@ def value_at_run_time(test, scope):
         test, is_negated = test.operand, not is_negated
 
     value = None
-    if is_flag(test, scope):
+    if flag_values(test, scope):
         value = False
     elif isinstance(test, ast.Constant):
         value = bool(test.value)
     elif isinstance(test, ast.Compare):
         compare, right = COMPARISONS.get(type(test.ops[0])), test.comparators[0]
-        if compare and len(test.ops) == 1 and isinstance(right, ast.Constant) and is_flag(test.left, scope):
-            value = compare(False, right.value)
+        if compare and len(test.ops) == 1 and isinstance(right, ast.Constant):
+            answers = {compare(flag, right.value) for flag in flag_values(test.left, scope)}
+            value = answers.pop() if len(answers) == 1 else None
     elif isinstance(test, ast.BoolOp):
         deciding_value = isinstance(test.op, ast.Or)
         operands = [value_at_run_time(operand, scope) for operand in test.values]
