@@ -216,3 +216,10 @@ test "a project that imports itself through the source folder's name doesn't pas
       """)
   })
 }
+
+test "a doubled slash doesn't make a relative path absolute" with scenarios {
+  with_project(() => {
+    write_file("src/db/rows.py", "import ui")
+    expect run_command(".//src rules").stdout.contains("\n  src/db/rows.py:1: imports ui\n")
+  })
+}
