@@ -32,6 +32,15 @@ expect_text out '  shop/db.py:1: imports shop.ui'
   expect_text out '  db.py:1: imports shop.ui'
 )
 
+# However the folder is spelled, the report's path leads to the file.
+for start in '' ./ .// ././ shop/../ "$PWD/" "/$PWD//"; do
+  for end in '' / // /. /./; do
+    expect_exit 1 "$PROGRAM" "${start}shop$end" rules
+    printed=$(sed -n 's/^  \(.*\):1: imports shop.ui$/\1/p' out)
+    [ "$printed" -ef shop/db.py ] || { echo "${start}shop$end gave the path $printed"; exit 1; }
+  done
+done
+
 # A link out of the folder isn't read, and a pipe isn't waited for.
 touch outside.py
 ln -s ../outside.py shop/link.py
