@@ -157,5 +157,6 @@ fn Report.place(self, link: Import) -> Text {
 }
 
 fn Report.path(self, file: Str) -> Text {
-  "{@places.source.trim_suffix("/")}/{file}".trim_prefix("./")
+  parts = "{@places.source}/{file}".split('/').filter(part => part is not "" | ".").join("/")
+  if @places.source.starts_with("/") { "/{parts}" } else { parts }
 }
