@@ -1,12 +1,13 @@
 # Notes
 
 ## Open questions
+- **Does `import a.b.c` depend on `a` and `a.b`?** Python runs their `__init__.py` too, but here an import leads only to the module that it names. So if storage imports `util.text`, and util/__init__.py imports a screen, the check passes. The same goes for `from a import b` if `a` has both a module `b` and a value of that name. Counting the parents would catch those, and would fail more projects.
+- **Should the top of the project be declared?** It's worked out from SOURCE. If that's the folder above src/, or src/ has a stray `__init__.py`, the modules are named `src.shop...` and `import shop.a` looks like another project's. Empty rules, or rules with those names, then pass. Guessing would confuse shop/email/utils.py with `email.utils`, so it would take an option or a rule.
 - **Does an exception excuse a cycle too?** Here it doesn't. It only lifts the layer rule, so that removing the suggested imports really leaves no cycle. A project with a cycle can't pass until the cycle is gone.
 - **Shortest among which imports?** Among those that count. If an excused import or a type hint gives a shorter way between the same ends, the longer chain is still reported. Otherwise an exception would excuse more than it names.
 - **Which imports are "only for type hints"?** Those that can't run unless `TYPE_CHECKING` is true. An ordinary import whose name is only used in annotations still runs, so it counts.
 - **What if the source doesn't show whether an import can run?** Then it counts, since passing over one that runs is the worse mistake. Each module is judged alone, so another module's `TYPE_CHECKING` is taken to be false. "Other rules" lists the forms that are recognized.
-- **Does `import a.b.c` depend on `a` and `a.b`?** Python runs their `__init__.py` too, but here an import leads only to the module that it names. So what a parent's `__init__.py` imports isn't charged to those who import its children.
-- **Is a linked folder part of the project?** It's never read, since it's as likely to hold assets as code, and is listed as skipped. An import that leads into one is an error, so such a project can't pass. A link at the top of a source folder that isn't a package is taken to be another project, so chains through it are missed, as are those that start in any linked folder.
+- **Is a linked folder part of the project?** It's never read, since it's as likely to hold assets as code, and is listed as skipped. An import that leads into one is an error, so such a project can't pass. That includes `from a import b` where the link `b` is really to a file, and `a` has a value of that name. A link at the top of a source folder that isn't a package is taken to be another project, so chains through it are missed, as are those that start in any linked folder.
 
 ## Rules that must always hold
 1. Every chain that I'm shown is made of imports that are really in my code, each leading to the next.

@@ -17,6 +17,7 @@ SOURCE is a top-level package that has an `__init__.py`, or the folder that hold
 
 - `layer` lists modules or whole packages, with commas between them. A module may depend on its own layer and those below it, but not on one above it, even through modules that are in no layer.
 - `allow` excuses one module's direct import of another. Both names are exact. It doesn't excuse a cycle.
+- An import leads to the module that it names, and not to the packages around it. Dynamic imports aren't seen.
 - Imports under `if TYPE_CHECKING:` don't count, unless you pass `--count-type-hints`. The chains that they make are listed apart.
 
 It exits with 0 if all is well, 1 if it found problems, and 2 if it couldn't check everything. `tmp/main demo/shop demo/layers.txt` prints:
@@ -52,7 +53,8 @@ The proofs start from the modules, imports and rules that were read, and end at 
 
 ## What's only tested
 - Finding the files, and recording an error for a folder that can't be listed. A simulation makes the disk fail as they're read.
-- Finding imports and resolving their names. test/real_imports.py has Python run each form of import in generated trees of folders and compiled modules, and expects the same targets. Imports of a module that has no file at all only have chosen examples.
+- Noticing an import that leads into a linked folder, or that knows SOURCE by another name.
+- Finding imports and resolving their names. test/real_imports.py has Python run each form of import in generated trees with compiled modules and `__all__` lists, and expects the same targets. Imports of a module that has no file at all only have chosen examples.
 - Recognizing type hints. test/real_type_hints.py has Python run generated modules down every path, with `TYPE_CHECKING` false and then true. It covers the forms that NOTES.md lists.
 - Reading the rules from their text.
 - Which modules are named in each group of cycles, and that the cuts are few. They aren't always the fewest possible.

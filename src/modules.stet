@@ -88,11 +88,11 @@ fn absolute_module(statement: Statement, importer: Module) -> Text {
 }
 
 type Kind =
-  | plain    // a .py file, which has no modules inside it
-  | package  // a folder with an __init__.py
-  | folder   // one without, which has nothing but modules inside it
-  | compiled
-  | unread  // a folder that wasn't entered
+  | plain     // a .py file, which has no modules inside it
+  | package   // a folder with an __init__.py
+  | folder    // one without, which has nothing but modules inside it
+  | compiled  // an extension, which may have modules inside it
+  | unread    // a folder that wasn't entered
 
 // The names that the project's files show there to be.
 pub type Catalog { kinds: Map<Text, Kind> }
