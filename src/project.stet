@@ -97,7 +97,6 @@ fn Project.scan(edit self, folder: Path) -> Map<Text, Contents> {
   var contents = Map<Text, Contents>()
   sources = @sources()
   for at, module in sources {
-    invariant @modules == old @modules
     invariant if @errors.is_empty() {
       io.read never failed and Scanner.scan never failed and Scanner.scan.calls.size == at
     }
@@ -132,11 +131,7 @@ fn Project.link(edit self, contents: Map<Text, Contents>, catalog: Catalog) {
 
   var numbers = Map<Text, Size>()
   for number, module in @modules { numbers[module.name] = number }
-  for name in catalog.names() {
-    invariant @sources().size == (old self).sources().size
-
-    _ = @number_of(name, edit numbers)
-  }
+  for name in catalog.names() { _ = @number_of(name, edit numbers) }
 
   // `from a import f, g` is one import of a.
   var found = Set<Import>()
@@ -146,8 +141,6 @@ fn Project.link(edit self, contents: Map<Text, Contents>, catalog: Catalog) {
     importer = numbers[name]
     module = @modules[importer]
     for statement in source.statements {
-      invariant @sources().size == (old self).sources().size
-
       line = statement.line
       targets = catalog.targets(statement, module, contents) catch failure {
         message: Text = match failure {
@@ -160,8 +153,6 @@ fn Project.link(edit self, contents: Map<Text, Contents>, catalog: Catalog) {
       }
 
       for target in targets {
-        invariant @sources().size == (old self).sources().size
-
         imported = @number_of(target, edit numbers)
         if imported != importer {
           found.add(Import { importer, imported, line, is_type_hint: statement.is_type_hint })
