@@ -2,6 +2,7 @@
 import server/scenarios { CommandResult, run_command, write_file }
 
 const two_layers = "layer screens: ui\nlayer storage: db\n"
+const shop_layers = "layer screens: shop.screens\nlayer storage: shop.storage\n"
 
 fn with_project(scene: fn()) {
   files: List<(Str, [u8])> = [("rules", two_layers), ("src/ui.py", ""), ("src/db/rows.py", "")]
@@ -221,5 +222,33 @@ test "a doubled slash doesn't make a relative path absolute" with scenarios {
   with_project(() => {
     write_file("src/db/rows.py", "import ui")
     expect run_command(".//src rules").stdout.contains("\n  src/db/rows.py:1: imports ui\n")
+  })
+}
+
+// The package shop.util is in no layer, and imports a screen.
+fn with_shop(scene: fn()) {
+  files: List<(Str, [u8])> = [
+    ("rules.txt", shop_layers),
+    ("shop/__init__.py", ""),
+    ("shop/screens/__init__.py", ""),
+    ("shop/screens/theme.py", ""),
+    ("shop/storage/__init__.py", ""),
+    ("shop/util/__init__.py", "from shop.screens import theme\n"),
+    ("shop/util/text.py", ""),
+  ]
+
+  scenarios.run(main, autostart: false, files: files, scene)
+}
+
+test "a chain is followed through a package that an import loads" with scenarios {
+  with_shop(() => {
+    write_file("shop/storage/orders.py", "from shop.util.text import slug\n")
+    expect run_command("shop rules.txt") == printed(1, """
+      Forbidden: shop.storage.orders (storage) depends on shop.screens.theme (screens)
+        shop/storage/orders.py:1: imports shop.util.text, which loads shop.util
+        shop/util/__init__.py:1: imports shop.screens.theme
+
+      Checked 7 modules (3 in no layer) and 2 imports: 1 problem.
+      """)
   })
 }
