@@ -16,8 +16,12 @@ SOURCE is a top-level package that has an `__init__.py`, or the folder that hold
     allow shop.storage.backup -> shop.screens.theme
 
 - `layer` lists modules or whole packages, with commas between them. A module may depend on its own layer and those below it, but not on one above it, even through modules that are in no layer.
-- `allow` excuses one module's direct import of another. Both names are exact. It doesn't excuse a cycle.
-- An import leads to the module that it names, and not to the packages around it. Dynamic imports aren't seen.
+- `allow` excuses one module's direct import of another. Both names are exact. It excuses all that the import loads too, but never matches a load alone, and doesn't excuse a cycle.
+- An import also loads each package around its module that has an `__init__.py` and is in no layer. That's one step of a chain, such as `imports shop.util.text, which loads shop.util`. Loads have three limits:
+  - The importer's own packages aren't followed, so what `shop/__init__.py` imports isn't charged to the modules in shop.
+  - A package that's in a layer is only followed if an import names it.
+  - Cycles, cuts and the count of imports use only the modules that imports name, so a cycle that needs a load isn't found.
+- Dynamic imports aren't seen.
 - Imports under `if TYPE_CHECKING:` don't count, unless you pass `--count-type-hints`. The chains that they make are listed apart.
 
 It exits with 0 if all is well, 1 if it found problems, and 2 if it couldn't check everything. `tmp/main demo/shop demo/layers.txt` prints:
@@ -41,10 +45,11 @@ It exits with 0 if all is well, 1 if it found problems, and 2 if it couldn't che
 ## What's proved
 The proofs start from the modules, imports and rules that were read, and end at the findings and the exit code.
 - Each module is in the layer whose member names it most closely, and in none if no member names it or a package around it. Rules that put one name in two layers are never accepted.
-- Each forbidden chain leads step by step from a lower layer to a higher one, by imports that count and aren't excused. No chain of such imports between its ends is shorter.
+- The steps that a chain may take are exactly the imports that aren't excused, and their loads as given above. A load has its import's line, and is a type hint if that is.
+- Each forbidden chain leads from a lower layer to a higher one, by steps that count. No chain of such steps between its ends is shorter.
 - If there's any such chain at all, at least one is found. One is found for each pair of modules that's joined upward directly, or through modules in no layer.
-- Each chain through type hints has a type hint in it, and leads upward by imports that aren't excused. No chain of such imports between its ends is shorter. A pair of modules that's joined upward directly, or through modules in no layer, is only left off this list if imports that count join it too.
-- The chains that are chosen to be written out have every import of those that are folded into a count.
+- Each chain through type hints has a type hint in it, and leads upward by steps of either kind. No chain of such steps between its ends is shorter. A pair of modules that's joined upward directly, or through modules in no layer, is only left off this list if steps that count join it too.
+- The chains that are chosen to be written out have every step of those that are folded into a count.
 - Every cycle of imports that count includes a suggested cut, so removing those leaves none. No cut could have stayed: with all the others made, it would still close a cycle. Each cut is a real import, and its way back is a shortest one.
 - The groups of cycles that the report is given hold all of those cuts and no others.
 - An exception excuses exactly the imports from its first module to its second. It's found to match nothing exactly when there's no such import, and so is a layer's member when there's no such module or package.
@@ -55,6 +60,7 @@ The proofs start from the modules, imports and rules that were read, and end at 
 - Finding the files, and recording an error for a folder that can't be listed. A simulation makes the disk fail as they're read.
 - Noticing an import that leads into a linked folder, or that knows SOURCE by another name.
 - Finding imports and resolving their names. test/real_imports.py has Python run each form of import in generated trees with compiled modules and `__all__` lists, and expects the same targets. Imports of a module that has no file at all only have chosen examples.
+- That those loads are the ones that Python makes. test/real_loads.py has it import storage modules in generated projects, and expects a chain to just the screens that ran.
 - Recognizing type hints. test/real_type_hints.py has Python run generated modules down every path, with `TYPE_CHECKING` false and then true. It covers the forms that NOTES.md lists.
 - Reading the rules from their text.
 - Which modules are named in each group of cycles, and that the cuts are few. They aren't always the fewest possible.

@@ -3,12 +3,14 @@ import ./chains { Chain, forbidden_chains, goes_up }
 import ./cycles { Cut, Tangle }
 import ./exceptions { unexcused, unmatched }
 import ./imports { Import, ImportGraph, is_chain, leads_to }
+import ./loads { with_loads }
 import ./modules
 import ./project { Project }
 import ./rules { Exception, Layer, Rules }
 
 pub data Findings {
   count_type_hints: Bool,
+  steps: List<Import>,  // the imports that aren't excused and their loads, even the type hints
   chains: List<Chain>,
   hinted_chains: List<Chain>,  // these rely on a type hint, and aren't problems
   cuts: List<Cut>,
@@ -19,13 +21,18 @@ pub data Findings {
 
 pub fn Findings.of(project: Project, rules: Rules, count_type_hints: Bool = false) -> Findings {
   spec live = project.imports.filter(link => count_type_hints or not link.is_type_hint)
-  spec bound = unexcused(live, rules.exceptions, project.modules)
-  spec bound_with_hints = unexcused(project.imports, rules.exceptions, project.modules)
   spec layers = depths_of(project, rules)
+  spec bound_with_hints = with_loads(
+    unexcused(project.imports, rules.exceptions, project.modules),
+    project.modules,
+    layers,
+  )
+  spec bound = bound_with_hints.filter(link => count_type_hints or not link.is_type_hint)
 
   claim layers.size == project.modules.size
   claim every number, module in project.modules { rules.assigns(module.name, layers[number]) }
 
+  claim result.steps == bound_with_hints
   claim every chain in result.chains { chain.is_sound(bound, layers) }
 
   claim every links: [Import], from: Int, to: Int {
@@ -45,7 +52,7 @@ pub fn Findings.of(project: Project, rules: Rules, count_type_hints: Bool = fals
     chain.is_sound(bound_with_hints, layers) and any link in chain.links { link.is_type_hint }
   }
 
-  // A breach is only left off that list if imports that count join its ends, which fails the check.
+  // A breach is only left off that list if steps that count join its ends, which fails the check.
   claim every links: [Import], from: Int, to: Int {
     if chains.is_breach(bound_with_hints, layers, links, from, to) {
       chains.joins(result.hinted_chains, from, to) or leads_to(bound, from, to)
@@ -54,7 +61,7 @@ pub fn Findings.of(project: Project, rules: Rules, count_type_hints: Bool = fals
 
   claim if count_type_hints { result.hinted_chains.is_empty() }
 
-  // No exception hides a cycle.
+  // No exception hides a cycle, and no load makes one.
   claim cycles.breaks_every_cycle(live, result.cuts)
   claim every cut in result.cuts { cut.is_sound(live) }
   claim cycles.are_all_needed(live, result.cuts)
@@ -72,8 +79,14 @@ pub fn Findings.of(project: Project, rules: Rules, count_type_hints: Bool = fals
   }
 
   depths = depths_of(project, rules)
+  steps = with_loads(
+    unexcused(project.imports, rules.exceptions, project.modules),
+    project.modules,
+    depths,
+  )
+  counted_steps = steps.filter(link => count_type_hints or not link.is_type_hint)
+  forbidden = forbidden_chains(ImportGraph.new(project.modules.size, counted_steps), depths)
   counted = project.imports.filter(link => count_type_hints or not link.is_type_hint)
-  forbidden = forbidden_chains(unexcused_graph(counted, project, rules), depths)
   graph = ImportGraph.new(project.modules.size, counted)
   cuts = cycles.suggest_cuts(graph)
   spec running = bound_with_hints.filter(link => not link.is_type_hint)
@@ -84,12 +97,13 @@ pub fn Findings.of(project: Project, rules: Rules, count_type_hints: Bool = fals
 
   prove every chain in forbidden { leads_to(bound, chain.from, chain.to) }
 
-  has_other_imports = counted.size < project.imports.size
+  has_other_steps = counted_steps.size < steps.size
   Findings {
     count_type_hints,
+    steps,
     chains: forbidden,
-    hinted_chains: if has_other_imports {
-      hinted_chains(unexcused_graph(project.imports, project, rules), depths, forbidden)
+    hinted_chains: if has_other_steps {
+      hinted_chains(ImportGraph.new(project.modules.size, steps), depths, forbidden)
     } else {
       []
     },
@@ -106,10 +120,6 @@ pub fn Findings.problem_count(self) -> Int {
 
 fn depths_of(project: Project, rules: Rules) -> List<Size?> {
   project.modules.map(module => rules.depth_of(module.name))
-}
-
-fn unexcused_graph(imports: [Import], project: Project, rules: Rules) -> ImportGraph {
-  ImportGraph.new(project.modules.size, unexcused(imports, rules.exceptions, project.modules))
 }
 
 // The chains that need a type hint, apart from any whose ends have been reported.

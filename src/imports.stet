@@ -1,7 +1,14 @@
 // The imports between a project's modules, which are known here only by their numbers.
 import ./scanner { Line }
 
-pub data Import { importer: Size, imported: Size, line: Line, is_type_hint: Bool = false }
+// An import that's written, or a load: the import of a package that Python makes on the way to one.
+pub data Import {
+  importer: Size,
+  imported: Size,
+  line: Line,
+  is_type_hint: Bool = false,
+  on_way_to: Size? = none,  // for a load, the module that the line names
+}
 
 pub fn Import.ends(self) -> (Int, Int) { (@importer, @imported) }
 

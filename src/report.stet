@@ -11,29 +11,38 @@ import ./rules { Rules }
 pub data Places { source: Str, rules: Str }
 
 pub fn render(findings: Findings, project: Project, rules: Rules, places: Places) -> Text {
-  by_ends = project.imports.group_by(link => link.ends())
-  var report = Report { project, rules, places, by_ends }
+  var report = Report { project, rules, places }
 
-  report.add_chains("Forbidden", findings.chains, findings.count_type_hints)
-  for tangle in findings.tangles { report.add_tangle(tangle, findings.count_type_hints) }
+  report.add_chains(
+    "Forbidden",
+    findings.chains,
+    by_ends(findings.steps, findings.count_type_hints),
+  )
+  imports = by_ends(project.imports, findings.count_type_hints)
+  for tangle in findings.tangles { report.add_tangle(tangle, imports) }
   report.add_unmatched_rules(findings)
-  report.add_chains("Through type hints, not counted", findings.hinted_chains, with_hints: true)
+  report.add_chains(
+    "Through type hints, not counted",
+    findings.hinted_chains,
+    by_ends(findings.steps, with_hints: true),
+  )
   report.add_remarks("Skipped", project.skipped)
   report.add_remarks("Errors", project.errors)
   report.add_summary(findings.problem_count())
   report.text
 }
 
-type Report {
-  project: read Project,
-  rules: read Rules,
-  places: Places,
-  by_ends: Map<(Int, Int), List<Import>>,
-  text: Text = "",
+type Report { project: read Project, rules: read Rules, places: Places, text: Text = "" }
+
+// All that would keep a step alive, by the step's ends.
+type Repeats = Map<(Int, Int), List<Import>>
+
+fn by_ends(steps: [Import], with_hints: Bool) -> Repeats {
+  steps.filter(link => with_hints or not link.is_type_hint).group_by(link => link.ends())
 }
 
 // A helper that 50 modules import, and that imports 50 screens, makes 2,500 chains out of 100
-// imports. So an indirect chain is only written out if it has an import that hasn't been shown.
+// imports. So an indirect chain is only written out if it has a step that hasn't been shown.
 fn worth_writing(chains: [Chain]) -> List<Chain> {
   claim every chain in result { chains.has(chain) }
   claim every chain in chains {
@@ -63,11 +72,11 @@ spec fn shows(chains: [Chain], link: Import) -> Bool {
   any chain in chains { chain.links.has(link) }
 }
 
-fn Report.add_chains(edit self, title: Str, chains: [Chain], with_hints: Bool) {
+fn Report.add_chains(edit self, title: Str, chains: [Chain], repeats: Repeats) {
   written = worth_writing(chains)
   for chain in written {
     heading = "{title}: {@with_layer(chain.from)} depends on {@with_layer(chain.to)}"
-    @add_section(heading, chain.links.map(link => @step(link, with_hints)))
+    @add_section(heading, chain.links.map(link => @step(link, repeats)))
   }
 
   folded_count = chains.size - written.size
@@ -77,12 +86,12 @@ fn Report.add_chains(edit self, title: Str, chains: [Chain], with_hints: Bool) {
   }
 }
 
-fn Report.add_tangle(edit self, tangle: Tangle, with_hints: Bool) {
+fn Report.add_tangle(edit self, tangle: Tangle, repeats: Repeats) {
   var lines = List<Text>()
   for cut in tangle.cuts {
     imported = @name(cut.link.imported)
     lines.push("{@place(cut.link)}: remove the import of {imported}, which leads back here:")
-    for link in cut.way_back { lines.push("  {@step(link, with_hints)}") }
+    for link in cut.way_back { lines.push("  {@step(link, repeats)}") }
   }
 
   names = tangle.modules.map(module => @name(module))
@@ -131,15 +140,17 @@ fn Report.add_section(edit self, heading: Str, lines: [Text]) {
 fn Report.add_line(edit self, line: Str) { @text.add("{printf.replace_control_chars(line)}\n") }
 
 // One step of a chain, with any other lines that would keep it alive if this one were removed.
-// `with_hints` says whether a type hint would.
-fn Report.step(self, link: Import, with_hints: Bool) -> Text {
-  var step = "{@place(link)}: imports {@name(link.imported)}"
+fn Report.step(self, link: Import, repeats: Repeats) -> Text {
+  var step = "{@place(link)}: imports {@name(link.on_way_to else link.imported)}"
   if link.is_type_hint { step.add(" for type hints") }
+  if link.on_way_to is not none { step.add(", which loads {@name(link.imported)}") }
 
-  alike = @by_ends.get(link.ends()) else panic("a chain's imports are the project's")
-  repeats = alike.filter(other => other != link and (with_hints or not other.is_type_hint))
-  if not repeats.is_empty() {
-    step.add(" (also {repeats.map(other => "line {other.line}").join(", ")})")
+  // One line may load a package by several of its imports.
+  alike = repeats.get(link.ends()) else panic("a chain's steps are among those that were searched")
+  var lines = alike.map(other => other.line).filter(line => line != link.line)
+  lines.dedup()
+  if not lines.is_empty() {
+    step.add(" (also {lines.map(line => "line {line}").join(", ")})")
   }
 
   step

@@ -13,7 +13,10 @@ from pathlib import Path
 import reports
 
 PROJECT_COUNT = int(sys.argv[1]) if len(sys.argv) > 1 else 25
-HELPERS = ["a", "a.m", "a.b", "a.b.m", "a.b.c", "a.b.c.m", "ab", "ab.m", "ab.b", "ab.b.m"]
+
+# No two end in the same name. Python doesn't load a.b for `from a import b` if a already has a value
+# named b, but the program counts it, as NOTES.md says.
+HELPERS = ["a", "a.m1", "a.b", "a.b.m2", "a.b.c", "a.b.c.m3", "ab", "ab.m4", "ab.d", "ab.d.m5"]
 
 sys.dont_write_bytecode = True
 
@@ -34,7 +37,7 @@ def write_project(top):
     helpers = [f"{top}.{name}" for name in HELPERS]
     write(top, "/__init__.py")
     for number, name in enumerate(helpers):
-        ending = ".py" if name.endswith(".m") else random.choice(["/__init__.py", "/__init__.py", None])
+        ending = ".py" if ".m" in name else random.choice(["/__init__.py", "/__init__.py", None])
         write(f"{top}.screens.s{number}", ".py")
         if ending:
             write(name, ending, [f"{top}.screens.s{number}", *random.sample(helpers, random.randrange(2))])
