@@ -15,7 +15,8 @@ from pathlib import Path
 SIZE = int(sys.argv[1]) if len(sys.argv) > 1 else 3000
 LAYERS = ["ui", "core", "db"]
 PACKAGES = [*LAYERS, "util"]
-STEP = re.compile(r" +(\S+)\.py:(\d+): (?:imports|remove the import of) ([\w.]+)( for type hints)?")
+STEP = re.compile(r" +(\S+)\.py:(\d+): (?:imports|remove the import of) ([\w.]+)( for type hints)?(, which loads app.util)?")
+UTIL = "app.util"  # the only package with an __init__.py. No import names it, and it imports a screen
 
 random.seed(1)
 names = [f"app.{PACKAGES[number * len(PACKAGES) // SIZE]}.m{number}" for number in range(SIZE)]
@@ -45,14 +46,24 @@ def write_project():
                 (hints if is_hint else imports)[name, line] = target
         file_of(name).parent.mkdir(parents=True, exist_ok=True)
         file_of(name).write_text("\n".join(lines))
+    file_of(f"{UTIL}.__init__").write_text(f"import {names[0]}")
+    imports[UTIL, 1] = names[0]
     return imports, hints
 
 
 def graph_of(pairs):
-    graph = {name: set() for name in names}
+    graph = {name: set() for name in [UTIL, *names]}
     for importer, imported in pairs:
         graph[importer].add(imported)
     return graph
+
+
+def loads_util(importer, imported):
+    return package(imported) == "util" != package(importer)
+
+
+def graph_with_loads(pairs):
+    return graph_of(pairs | {(importer, UTIL) for importer, imported in pairs if loads_util(importer, imported)})
 
 
 def distances(graph, start, may_pass=lambda name: True):
@@ -79,12 +90,13 @@ def run():
 def follow(text, allowed_hints):
     """Checks that printed steps are real and joined up, and returns the modules along them."""
     route = []
-    for path, line, target, is_hint in STEP.findall(text):
-        importer = path.replace("/", ".")
+    for path, line, target, is_hint, is_load in STEP.findall(text):
+        importer = path.replace("/", ".").removesuffix(".__init__")
         route = route or [importer]
         written = allowed_hints if is_hint else imports
         assert route[-1] == importer and written[importer, int(line)] == target, text
-        route.append(target)
+        assert not is_load or (loads_util(importer, target) and (importer, target) not in excused), text
+        route.append(UTIL if is_load else target)
     return route
 
 
@@ -121,13 +133,13 @@ def check_chains(title, graph, allowed_hints, expected_ends):
 
 imports, hints = write_project()
 pairs, all_pairs = pairs_of(imports), pairs_of(imports | hints)
-excused = set(random.sample(sorted(all_pairs), SIZE // 10))
+excused = set(random.sample(sorted(all_pairs - {(UTIL, names[0])}), SIZE // 10))
 rules = [f"layer {layer}: app.{layer}" for layer in LAYERS] + [f"allow {a} -> {b}" for a, b in sorted(excused)]
 Path("rules").write_text("\n".join(rules))
 report = run()
-assert "match no" not in report
+assert "match no" not in report and "which loads" in report
 
-whole, unexcused, with_hints = graph_of(pairs), graph_of(pairs - excused), graph_of(all_pairs - excused)
+whole, unexcused, with_hints = graph_of(pairs), graph_with_loads(pairs - excused), graph_with_loads(all_pairs - excused)
 forbidden = breaches(unexcused)
 assert check_chains("Forbidden", unexcused, {}, forbidden) == len(forbidden)
 
@@ -143,7 +155,7 @@ for steps in cuts:
     assert route[0] == route[-1] and len(route) - 2 == distances(whole, route[1])[route[0]], steps
 
 # Removing the imports that were planted upward would do, so the suggestion has to be no worse.
-numbers = {name: number for number, name in enumerate(names)}
+numbers = {name: number for number, name in enumerate([UTIL, *names])}
 planted = sum(numbers[target] < numbers[importer] for (importer, _), target in imports.items())
 print(f"{len(cuts)} cuts for {planted} planted imports")
 assert 0 < len(cuts) <= planted
