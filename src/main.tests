@@ -354,3 +354,32 @@ test "a cycle's way back lists an excused line, but not one that only loads" wit
       .contains("money.py:2: imports shop.util (also line 3)\n")
   })
 }
+
+test "a project doesn't pass unchecked from above src, or if src has a stray __init__.py"
+    with scenarios {
+  files: List<(Str, [u8])> = [
+    ("rules.txt", ""),
+    ("src/shop/__init__.py", ""),
+    ("src/shop/a.py", "import shop.b\n"),
+    ("src/shop/b.py", "from . import a\n"),
+  ]
+
+  scenarios.run(main, autostart: false, files: files, () => {
+    expect run_command(". rules.txt") == printed(2, """
+      Errors
+        src/shop/a.py:1: shop is imported as a package, so SOURCE may be the wrong folder
+
+      Checked 3 modules (3 in no layer) and 1 import: 0 problems.
+      The check is incomplete, because of 1 error.
+      """)
+
+    write_file("src/__init__.py", "")
+    expect run_command("src rules.txt") == printed(2, """
+      Errors
+        src/shop/a.py:1: shop is imported as a package, so SOURCE may be the wrong folder
+
+      Checked 4 modules (4 in no layer) and 1 import: 0 problems.
+      The check is incomplete, because of 1 error.
+      """)
+  })
+}
