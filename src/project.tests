@@ -166,3 +166,19 @@ test "whichever folder is named, from the top of the project down, no import is 
   project = Project.read(folders[each(0..folders.size)])
   expect project.imports.size + project.errors.size == 1
 }
+
+test "nor is one in a src layout, wherever there's an __init__.py and however the folder is named" {
+  for folder in ["repo", "repo/src"] {
+    if each(false, true) { Fs.files["{folder}/__init__.py"] = [] }
+  }
+
+  statement = each("import shop.b", "from shop import b", "from shop.b import f")
+  importer = each("shop/a.py", "tool.py")
+  for file in ["shop/__init__.py", "shop/b.py"] { Fs.files["repo/src/{file}"] = [] }
+  Fs.files["repo/src/{importer}"] = copy statement.bytes
+  file_details.make_symlink("repo/src", "current")
+
+  folders: List<Path> = ["repo", "repo/.", "repo/src", "repo/src/", "repo/src/.", "current"]
+  project = Project.read(folders[each(0..folders.size)])
+  expect project.imports.size + project.errors.size == 1
+}
