@@ -6,7 +6,9 @@ Build it with `stet build`, which needs Python 3.11 or later and a C compiler. T
 
     tmp/main SOURCE RULES [--count-type-hints]
 
-SOURCE is a top-level package that has an `__init__.py`, or the folder that holds your top-level packages and modules, and has none. From a folder that's further out, your absolute imports look like another project's and aren't checked, so look at the count of imports in the last line. RULES is a file like demo/layers.txt:
+SOURCE is a top-level package that has an `__init__.py`, or the folder that holds your top-level packages and modules, and has none. From the folder above src/, or from a src/ that has a stray `__init__.py`, the check is refused if most of the absolute imports of a package in src/ fit modules inside it. That package has to have an `__init__.py`, and a name that no top-level module or package has. Other folders, such as lib/, aren't guessed at. From above those, or from further out, your absolute imports look like another project's and aren't checked, so look at the count of imports in the last line.
+
+RULES is a file like demo/layers.txt:
 
     # The highest layer comes first.
     layer screens: shop.screens
@@ -58,7 +60,7 @@ The proofs start from the modules, imports and rules that were read, and end at 
 
 ## What's only tested
 - Finding the files, and recording an error for a folder that can't be listed. A simulation makes the disk fail as they're read.
-- Noticing an import that leads into a linked folder, or that knows SOURCE by another name.
+- Noticing an import that leads into a linked folder, or that knows SOURCE or a package in src/ by another name.
 - Finding imports and resolving their names. test/real_imports.py has Python run each form of import in generated trees with compiled modules and `__all__` lists, and expects the same targets. Imports of a module that has no file at all only have chosen examples.
 - That those loads are the ones that Python makes. test/real_loads.py has it import storage modules in generated projects, and expects a chain to just the screens that ran.
 - Recognizing type hints. test/real_type_hints.py has Python run generated modules down every path, with `TYPE_CHECKING` false and then true. It covers the forms that NOTES.md lists.

@@ -383,3 +383,27 @@ test "a project doesn't pass unchecked from above src, or if src has a stray __i
       """)
   })
 }
+
+test "a package in src may share its name with a library that it uses" with scenarios {
+  files: List<(Str, [u8])> = [
+    ("rules.txt", ""),
+    ("src/__init__.py", ""),
+    ("src/email/__init__.py", ""),
+    ("src/email/utils.py", ""),
+  ]
+
+  scenarios.run(main, autostart: false, files: files, () => {
+    write_file(
+      "src/email/send.py",
+      """
+        from email.message import Message
+        from email.mime.text import MIMEText
+        from email.utils import formataddr
+        from src.email import utils
+        """,
+    )
+
+    expect run_command(". rules.txt")
+      == printed(0, "Checked 4 modules (4 in no layer) and 1 import: 0 problems.")
+  })
+}

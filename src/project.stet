@@ -48,7 +48,7 @@ pub fn Project.read(folder: Path) -> Project {
   unread_names = unread.filter_map(path => modules.name_at(path, root.package))
   catalog = Catalog.of(project.modules, compiled, unread_names)
   contents = project.scan(folder)
-  project.check_root(root, contents)
+  project.check_root(root, compiled, contents)
   project.link(contents, catalog)
   project
 }
@@ -115,9 +115,8 @@ fn Project.scan(edit self, folder: Path) -> Map<Text, Contents> {
   contents
 }
 
-fn Project.check_root(edit self, root: Root, contents: Map<Text, Contents>) {
-  stray = root.first_stray(@modules, contents) else return
-  @errors.push(Remark {
+fn Project.check_root(edit self, root: Root, compiled: [Text], contents: Map<Text, Contents>) {
+  @errors += root.strays(@modules, compiled, contents).map(stray => Remark {
     file: stray.importer.source_file(),
     line: stray.line,
     message: "{stray.root_name} is imported as a package, so SOURCE may be the wrong folder",

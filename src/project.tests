@@ -182,3 +182,46 @@ test "nor is one in a src layout, wherever there's an __init__.py and however th
   project = Project.read(folders[each(0..folders.size)])
   expect project.imports.size + project.errors.size == 1
 }
+
+fn places_of_errors() -> List<Text> {
+  Project.read("shop").errors.map(error => "{error.file}:{error.line else 0}")
+}
+
+test "each package in src is refused once, at the first import that fits" {
+  for package in ["shop", "till"] { write("src/{package}/__init__.py") }
+  write("src/shop/a.py", "import till.absent\nimport till.b\nimport shop.a\nimport till.b")
+  write("src/till/b.py")
+  expect places_of_errors() == ["src/shop/a.py:3", "src/shop/a.py:2"]
+
+  write("a.py")  // Now shop.a fits the source folder too.
+  expect places_of_errors() == ["src/shop/a.py:3", "src/shop/a.py:2"]
+}
+
+test "a package in src is only refused if more than half of its absolute imports fit" {
+  for file in ["src/till/__init__.py", "src/till/b.py"] { write(file) }
+  write("src/till/a.py", "import till.b\nimport till.absent\nimport tiller.b\nfrom .till import b")
+  expect places_of_errors() == []
+
+  write("tests/c.py", "from till import b")
+  expect places_of_errors() == ["src/till/a.py:1"]
+}
+
+test "nor is it if a top-level module or package has its name" {
+  write("src/till/__init__.py", "import till.b")
+  write("src/till/b.py")
+  write(each("till.py", "till.pyx", "till/__init__.py", "till/c.py"))
+  expect places_of_errors() == []
+}
+
+test "other folders aren't guessed at" {
+  folder = each("till", "lib/till", "app/src/till", "src/app/till")
+  write("{folder}/__init__.py", "import till.b")
+  write("{folder}/b.py")
+  write("__init__.py")
+  expect places_of_errors() == []
+}
+
+test "nor is a folder in src that has no __init__.py" {
+  write("src/till/b.py", "import till.b")
+  expect places_of_errors() == []
+}
