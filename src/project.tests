@@ -225,3 +225,12 @@ test "nor is a folder in src that has no __init__.py" {
   write("src/till/b.py", "import till.b")
   expect places_of_errors() == []
 }
+
+test "a value may have the name of a link to a file" {
+  write("__init__.py", "VERSION = 1")
+  write("version.txt")
+  file_details.make_symlink("version.txt", "shop/VERSION")
+  write("a.py", "from shop import VERSION")
+  expect Project.read("shop").errors == []
+  expect imports_found() == ["shop.a:1 shop"]
+}
