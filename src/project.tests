@@ -234,3 +234,48 @@ test "a value may have the name of a link to a file" {
   expect Project.read("shop").errors == []
   expect imports_found() == ["shop.a:1 shop"]
 }
+
+test "a link hides nothing just if it leads to a plain file inside the source folder" {
+  for file in ["p/__init__.py", "p/v.txt", "data/v.txt", "data/deep/w.txt", ".meta/v"] {
+    write(file)
+  }
+
+  Fs.files["outside/v.txt"] = []
+  file_details.make_symlink("v.txt", "shop/p/second")
+  file_details.make_symlink("../data/deep", "shop/p/deep")
+  file_details.make_symlink("../../outside", "shop/p/away")
+  write("p/__init__.py", "__all__ = ['name']")
+  write(
+    "p/a.py",
+    each("from p import name", "from . import *", "import p.name", "from .name import f"),
+  )
+
+  write("p/name")
+  with_plain_file = imports_found()
+  io.remove("shop/p/name")
+
+  top = io.real_path("shop")
+  to_files: List<Text> = [
+    "v.txt",
+    "./v.txt",
+    "../data/v.txt",
+    "../.meta/v",
+    "second",
+    "deep/w.txt",
+    "deep/../v.txt",
+    "{top}/p/v.txt",
+  ]
+  to_others: List<Text> = [
+    ".", "..", "../data", "deep", "deep/../second", "gone", "name", "away/v.txt",
+    "../../outside/v.txt", "/",
+  ]
+
+  target = (to_files + to_others)[each(0..to_files.size + to_others.size)]
+  file_details.make_symlink(system.any_path(target), "shop/p/name")
+  if to_files.has(target) {
+    expect Project.read("shop").errors == [] and imports_found() == with_plain_file
+  } else {
+    expect Project.read("shop").errors
+      == [Remark { file: "p/a.py", line: 1, message: "p.name is a folder that isn't read" }]
+  }
+}
