@@ -60,6 +60,7 @@ The proofs start from the modules, imports and rules that were read, and end at 
 
 ## What's only tested
 - Finding the files, and recording an error for a folder that can't be listed. A simulation makes the disk fail as they're read.
+- Telling a link to a file from one that may be to a folder.
 - Noticing an import that leads into a linked folder, or that knows SOURCE or a package in src/ by another name.
 - Finding imports and resolving their names. test/real_imports.py has Python run each form of import in generated trees with compiled modules and `__all__` lists, and expects the same targets. Imports of a module that has no file at all only have chosen examples.
 - That those loads are the ones that Python makes. test/real_loads.py has it import storage modules in generated projects, and expects a chain to just the screens that ran.

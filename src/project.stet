@@ -1,6 +1,7 @@
 // Reads a source folder into its modules and the imports between them.
 import io
 import ./imports { Import }
+import ./links
 import ./modules { Catalog, Module }
 import ./roots { Root }
 import ./scanner { Contents, Line, Scanner }
@@ -44,7 +45,7 @@ pub fn Project.read(folder: Path) -> Project {
   project.skip_shadowed_modules()
 
   compiled = visible.filter_map(entry => modules.compiled_name(entry.name, root.package))
-  unread += visible.filter(entry => entry.stat.kind is :link).map(entry => entry.name)
+  unread += visible.filter(entry => may_be_linked_folder(folder, entry)).map(entry => entry.name)
   unread_names = unread.filter_map(path => modules.name_at(path, root.package))
   catalog = Catalog.of(project.modules, compiled, unread_names)
   contents = project.scan(folder)
@@ -184,6 +185,11 @@ fn is_virtual_environment(folder: Path, below: Str) -> Bool {
   io.exists(path_below(folder, "{below}/pyvenv.cfg")) catch io.Error { reason: :denied, .. } {
     false
   }
+}
+
+// A link that can't be followed is taken for one, so that importing from it is an error.
+fn may_be_linked_folder(folder: Path, entry: io.WalkEntry) -> Bool {
+  entry.stat.kind is :link and not (links.leads_to_file(folder, entry.name) catch _ { false })
 }
 
 fn last_name(path: Str) -> Str { path.cut_last('/').1 else path }

@@ -41,6 +41,16 @@ for start in '' ./ .// ././ shop/../ "$PWD/" "/$PWD//"; do
   done
 done
 
+# A link to a file hides nothing, even by way of the folder above. An unused link out is no trouble.
+touch no-rules shop/version.txt
+ln -s ../shop/version.txt shop/VERSION
+ln -s "$PWD/shop/VERSION" shop/RELEASE
+ln -s .. shop/assets
+echo 'from shop import VERSION, RELEASE' > shop/ui.py
+expect_exit 0 "$PROGRAM" shop no-rules
+expect_text out 'and 2 imports'
+[ ! -s err ] || { echo "unexpected warning: $(cat err)"; exit 1; }
+
 # A link out of the folder isn't read, and a pipe isn't waited for.
 touch outside.py
 ln -s ../outside.py shop/link.py
