@@ -31,6 +31,7 @@ pub fn imports_to_keep(graph: ImportGraph, positions: [Int]) -> List<Import> {
 
   var kept = ImportGraph.new(graph.module_count, forward)
   for at, link in backward {
+    // Putting an import back never closes a cycle.
     invariant kept.module_count == graph.module_count and is_acyclic(kept.imports)
     invariant every other in kept.imports { graph.imports.has(other) }
     invariant every other in forward { kept.imports.has(other) }
