@@ -1,7 +1,7 @@
 # Notes
 
 ## Open questions
-None.
+- **Is a top-level folder with no `__init__.py` a package that takes a name?** Here it is, if it has .py files, as it is for `from src import ui`. So with both shop/script.py and src/shop/, SOURCE `.` isn't refused, and `import shop.b` goes unchecked. Refusing would be wrong if the code really means the top-level folder.
 
 ## Rules that must always hold
 1. Every step that I'm shown is really made by the line that it names, and each leads to the next.

@@ -50,7 +50,7 @@ The proofs start from the modules, imports and rules that were read, and end at 
 - The steps that a chain may take are exactly the imports that aren't excused, and their loads as given above. A load has its import's line, and is a type hint if that is.
 - Each forbidden chain leads from a lower layer to a higher one, by steps that count. No chain of such steps between its ends is shorter.
 - If there's any such chain at all, at least one is found. One is found for each pair of modules that's joined upward directly, or through modules in no layer.
-- Each chain through type hints has a type hint in it, and leads upward by steps of either kind. No chain of such steps between its ends is shorter. A pair of modules that's joined upward directly, or through modules in no layer, is only left off this list if steps that count join it too.
+- Each chain through type hints has a type hint in it, and leads upward step by step. No chain of steps between its ends is shorter. A pair of modules that's joined upward directly, or through modules in no layer, is only left off this list if steps that count join it too.
 - The chains that are chosen to be written out have every step of those that are folded into a count.
 - Every cycle of imports that count includes a suggested cut, so removing those leaves none. No cut could have stayed: with all the others made, it would still close a cycle. Each cut is a real import, and its way back is a shortest one.
 - The groups of cycles that the report is given hold all of those cuts and no others.
@@ -63,8 +63,8 @@ The proofs start from the modules, imports and rules that were read, and end at 
 - Telling a link to a file from one that may be to a folder.
 - Noticing an import that leads into a linked folder, or that knows SOURCE or a package in src/ by another name.
 - Finding imports and resolving their names. test/real_imports.py has Python run each form of import in generated trees with compiled modules and `__all__` lists, and expects the same targets. Imports of a module that has no file at all only have chosen examples.
-- That those loads are the ones that Python makes. test/real_loads.py has it import storage modules in generated projects, and expects a chain to just the screens that ran.
+- Telling which modules have an `__init__.py`, and that the loads are the ones that Python makes. test/real_loads.py has it import storage modules in generated projects, and expects a chain to just the screens that ran.
 - Recognizing type hints. test/real_type_hints.py has Python run generated modules down every path, with `TYPE_CHECKING` false and then true. It covers the forms that NOTES.md lists.
 - Reading the rules from their text.
 - Which modules are named in each group of cycles, and that the cuts are few. They aren't always the fewest possible.
-- The printed text. Drawn tests check that it shows every line that keeps a chain alive. test/large_project.py holds its chains of both kinds, and its cuts, against a generated project of 3,000 modules, and then makes the cuts.
+- The printed text. Drawn tests hold each step against a slow model: it has the first line that makes it, and lists every other that keeps it alive. test/large_project.py holds its chains of both kinds, and its cuts, against a generated project of 3,000 modules, and then makes the cuts.
