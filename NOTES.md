@@ -1,20 +1,28 @@
 # Notes
 
 ## Open questions
-- **Is a top-level folder with no `__init__.py` a package that takes a name?** Here it is, if it has .py files, as it is for `from src import ui`. So with both shop/script.py and src/shop/, SOURCE `.` isn't refused, and `import shop.b` goes unchecked. Refusing would be wrong if the code really means the top-level folder.
+- **Is a `postpone` line needed if its import only leads to another layered module's fault?** Say that db.a imports db.b, which imports a screen, and only the first import is postponed. Here the line is needed, since any chain from a lower layer to a higher one is taken to be forbidden, and a reported chain may pass through a layer. It's called needless once db.b's import is removed or postponed. Until then the check fails either way.
 
 ## Rules that must always hold
 1. Every step that I'm shown is really made by the line that it names, and each leads to the next.
-2. No chain of such steps between the same two ends is shorter, among the steps that count and aren't excused.
-3. If a lower layer reaches a higher one by imports and their loads, however indirectly, the check fails, unless I've excused an import on every such chain.
-4. If I remove the suggested imports, no cycle is left, and I'm never told to remove one that could have stayed.
+2. No chain of such steps between the same two ends is shorter, among the steps that count and aren't excused or postponed.
+3. If a lower layer reaches a higher one by imports and their loads, however indirectly, the check fails, unless I've excused or postponed an import on every such chain.
+4. If I remove the suggested imports and the postponed ones, no cycle is left, and I'm never told to remove one that could have stayed.
 5. An exception excuses the import that it names and no other, and I'm told of each that matches nothing.
 6. An import that's only for type hints is never mistaken for one that runs, or the other way round.
 7. The check never passes when a module couldn't be read.
+8. A forbidden chain or a cycle that uses no postponed import still fails the check.
+9. Once I add the lines that `--postpone-all` prints, no forbidden chain or cycle is reported, and none of those lines is called needless.
+10. Deleting every line that's called needless brings back no forbidden chain and no cycle.
 
 ## Other rules
 - An import also loads each package around its module that has an `__init__.py` and is in no layer, apart from the importer itself and the packages around the importer. A step of a chain is an import or a load, however far out the package is. A type hint's load is a type hint.
 - An exception excuses all that its import loads, and never matches a load alone. It doesn't excuse a cycle.
+- Chains of both kinds, cycles and cuts are found as if every postponed import and its loads were removed, even if its line is needless. It's still in the count of imports, and an exception for it still matches. Postponing a pair twice is refused.
+- `postpone` lines are judged from the top down. One is needed if its import, put back with those of the needless lines above it, would lie on a cycle or make a step of a forbidden chain, shortest or not. An allowed import makes no such step, and a type hint that doesn't count is never needed. Each other line is a problem.
+- While the check is incomplete, no line is called needless, and each that matches an import that counts is listed as postponed.
+- `--postpone-all` takes the last import of each chain that goes up directly or through modules in no layer, and then the cuts of the cycles that are left. It judges those lines in the order that it prints them, with all that RULES postpones still removed, and leaves out the needless ones.
+- `--postpone-all` prints nothing and exits with 2 if the check is incomplete, or if a line that it would print has a name that RULES wouldn't read back. A name with a control character is refused too, since the report never prints one.
 - Cycles, cuts and the count of imports use only the modules that imports name.
 - If several layers name a module or its packages, the closest name decides. The same name in two layers is refused.
 - A layer's member that matches no module fails the check, as an unmatched exception does. An exception that matches a harmless import, or only a type hint, isn't reported.
@@ -34,7 +42,7 @@
 - Cuts are counted in statements, so an import that's written twice costs two. Cycles that need a type hint are only shown with `--count-type-hints`.
 - A source folder that has an `__init__.py` is a package, so its own name begins every module's name. If SOURCE is a link, that's the link's name.
 - It's an error if the code imports its own modules through another name for the source folder, as in `from src import ui`. That's taken to be so when most of the imports that begin with that name fit modules here.
-- It's also an error if most of the absolute imports that begin with the name of a package in src fit modules inside it. That's a package with an `__init__.py`, directly inside a folder named src that's SOURCE or is directly inside it. If SOURCE is a link, either of its names may be src. A package is left out if its name is already that of a top-level module, even a compiled one, or of a top-level folder with .py files in it. Each name gets one error, at the first import that fits.
+- It's also an error if most of the absolute imports that begin with the name of a package in src fit modules inside it. That's a package with an `__init__.py`, directly inside a folder named src that's SOURCE or is directly inside it. If SOURCE is a link, either of its names may be src. A package is left out if its name is already that of a top-level module, even a compiled one, or of a top-level folder with .py files in it, even one with no `__init__.py`. Each name gets one error, at the first import that fits.
 - Only .py files are read, and folders needn't have an `__init__.py`. Hidden names and virtual environments are passed over silently, but importing from a virtual environment inside a package is an error.
 - A linked folder is never read, so chains that start in one are missed. An import that leads into one is an error, unless it's at the top of a source folder that isn't a package, where it's taken to be another project. A link that leads out of the source folder, or to nothing, is taken for a folder. A link to a plain file inside it hides nothing, so with a link shop/VERSION, `from shop import VERSION` is an import of shop.
 - A file with an extra dot in its path, a module that a package of the same name shadows, a file in a folder that has no `__init__.py` and that a module of the same name shadows, and a link with no dot in its path are listed as skipped, which alone doesn't fail the check. A link to a .py file is read, but is an error if it leads out of the source folder.
