@@ -1,5 +1,5 @@
-// Matches exceptions with the imports that they name.
-import ./imports { Import }
+// Matches exceptions and postponements with the imports that they name.
+import ./imports { Ends, Import }
 import ./modules { Module }
 import ./rules { Exception }
 
@@ -31,6 +31,15 @@ pub fn unmatched(imports: [Import], exceptions: [Exception], modules: [Module]) 
 
   present = Set.of(imports.map(link => names_of(link, modules)))
   exceptions.filter(exception => not present.has((exception.importer, exception.imported)))
+}
+
+// The ends of the imports that some rules name, in the order of those rules.
+pub fn named_ends(imports: [Import], rules: [Exception], modules: [Module]) -> List<Ends> {
+  if rules.is_empty() { return [] }
+
+  by_names = imports.group_by(link => names_of(link, modules))
+  named = rules.flat_map(rule => by_names.get((rule.importer, rule.imported)) else [])
+  Set.of(named.map(link => link.ends())).keys()
 }
 
 fn names_of(link: Import, modules: [Module]) -> (Text, Text) {

@@ -1,8 +1,8 @@
 // Checks a project against its rules, and decides which imports each check looks at.
 import ./chains { Chain, forbidden_chains, goes_up }
 import ./cycles { Cut, Tangle }
-import ./exceptions { unexcused, unmatched }
-import ./imports { Import, ImportGraph, is_chain, leads_to }
+import ./exceptions { named_ends, unexcused, unmatched }
+import ./imports { Import, ImportGraph, is_chain, leads_to, without }
 import ./loads { with_loads }
 import ./modules
 import ./project { Project }
@@ -10,7 +10,7 @@ import ./rules { Exception, Layer, Rules }
 
 pub data Findings {
   count_type_hints: Bool,
-  steps: List<Import>,  // the imports that aren't excused and their loads, even the type hints
+  steps: List<Import>,  // the imports that aren't excused or postponed, even hints, and their loads
   chains: List<Chain>,
   hinted_chains: List<Chain>,  // these rely on a type hint, and aren't problems
   cuts: List<Cut>,
@@ -20,12 +20,17 @@ pub data Findings {
 }
 
 pub fn Findings.of(project: Project, rules: Rules, count_type_hints: Bool = false) -> Findings {
-  spec live = project.imports.filter(link => count_type_hints or not link.is_type_hint)
+  spec waived = named_ends(project.imports, rules.postponements, project.modules)
+  spec live =
+    without(project.imports, waived).filter(link => count_type_hints or not link.is_type_hint)
   spec layers = depths_of(project, rules)
-  spec bound_with_hints = with_loads(
-    unexcused(project.imports, rules.exceptions, project.modules),
-    project.modules,
-    layers,
+  spec bound_with_hints = without(
+    with_loads(
+      unexcused(project.imports, rules.exceptions, project.modules),
+      project.modules,
+      layers,
+    ),
+    waived,
   )
   spec bound = bound_with_hints.filter(link => count_type_hints or not link.is_type_hint)
 
@@ -79,14 +84,19 @@ pub fn Findings.of(project: Project, rules: Rules, count_type_hints: Bool = fals
   }
 
   depths = depths_of(project, rules)
-  steps = with_loads(
-    unexcused(project.imports, rules.exceptions, project.modules),
-    project.modules,
-    depths,
+  postponed = named_ends(project.imports, rules.postponements, project.modules)
+  steps = without(
+    with_loads(
+      unexcused(project.imports, rules.exceptions, project.modules),
+      project.modules,
+      depths,
+    ),
+    postponed,
   )
   counted_steps = steps.filter(link => count_type_hints or not link.is_type_hint)
   forbidden = forbidden_chains(ImportGraph.new(project.modules.size, counted_steps), depths)
-  counted = project.imports.filter(link => count_type_hints or not link.is_type_hint)
+  counted =
+    without(project.imports, postponed).filter(link => count_type_hints or not link.is_type_hint)
   graph = ImportGraph.new(project.modules.size, counted)
   cuts = cycles.suggest_cuts(graph)
   spec running = bound_with_hints.filter(link => not link.is_type_hint)

@@ -64,3 +64,21 @@ test "a type hint isn't listed while a shorter chain that runs joins the same en
   found = Findings.of(Project { modules: named, imports: hinted + [runs(3, ui)] }, rules)
   expect found.hinted_chains == [] and found.chains.map(chain => chain.from) == [3]
 }
+
+test "a postponed import is in no chain of either kind, and in no cycle" {
+  imports = [hints(db, ui), runs(db, ui), runs(ui, db)]
+  found = findings(imports, "postpone db -> ui", each(false, true))
+  expect found.chains == [] and found.hinted_chains == [] and found.cuts == []
+}
+
+test "a postponement hides no longer chain or cycle between the same ends" {
+  imports = [runs(db, ui), runs(db, util), runs(util, ui), runs(ui, db)]
+  found = findings(imports, "postpone db -> ui")
+  expect found.chains == [Chain { from: db, to: ui, links: imports[1..3] }]
+  expect found.cuts.map(cut => cut.way_back.size) == [2]
+}
+
+test "an exception still matches an import that's postponed" {
+  found = findings([runs(db, ui), runs(ui, db)], "allow db -> ui\npostpone db -> ui")
+  expect found.problem_count() == 0
+}

@@ -10,7 +10,23 @@ pub data Import {
   on_way_to: Size? = none,  // for a load, the module that the line names
 }
 
-pub fn Import.ends(self) -> (Int, Int) { (@importer, @imported) }
+// An importer, and a module that it imports.
+pub type Ends = (Int, Int)
+
+pub fn Import.ends(self) -> Ends { (@importer, @imported) }
+
+// The ends of the import that's written, even if this is only one of its loads.
+pub fn Import.written_ends(self) -> Ends { (@importer, @on_way_to else @imported) }
+
+// What's left if the imports with these ends are removed, and their loads with them.
+pub fn without(links: [Import], removed: [Ends]) -> List<Import> {
+  claim every link: Import {
+    result.has(link) == (links.has(link) and not removed.has(link.written_ends()))
+  }
+
+  is_removed = Set.of(removed)
+  links.filter(link => not is_removed.has(link.written_ends()))
+}
 
 // Whether `links` are all among `imports`, and lead step by step from one module to the other.
 pub spec fn is_chain(imports: [Import], links: [Import], from: Int, to: Int) -> Bool {

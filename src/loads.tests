@@ -15,6 +15,7 @@ data Drawn { importer: Number, imported: Number, line: FewLines }
 data World {
   drawn: List<Drawn>,
   excused: List<Drawn>,  // as in exceptions, only their ends matter
+  postponed: List<Drawn>,
   has_init: [Bool; module_count],
   in_lowest_layer: Number?,
 }
@@ -45,6 +46,10 @@ fn World.rules(self) -> Rules {
     text.add("allow {names[link.importer]} -> {names[link.imported]}\n")
   }
 
+  for (importer, imported) in Set.of(@postponed.map(link => (link.importer, link.imported))) {
+    text.add("postpone {names[importer]} -> {names[imported]}\n")
+  }
+
   Rules.parse(text)
 }
 
@@ -52,7 +57,9 @@ fn World.steps(self, with_hints: Bool) -> List<Step> {
   var steps = List<Step>()
   for link in @project().imports {
     if link.is_type_hint and not with_hints { continue }
-    if @excused.any(rule => (rule.importer, rule.imported) == link.ends()) { continue }
+    if (@excused + @postponed).any(rule => (rule.importer, rule.imported) == link.ends()) {
+      continue
+    }
 
     wording =
       "imports {names[link.imported]}{if link.is_type_hint { " for type hints" } else { "" }}"
@@ -122,7 +129,7 @@ fn World.check(self, count_type_hints: Bool) {
     }
   }
 
-  expect text.starts_with("Forbidden: ") == reaches_up
+  expect text.lines().any(line => line.starts_with("Forbidden: ")) == reaches_up
 }
 
 test "each printed step is the model's, and no chain is missed or too long" (
@@ -148,6 +155,7 @@ test "nor is one when storage imports from deep in a package that imports a scre
   World {
     drawn: through_load + drawn,
     excused: [excused] + through_load[..each(0, 1)],
+    postponed: through_load[1..each(1, 2)],
     has_init: [true; module_count],
     in_lowest_layer: none,
   }.check(count_type_hints)

@@ -145,7 +145,7 @@ test "operands that can't be used are refused" with scenarios {
     expect run_command("nope rules") == refused("nope: no such file or folder")
     expect run_command("docs rules") == refused("docs: there are no Python modules here")
     expect run_command("src docs/bad")
-      == refused("docs/bad:2: a rule begins with 'layer' or 'allow'")
+      == refused("docs/bad:2: a rule begins with 'layer', 'allow' or 'postpone'")
     expect run_command("src").exit_code == 2
   })
 }

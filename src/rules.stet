@@ -1,20 +1,23 @@
-// The file of layers and exceptions.
+// The file of layers, exceptions and postponements.
 //
 //     # The highest layer comes first.
 //     layer screens: shop.screens, shop.cli
 //     layer storage: shop.storage
 //     allow shop.storage.export -> shop.screens.tables
+//     postpone shop.storage.orders -> shop.screens.cart
 import ./modules { is_within }
 import ./scanner { Line }
 
 // Each member is a module, or a package with all that's in it.
 pub data Layer { name: Text, members: List<Text>, line: Line }
 
+// An `allow` or a `postpone` line. Both name one module's direct import of another.
 pub data Exception { importer: Text, imported: Text, line: Line }
 
 pub data Rules {
   layers: List<Layer> = [],  // the highest comes first, and a layer's depth is its position
   exceptions: List<Exception> = [],
+  postponements: List<Exception> = [],
 }
 
 pub data InvalidRule { line: Line, message: Text }
@@ -31,7 +34,7 @@ pub spec fn Rules.is_unambiguous(self) -> Bool {
 pub fn Rules.parse(text: Str) -> Rules {
   claim if succeeds { result.is_unambiguous() }
 
-  var rules = Rules {}
+  var rules = Rules {}, postponed = Set<(Text, Text)>()
   lines = text.trim_prefix("\u{feff}").replace("\r\n", "\n")
   for index, whole_line in lines.split_in(ascii_set("\r\n")) {
     line = index + 1
@@ -40,8 +43,12 @@ pub fn Rules.parse(text: Str) -> Rules {
     rest = rule.trim_prefix(keyword)
     match keyword {
       "layer" => rules.add_layer(rest, line)
-      "allow" => rules.add_exception(rest, line)
-      else => fail InvalidRule { line, message: "a rule begins with 'layer' or 'allow'" }
+      "allow" => rules.exceptions.push(parse_exception(keyword, rest, line))
+      "postpone" => rules.add_postponement(parse_exception(keyword, rest, line), edit postponed)
+      else => fail InvalidRule {
+        line,
+        message: "a rule begins with 'layer', 'allow' or 'postpone'",
+      }
     }
   }
 
@@ -96,12 +103,20 @@ fn Rules.add_layer(edit self, text: Str, line: Line) {
   @layers.push(Layer { name, members, line })
 }
 
-fn Rules.add_exception(edit self, text: Str, line: Line) {
-  (before, some(after)) = text.cut_text("->")
-    else fail InvalidRule { line, message: "expected 'allow MODULE -> MODULE'" }
+fn Rules.add_postponement(edit self, take rule: Exception, edit postponed: Set<(Text, Text)>) {
+  if not postponed.add((rule.importer, rule.imported)) {
+    message = "{rule.importer} -> {rule.imported} is already postponed"
+    fail InvalidRule { line: rule.line, message }
+  }
 
-  importer = module_name(before, line)
-  @exceptions.push(Exception { importer, imported: module_name(after, line), line })
+  @postponements.push(rule)
+}
+
+fn parse_exception(keyword: Str, text: Str, line: Line) -> Exception {
+  (before, some(after)) = text.cut_text("->")
+    else fail InvalidRule { line, message: "expected '{keyword} MODULE -> MODULE'" }
+
+  Exception { importer: module_name(before, line), imported: module_name(after, line), line }
 }
 
 // These point to a slip, such as a missing comma or an attempt at a wildcard.

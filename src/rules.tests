@@ -21,6 +21,20 @@ test "an exception has to name exactly two modules" {
   expect Rules.parse(rule) fails InvalidRule { line: 1, .. }
 }
 
+test "a postponement is written as an exception is" {
+  expect Rules.parse("allow a -> b\npostpone a->b # old").postponements
+    == [Exception { importer: "a", imported: "b", line: 2 }]
+
+  rest = each("", "a", "a ->", "a.* -> b", "a->b->c")
+  expect Rules.parse("postpone {rest}") fails InvalidRule { line: 1, .. }
+}
+
+test "a pair can't be postponed twice" {
+  expect Rules.parse(
+    "postpone a -> b\npostpone b -> a\npostpone a -> c\npostpone a->b"
+  ) fails InvalidRule { line: 4, message: "a -> b is already postponed" }
+}
+
 test "the closest member decides a module's layer, by whole names" {
   rules = Rules.parse("layer top: a.db.admin\nlayer middle: a\nlayer bottom: a.db")
   expect rules.depth_of("a.db.admin.page") == 0
@@ -30,7 +44,7 @@ test "the closest member decides a module's layer, by whole names" {
 }
 
 test "damaged rules are read or refused, without a panic" (position: u8, inserted: Text) {
-  var text = "layer top: a.b, c # note\nallow c -> a.b"
+  var text = "layer top: a.b, c # note\nallow c -> a.b\npostpone a.b -> c"
   text.insert(Int(position) % text.size, inserted)
   _ = Rules.parse(text) catch e {
     expect e.line <= text.replace("\r\n", "\n").replace("\r", "\n").lines().size
