@@ -5,6 +5,7 @@ import ./exceptions { named_ends, unexcused, unmatched }
 import ./imports { Import, ImportGraph, is_chain, leads_to, without }
 import ./loads { with_loads }
 import ./modules
+import ./postponements { Postponements }
 import ./project { Project }
 import ./rules { Exception, Layer, Rules }
 
@@ -17,6 +18,7 @@ pub data Findings {
   tangles: List<Tangle>,  // the same cuts, in groups
   unmatched_exceptions: List<Exception>,
   unmatched_members: List<(Layer, Text)>,
+  postponements: Postponements,
 }
 
 pub fn Findings.of(project: Project, rules: Rules, count_type_hints: Bool = false) -> Findings {
@@ -121,14 +123,16 @@ pub fn Findings.of(project: Project, rules: Rules, count_type_hints: Bool = fals
     tangles: cycles.group_cuts(graph, cuts),
     unmatched_exceptions: unmatched(project.imports, rules.exceptions, project.modules),
     unmatched_members: unmatched_members(project, rules),
+    postponements: Postponements.of(project, rules, count_type_hints),
   }
 }
 
 pub fn Findings.problem_count(self) -> Int {
-  @chains.size + @cuts.size + @unmatched_exceptions.size + @unmatched_members.size
+  idle_rules = @unmatched_exceptions.size + @unmatched_members.size + @postponements.needless.size
+  @chains.size + @cuts.size + idle_rules
 }
 
-fn depths_of(project: Project, rules: Rules) -> List<Size?> {
+pub fn depths_of(project: Project, rules: Rules) -> List<Size?> {
   project.modules.map(module => rules.depth_of(module.name))
 }
 

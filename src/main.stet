@@ -10,6 +10,7 @@ import ./rules { InvalidRule, Rules }
 // Checks the imports of the Python code in the folder SOURCE against the file RULES, and suggests
 // imports to remove to break each cycle. RULES lists the layers from the highest down, as in
 // "layer screens: shop.screens, shop.cli", and any exceptions, as in "allow shop.db -> shop.cli".
+// An import that has to go later is listed as in "postpone shop.db -> shop.screens".
 data Options {
   source: cli.File,
   rules: cli.File,
@@ -30,6 +31,7 @@ spec fn exit_code_for(project: Project, findings: Findings) -> Int {
     and findings.cuts.is_empty()
     and findings.unmatched_exceptions.is_empty()
     and findings.unmatched_members.is_empty()
+    and findings.postponements.needless.is_empty()
 
   if project.errors.size > 0 { 2 } else if is_clean { 0 } else { 1 }
 }

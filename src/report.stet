@@ -3,9 +3,9 @@ import printf
 import ./chains { Chain }
 import ./cycles { Tangle }
 import ./findings { Findings }
-import ./imports { Import }
+import ./imports { Ends, Import }
 import ./project { Project, Remark }
-import ./rules { Rules }
+import ./rules { Exception, Rules }
 
 // The operands as the user wrote them, so that the report's paths work from the same folder.
 pub data Places { source: Str, rules: Str }
@@ -13,12 +13,13 @@ pub data Places { source: Str, rules: Str }
 pub fn render(findings: Findings, project: Project, rules: Rules, places: Places) -> Text {
   var report = Report { project, rules, places }
 
+  imports = by_ends(project.imports, findings.count_type_hints)
+  report.add_postponed(findings.postponements.needed, imports)
   report.add_chains(
     "Forbidden",
     findings.chains,
     by_ends(findings.steps, findings.count_type_hints),
   )
-  imports = by_ends(project.imports, findings.count_type_hints)
   for tangle in findings.tangles { report.add_tangle(tangle, imports) }
   report.add_unmatched_rules(findings)
   report.add_chains(
@@ -28,14 +29,14 @@ pub fn render(findings: Findings, project: Project, rules: Rules, places: Places
   )
   report.add_remarks("Skipped", project.skipped)
   report.add_remarks("Errors", project.errors)
-  report.add_summary(findings.problem_count())
+  report.add_summary(findings.problem_count(), findings.postponements.needed.size)
   report.text
 }
 
 type Report { project: read Project, rules: read Rules, places: Places, text: Text = "" }
 
 // All that would keep a step alive, by the step's ends.
-type Repeats = Map<(Int, Int), List<Import>>
+type Repeats = Map<Ends, List<Import>>
 
 fn by_ends(steps: [Import], with_hints: Bool) -> Repeats {
   steps.filter(link => with_hints or not link.is_type_hint).group_by(link => link.ends())
@@ -72,6 +73,10 @@ spec fn shows(chains: [Chain], link: Import) -> Bool {
   any chain in chains { chain.links.has(link) }
 }
 
+fn Report.add_postponed(edit self, postponed: [Ends], repeats: Repeats) {
+  @add_section("Postponed, not counted", postponed.map(ends => @step(repeats[ends][0], repeats)))
+}
+
 fn Report.add_chains(edit self, title: Str, chains: [Chain], repeats: Repeats) {
   written = worth_writing(chains)
   for chain in written {
@@ -100,12 +105,11 @@ fn Report.add_tangle(edit self, tangle: Tangle, repeats: Repeats) {
 
 fn Report.add_unmatched_rules(edit self, findings: Findings) {
   file = @places.rules
-  exceptions = findings.unmatched_exceptions.map(exception => {
-    "{file}:{exception.line}: allow {exception.importer} -> {exception.imported}"
-  })
-
+  exceptions = findings.unmatched_exceptions.map(rule => @quote("allow", rule))
+  needless = findings.postponements.needless.map(rule => @quote("postpone", rule))
   members = findings.unmatched_members.map(((layer, member)) => "{file}:{layer.line}: {member}")
   @add_section("Exceptions that match no import", exceptions)
+  @add_section("Postponements that aren't needed", needless)
   @add_section("Layer members that match no module", members)
 }
 
@@ -116,12 +120,13 @@ fn Report.add_remarks(edit self, heading: Str, remarks: [Remark]) {
   }))
 }
 
-fn Report.add_summary(edit self, problem_count: Int) {
+fn Report.add_summary(edit self, problem_count: Int, postponed_count: Int) {
   sources = @project.sources()
   modules = sources.size.with_noun("module")
   unlayered = sources.count(module => @rules.depth_of(module.name) is none).with_commas()
   imports = @project.imports.size.with_noun("import")
-  problems = problem_count.with_noun("problem")
+  var problems = problem_count.with_noun("problem")
+  if postponed_count > 0 { problems.add(", {postponed_count.with_commas()} postponed") }
   @add_line("Checked {modules} ({unlayered} in no layer) and {imports}: {problems}.")
   if not @project.errors.is_empty() {
     @add_line("The check is incomplete, because of {@project.errors.size.with_noun("error")}.")
@@ -154,6 +159,10 @@ fn Report.step(self, link: Import, repeats: Repeats) -> Text {
   }
 
   step
+}
+
+fn Report.quote(self, keyword: Str, rule: Exception) -> Text {
+  "{@places.rules}:{rule.line}: {keyword} {rule.importer} -> {rule.imported}"
 }
 
 fn Report.with_layer(self, module: Size) -> Text {

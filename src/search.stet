@@ -106,6 +106,16 @@ pub fn Search.chain_to(self, graph: ImportGraph, goal: Size) -> List<Import>? {
   links
 }
 
+// The start, and each module that the search came to.
+pub fn Search.reached(self) -> List<Size> {
+  var modules = List<Size>()
+  for module, arrival in @arrivals {
+    if arrival is not none { modules.push(module) }
+  }
+
+  modules
+}
+
 spec fn Search.is_at(self, module: Int, distance: Int) -> Bool {
   0 <= module < @arrivals.size
     and @arrivals[module] is some(arrival)
