@@ -1,0 +1,124 @@
+// Holds the postponements against a slow model, in generated projects.
+import ./findings { Findings }
+import ./samples { Number, distance, module_count }
+import ./worlds { Drawn, World, names }
+
+// Rules that are drawn apart from the imports seldom match one, so each import comes with its own.
+type Mark = plain | excused | postponed | both
+
+data Marked { link: Drawn, mark: Mark }
+
+type Sketch = List<Marked> where it.size <= 14
+
+fn world_of(sketch: [Marked], in_lowest_layer: Number?) -> World {
+  postponed = sketch.filter(marked => marked.mark is :postponed | :both).map(marked => marked.link)
+  World {
+    drawn: sketch.map(marked => marked.link),
+    excused: sketch.filter(marked => marked.mark is :excused | :both).map(marked => marked.link),
+    postponed: postponed.group_by(link => ends_of(link)).map((_, alike) => alike[0]),
+    has_init: [true; module_count],
+    in_lowest_layer,
+  }
+}
+
+fn ends_of(link: Drawn) -> Ends { (link.importer, link.imported) }
+
+fn findings_of(world: World, with_hints: Bool) -> Findings {
+  Findings.of(world.project(), world.rules(), with_hints)
+}
+
+// Whether an import that isn't postponed lies on a cycle, or makes a step of a chain that goes up.
+fn is_at_fault(world: World, ends: Ends, with_hints: Bool) -> Bool {
+  imports = world.project().imports.filter(link => {
+    (with_hints or not link.is_type_hint) and not world.postponed.map(ends_of).has(link.ends())
+  })
+
+  if imports.any(link => link.ends() == ends) and distance(imports, ends.1, ends.0) is not none {
+    return true
+  }
+
+  alone = World { ..world, drawn: world.drawn.filter(link => ends_of(link) == ends) }
+  own_steps = alone.steps(with_hints).map(step => step.link)
+  steps = world.steps(with_hints).map(step => step.link)
+  rules = world.rules()
+  for from, lower in names {
+    for to, higher in names {
+      if rules.depth_of(higher) is some(above)
+          and rules.depth_of(lower) is some(below)
+          and above < below
+          and own_steps.any(step => {
+            distance(steps, from, step.importer) is not none
+              and distance(steps, step.imported, to) is not none
+          }) {
+        return true
+      }
+    }
+  }
+
+  false
+}
+
+// The same world with its needless lines deleted, from the top down.
+fn pruned(world: World, with_hints: Bool) -> World {
+  var current = world
+  for line in world.postponed {
+    trial = World { ..current, postponed: current.postponed.filter(other => other != line) }
+    if not is_at_fault(trial, ends_of(line), with_hints) { current = trial }
+  }
+
+  current
+}
+
+test "the needed lines are the model's, and deleting the others brings nothing back" (
+  sketch: Sketch,
+  in_lowest_layer: Number?,
+  with_hints: Bool,
+) {
+  world = world_of(sketch, in_lowest_layer)
+  found = findings_of(world, with_hints)
+  shorter = pruned(world, with_hints)
+  expect found.postponements.needed == shorter.postponed.map(ends_of)
+  expect found.postponements.needless.map(rule => (rule.importer, rule.imported))
+    == world.postponed
+      .filter(line => not shorter.postponed.has(line))
+      .map(line => (names[line.importer], names[line.imported]))
+
+  after = findings_of(shorter, with_hints)
+  expect after.chains == found.chains
+  expect after.tangles.map(tangle => tangle.modules).sorted()
+    == found.tangles.map(tangle => tangle.modules).sorted()
+  expect after.postponements == Postponements { needed: found.postponements.needed }
+}
+
+// Module 0 is a screen, 2 is storage, and 3 is a package around 4 and 5.
+fn needed_among(
+  plain: [(Number, Number)],
+  postponed: [(Number, Number)],
+  in_lowest_layer: Number? = none,
+) -> List<Ends> {
+  sketch = (plain + postponed).map(pair => Marked {
+    link: Drawn { importer: pair.0, imported: pair.1, line: 1 },
+    mark: if plain.has(pair) { :plain } else { :postponed },
+  })
+
+  findings_of(world_of(sketch, in_lowest_layer), with_hints: false).postponements.needed
+}
+
+test "of the lines on one chain, the last in the rules is needed" {
+  expect needed_among([], [(2, 6), (6, 0)]) == [(6, 0)]
+  expect needed_among([], [(6, 0), (2, 6)]) == [(2, 6)]
+}
+
+test "a needless line's loads are put back with it" {
+  expect needed_among([], [(2, 5), (3, 0)]) == [(3, 0)]
+}
+
+test "a line is needed for a chain that isn't the shortest, even one through a layer" {
+  expect needed_among([(2, 0), (6, 0)], [(2, 6)]) == [(2, 6)]
+  expect needed_among([(2, 0)], [(6, 2)], in_lowest_layer: 6) == [(6, 2)]
+  expect needed_among([(2, 0)], [(6, 2)]) == []
+}
+
+test "a line isn't needed for a cycle that only a load would close" {
+  expect needed_among([(3, 6)], [(6, 5)]) == []
+}
