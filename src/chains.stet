@@ -120,6 +120,25 @@ fn shortened(graph: ImportGraph, from: Size, breaches: [Chain]) -> List<Chain> {
   })
 }
 
+// The last step of every breach, and not only of the shortest ones.
+pub fn last_steps(graph: ImportGraph, depths: [Size?]) -> List<Import> {
+  require depths.size == graph.module_count
+
+  stops = depths.map(depth => depth is not none)
+  var last = Set<Import>()
+  for from in 0..graph.module_count { last.extend(last_steps_from(graph, depths, stops, from)) }
+  last.keys()
+}
+
+fn last_steps_from(graph: ImportGraph, depths: [Size?], stops: [Bool], from: Size) -> List<Import> {
+  own_depth = depths[from] else return []
+  Search.new(graph, from, stops)
+    .reached()
+    .filter(module => module == from or not stops[module])
+    .flat_map(module => graph.by_importer[module])
+    .filter(step => depths[step.imported] is some(depth) and depth < own_depth)
+}
+
 // So a project with no breach has no layer that depends on a higher one, however indirectly.
 pub proof fn upward_chain_has_breach(
   imports: [Import],

@@ -26,6 +26,21 @@ test "the shortest chain is shown even if it passes through a layer, but not on 
   expect routes([(3, 2), (2, 0), (3, 4), (4, 0)]) == ["2 0", "3 4 0"]
 }
 
+test "the last steps are those of every breach, however long" (pairs: [(Number, Number)]) {
+  imports = imports_of(pairs)
+  expected = imports.filter(link => {
+    [(1, 0), (2, 0), (2, 1), (3, 0), (3, 1)].any(((from, to)) => {
+      outside_layers = imports.filter(other => other.importer == from or other.importer >= 4)
+      link.imported == to
+        and outside_layers.has(link)
+        and distance(outside_layers, from, link.importer) is not none
+    })
+  })
+
+  found = last_steps(ImportGraph.new(module_count, imports), shop)
+  expect found.sorted_by(link => link.line) == expected
+}
+
 test "the ends and lengths are exactly the model's" (pairs: [(Number, Number)]) {
   imports = imports_of(pairs)
   var expected = List<(Int, Int, Int)>()

@@ -1,4 +1,6 @@
 // Decides which imports have to be postponed. A fault is a cycle, or any chain that goes up.
+import ./chains
+import ./cycles
 import ./imports { Ends, Import, ImportGraph, without }
 import ./search { Search }
 
@@ -11,6 +13,15 @@ pub data Links {
 
 pub fn Links.without(self, removed: [Ends]) -> Links {
   Links { depths: @depths, imports: without(@imports, removed), steps: without(@steps, removed) }
+}
+
+// The last import of each forbidden chain, and the cuts of the cycles that those leave. Removing
+// them all leaves no fault, but some may not be needed.
+pub fn Links.enough_to_remove(self) -> List<Ends> {
+  last = chains.last_steps(ImportGraph.new(@depths.size, @steps), @depths)
+    .map(step => step.written_ends())
+  cuts = cycles.suggest_cuts(ImportGraph.new(@depths.size, without(@imports, last)))
+  Set.of(last + cuts.map(cut => cut.link.written_ends())).keys()
 }
 
 // Goes through the postponed imports in order, and puts back each that would be part of no fault.

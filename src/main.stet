@@ -1,8 +1,9 @@
-// layers SOURCE RULES [--count-type-hints]
+// layers SOURCE RULES [--count-type-hints] [--postpone-all]
 import cli
 import io
 import system
 import ./findings { Findings }
+import ./postponements
 import ./project { Project }
 import ./report
 import ./rules { InvalidRule, Rules }
@@ -15,6 +16,7 @@ data Options {
   source: cli.File,
   rules: cli.File,
   count_type_hints: Bool,  // treat imports under TYPE_CHECKING like any others
+  postpone_all: Bool,      // print the postpone lines to add to RULES, in place of the report
 }
 
 Options is cli.Cli { source as "SOURCE", rules as "RULES" }
@@ -51,7 +53,7 @@ fn run(options: Options) -> Verdict {
       and count_type_hints == options.count_type_hints
   }
 
-  claim if succeeds {
+  claim if succeeds and not options.postpone_all {
     any Findings.of(project, _, _) returned findings {
       result.exit_code == exit_code_for(project, findings)
         and report.render(findings, project, _, _) called
@@ -62,10 +64,31 @@ fn run(options: Options) -> Verdict {
   project = Project.read(options.source.path())
   if project.sources().is_empty() and project.errors.is_empty() { fail NoModules {} }
 
-  findings = Findings.of(project, rules, options.count_type_hints)
   places = report.Places { source: options.source.text(), rules: options.rules.text() }
+  if options.postpone_all {
+    return postpone_all(project, rules, options.count_type_hints, places)
+  }
+
+  findings = Findings.of(project, rules, options.count_type_hints)
   io.write_stdout(report.render(findings, project, rules, places))
   verdict(project, findings)
+}
+
+// What it prints is likely to be appended to the rules, so that's the whole list or nothing.
+fn postpone_all(
+  project: Project,
+  rules: Rules,
+  count_type_hints: Bool,
+  places: report.Places,
+) -> Verdict {
+  if not project.errors.is_empty() {
+    io.print_error(report.render_errors(project, rules, places).trim_end())
+    return :incomplete
+  }
+
+  added = postponements.to_add(project, rules, count_type_hints)
+  io.write_stdout(report.render_postponements(added, project))
+  :passed
 }
 
 // The user probably named the wrong folder, which mustn't look like a pass.
@@ -82,6 +105,7 @@ fn main() -> u8 {
       io.Error(e) => e.unquoted()
       InvalidRule(e) => "{options.rules.text()}:{e.line}: {e.message}"
       NoModules(_) => "{options.source.text()}: there are no Python modules here"
+      report.UnwritableName(e) => "the name '{e.name}' can't be written in {options.rules.text()}"
     }
 
     return io.report(Verdict.incomplete.exit_code, "layers: {system.unquoted_line(message)}")

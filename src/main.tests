@@ -1,5 +1,5 @@
 // These tests run the real main, and the real Python, on a simulated machine.
-import server/scenarios { CommandResult, run_command, write_file }
+import server/scenarios { CommandResult, read_file, run_command, write_file }
 
 const two_layers = "layer screens: ui\nlayer storage: db\n"
 const shop_layers = "layer screens: shop.screens\nlayer storage: shop.storage\n"
@@ -604,5 +604,127 @@ test "a postponed type hint is only needed, and only listed, if those count" wit
     expect run_command("shop layers.txt").stdout.starts_with(
       "Postponed, not counted\n  shop/storage/a.py:2: imports shop.screens\n\nErrors\n"
     )
+  })
+}
+
+test "--postpone-all prints the lines to add, and then there's no more to add" with scenarios {
+  more_rules = """
+    allow shop.storage.export -> shop.screens.theme
+    postpone shop.storage.backup -> shop.screens.theme
+    """
+
+  sources: List<(Str, Str)> = [
+    ("money.py", "import shop.screens.theme\n"),
+    ("screens/cart.py", "import shop.storage.stock\n"),
+    ("storage/stock.py", "import shop.screens.cart\nfrom shop.screens.cart import refresh\n"),
+    ("storage/backup.py", "import shop.screens.theme\n"),
+    ("storage/export.py", "import shop.screens.theme\n"),
+    (
+      "storage/hints.py",
+      "from typing import TYPE_CHECKING\nif TYPE_CHECKING:\n    import shop.screens.theme\n",
+    ),
+    (
+      "storage/orders.py",
+      "import shop.money\nfrom .customers import find\nfrom .customers import discount\n",
+    ),
+    ("storage/customers.py", "import shop.money\nimport shop.storage.orders\n"),
+  ]
+
+  with_old_shop(more_rules, sources, () => {
+    expect run_command("shop layers.txt --postpone-all") == printed(0, """
+
+      postpone shop.money -> shop.screens.theme
+      postpone shop.storage.customers -> shop.storage.orders
+      postpone shop.storage.stock -> shop.screens.cart
+      """)
+
+    rules = read_file("layers.txt") else panic("it was written")
+    write_file("layers.txt", rules + run_command("shop layers.txt --postpone-all").stdout)
+    expect run_command("shop layers.txt").stdout.ends_with(": 0 problems, 4 postponed.\n")
+    expect run_command("shop layers.txt --postpone-all") == CommandResult { exit_code: 0 }
+  })
+}
+
+test "--postpone-all leaves out a chain's last import if a cut breaks the chain too"
+    with scenarios {
+  more_rules = ""
+  sources: List<(Str, Str)> = [
+    (
+      "money.py",
+      "import shop.screens.theme\nfrom shop.storage.orders import find\nfrom shop.storage.orders import save\n",
+    ),
+    ("storage/orders.py", "import shop.money\n"),
+    (
+      "storage/export.py",
+      "from typing import TYPE_CHECKING\nif TYPE_CHECKING:\n    import shop.screens.theme\n",
+    ),
+  ]
+
+  with_old_shop(more_rules, sources, () => {
+    expect run_command("shop layers.txt --postpone-all --count-type-hints") == printed(0, """
+
+      postpone shop.storage.export -> shop.screens.theme
+      postpone shop.storage.orders -> shop.money
+      """)
+  })
+}
+
+test "--postpone-all prints nothing while the check is incomplete" with scenarios {
+  more_rules = """
+    postpone shop.storage.export -> shop.screens.theme
+    postpone shop.storage.orders -> shop.money
+    """
+
+  sources: List<(Str, Str)> = [
+    ("storage/orders.py", "import shop.screens.theme\nimport shop.money\n"),
+    ("money.py", ""),
+    ("storage/export.py", "from .... import theme\n"),
+  ]
+
+  with_old_shop(more_rules, sources, () => {
+    why = """
+      Errors
+        shop/storage/export.py:1: relative import beyond the top-level package
+
+      The check is incomplete, because of 1 error.
+      """
+
+    expect run_command("shop layers.txt --postpone-all")
+      == CommandResult { exit_code: 2, stderr: "{why}\n" }
+  })
+}
+
+test "--postpone-all prints nothing if it needs a name that can't be written" with scenarios {
+  with_old_shop("", [("storage/a.py", "import shop.screens")], () => {
+    file = "shop/storage/{each("b copy", "b#2", "b,c", "b\nc", "b\u{1b}c", "b ")}.py"
+    write_file(file, "")
+    expect run_command("shop layers.txt --postpone-all")
+      == printed(0, "\npostpone shop.storage.a -> shop.screens")
+
+    write_file(file, "import shop.screens")
+    result = run_command("shop layers.txt --postpone-all")
+    expect result.exit_code == 2 and result.stdout == ""
+    expect result.stderr.starts_with("layers: the name 'shop.storage.b")
+    expect result.stderr.ends_with("' can't be written in layers.txt\n")
+  })
+}
+
+test "--postpone-all sorts by the bytes of one name and then of the other" with scenarios {
+  sources: List<(Str, Str)> = [
+    ("storage/é.py", "import shop.screens"),
+    ("storage/a-.py", "import shop.screens"),
+    ("storage/a.py", "import shop.screens.theme, shop.screens"),
+    ("storage/Z.py", "import shop.screens.theme"),
+  ]
+
+  with_old_shop("", sources, () => {
+    expect run_command("shop layers.txt --postpone-all") == printed(0, """
+
+      postpone shop.storage.Z -> shop.screens.theme
+      postpone shop.storage.a -> shop.screens
+      postpone shop.storage.a -> shop.screens.theme
+      postpone shop.storage.a- -> shop.screens
+      postpone shop.storage.é -> shop.screens
+      """)
   })
 }

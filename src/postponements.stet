@@ -1,4 +1,4 @@
-// Judges the `postpone` lines of a project's rules.
+// Judges the `postpone` lines of a project's rules, and chooses the ones to add.
 import ./exceptions { named_ends, unexcused, unmatched }
 import ./faults { Links }
 import ./findings { depths_of }
@@ -24,6 +24,15 @@ pub fn Postponements.of(project: Project, rules: Rules, count_type_hints: Bool) 
   is_needed = Set.of(needed)
   at_fault = project.imports.filter(link => is_needed.has(link.ends()))
   Postponements { needed, needless: unmatched(at_fault, rules.postponements, project.modules) }
+}
+
+// The imports to postpone as well, so that no fault is left, in the order of their names.
+pub fn to_add(project: Project, rules: Rules, count_type_hints: Bool) -> List<Ends> {
+  postponed = named_ends(project.imports, rules.postponements, project.modules)
+  left = links_of(project, rules, count_type_hints).without(postponed)
+  left.needed(left.enough_to_remove().sorted_by(((importer, imported)) => {
+    (project.modules[importer].name[..], project.modules[imported].name[..])
+  }))
 }
 
 // What would count if nothing were postponed.

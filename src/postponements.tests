@@ -90,6 +90,30 @@ test "the needed lines are the model's, and deleting the others brings nothing b
   expect after.postponements == Postponements { needed: found.postponements.needed }
 }
 
+test "the added lines leave no chain or cycle, and none of them is needless" (
+  sketch: Sketch,
+  in_lowest_layer: Number?,
+  with_hints: Bool,
+) {
+  world = world_of(sketch, in_lowest_layer)
+  added = to_add(world.project(), world.rules(), with_hints)
+  lines = added.map(((importer, imported)) => Drawn { importer, imported, line: 1 })
+  longer = World { ..world, postponed: world.postponed + lines }
+  expect added.all(ends => not world.postponed.map(ends_of).has(ends))
+  expect added.map(((importer, imported)) => (names[importer], names[imported])).is_sorted()
+  expect world.drawn.all(link => not is_at_fault(longer, ends_of(link), with_hints))
+
+  found = findings_of(longer, with_hints)
+  expect found.chains == [] and found.cuts == []
+  expect added.all(ends => found.postponements.needed.has(ends))
+
+  // None is only needed because it makes an older line needless.
+  for line in lines {
+    others = longer.postponed.filter(other => other != line)
+    expect is_at_fault(World { ..longer, postponed: others }, ends_of(line), with_hints)
+  }
+}
+
 // Module 0 is a screen, 2 is storage, and 3 is a package around 4 and 5.
 fn needed_among(
   plain: [(Number, Number)],

@@ -5,7 +5,7 @@ import ./cycles { Tangle }
 import ./findings { Findings }
 import ./imports { Ends, Import }
 import ./project { Project, Remark }
-import ./rules { Exception, Rules }
+import ./rules { Exception, Rules, can_name }
 
 // The operands as the user wrote them, so that the report's paths work from the same folder.
 pub data Places { source: Str, rules: Str }
@@ -31,6 +31,38 @@ pub fn render(findings: Findings, project: Project, rules: Rules, places: Places
   report.add_remarks("Errors", project.errors)
   report.add_summary(findings.problem_count(), findings.postponements.needed.size)
   report.text
+}
+
+// Why there's no telling what to postpone.
+pub fn render_errors(project: Project, rules: Rules, places: Places) -> Text {
+  var report = Report { project, rules, places }
+  report.add_remarks("Errors", project.errors)
+  report.add_error_count()
+  report.text
+}
+
+pub data UnwritableName { name: Text }
+
+// The lines to append to the rules, whose last line may have no ending.
+pub fn render_postponements(added: [Ends], project: Project) -> Text {
+  if added.is_empty() { return "" }
+
+  var text = "\n"
+  for (importer, imported) in added {
+    text.add("postpone {name_in_rules(project, importer)} -> {name_in_rules(project, imported)}\n")
+  }
+
+  text
+}
+
+// A control character can't be printed, and with it replaced the rule would match nothing.
+fn name_in_rules(project: Project, module: Int) -> Text {
+  name = project.modules[module].name
+  if not can_name(name) or printf.replace_control_chars(name) != name {
+    fail UnwritableName { name }
+  }
+
+  name
 }
 
 type Report { project: read Project, rules: read Rules, places: Places, text: Text = "" }
@@ -128,6 +160,10 @@ fn Report.add_summary(edit self, problem_count: Int, postponed_count: Int) {
   var problems = problem_count.with_noun("problem")
   if postponed_count > 0 { problems.add(", {postponed_count.with_commas()} postponed") }
   @add_line("Checked {modules} ({unlayered} in no layer) and {imports}: {problems}.")
+  @add_error_count()
+}
+
+fn Report.add_error_count(edit self) {
   if not @project.errors.is_empty() {
     @add_line("The check is incomplete, because of {@project.errors.size.with_noun("error")}.")
   }

@@ -55,6 +55,13 @@ pub fn Rules.parse(text: Str) -> Rules {
   rules
 }
 
+// Whether a rule that's written with this name is read back with it. A file's name may have a space
+// or a # in it.
+pub fn can_name(module: Str) -> Bool {
+  written = Rules.parse("postpone {module} -> {module}") catch _ { return false }
+  written.postponements == [Exception { importer: module, imported: module, line: 1 }]
+}
+
 pub spec fn Layer.covers(self, module: Str) -> Bool {
   any member in @members { is_within(module, member) }
 }
