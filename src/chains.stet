@@ -123,17 +123,47 @@ fn shortened(graph: ImportGraph, from: Size, breaches: [Chain]) -> List<Chain> {
 // The last step of every breach, and not only of the shortest ones.
 pub fn last_steps(graph: ImportGraph, depths: [Size?]) -> List<Import> {
   require depths.size == graph.module_count
+  claim every links: [Import], from: Int, to: Int {
+    if is_breach(graph.imports, depths, links, from, to) {
+      links.last() is some(step) and result.has(step)
+    }
+  }
 
   stops = depths.map(depth => depth is not none)
   var last = Set<Import>()
-  for from in 0..graph.module_count { last.extend(last_steps_from(graph, depths, stops, from)) }
+  for module in 0..graph.module_count {
+    invariant every links: [Import], from: Int, to: Int {
+      if from < module and is_breach(graph.imports, depths, links, from, to) {
+        links.last() is some(step) and last.has(step)
+      }
+    }
+
+    last.extend(last_steps_from(graph, depths, stops, module))
+  }
+
   last.keys()
 }
 
 fn last_steps_from(graph: ImportGraph, depths: [Size?], stops: [Bool], from: Size) -> List<Import> {
+  require from < graph.module_count, depths.size == graph.module_count
+  proved require stops == depths.map(depth => depth is not none)
+  claim every links: [Import], to: Int {
+    if is_breach(graph.imports, depths, links, from, to) {
+      links.last() is some(step) and result.has(step)
+    }
+  }
+
   own_depth = depths[from] else return []
-  Search.new(graph, from, stops)
-    .reached()
+  reached = Search.new(graph, from, stops).reached(graph)
+  prove every links: [Import], to: Int {
+    if is_breach(graph.imports, depths, links, from, to) {
+      links.last() is some(step) and reached.has(step.importer)
+    }
+  } by {
+    prove is_chain(graph.imports, links[..links.size - 1], from, links[links.size - 1].importer)
+  }
+
+  reached
     .filter(module => module == from or not stops[module])
     .flat_map(module => graph.by_importer[module])
     .filter(step => depths[step.imported] is some(depth) and depth < own_depth)

@@ -34,12 +34,26 @@ pub fn unmatched(imports: [Import], exceptions: [Exception], modules: [Module]) 
 }
 
 // The ends of the imports that some rules name, in the order of those rules.
-pub fn named_ends(imports: [Import], rules: [Exception], modules: [Module]) -> List<Ends> {
-  if rules.is_empty() { return [] }
+pub fn named_ends(imports: [Import], rules: [Exception], modules: [Module]) -> Set<Ends> {
+  claim every ends: Ends {
+    result.has(ends) == any link in imports {
+      link.ends() == ends and any rule in rules { names(rule, link, modules) }
+    }
+  }
+
+  if rules.is_empty() { return Set() }
 
   by_names = imports.group_by(link => names_of(link, modules))
+  prove every key, alike in by_names {
+    every link in alike { imports.has(link) and names_of(link, modules) == key }
+  }
+
   named = rules.flat_map(rule => by_names.get((rule.importer, rule.imported)) else [])
-  Set.of(named.map(link => link.ends())).keys()
+  prove every link: Import {
+    named.has(link) == (imports.has(link) and any rule in rules { names(rule, link, modules) })
+  }
+
+  Set.of(named.map(link => link.ends()))
 }
 
 fn names_of(link: Import, modules: [Module]) -> (Text, Text) {

@@ -1,8 +1,8 @@
 // Decides which imports have to be postponed. A fault is a cycle, or any chain that goes up.
-import ./chains
+import ./chains { goes_up }
 import ./cycles
-import ./imports { Ends, Import, ImportGraph, without }
-import ./search { Search }
+import ./imports { Ends, Import, ImportGraph, is_chain, leads_to, without }
+import ./remains { Remains, are_turned, joins_upward }
 
 // All that counts in a project.
 pub data Links {
@@ -11,80 +11,291 @@ pub data Links {
   steps: List<Import>,    // and chains of these: the imports that aren't excused, and their loads
 }
 
-pub fn Links.without(self, removed: [Ends]) -> Links {
+pub spec fn Links.is_fault(self, chain: [Import], from: Int, to: Int) -> Bool {
+  (chain.size > 0 and from == to and is_chain(@imports, chain, from, to))
+    or (goes_up(@depths, from, to) and is_chain(@steps, chain, from, to))
+}
+
+pub spec fn hides(postponed: Set<Ends>, chain: [Import]) -> Bool {
+  any link in chain { postponed.has(link.written_ends()) }
+}
+
+pub spec fn leads_around(links: [Import], postponed: Set<Ends>, from: Int, to: Int) -> Bool {
+  any chain: [Import] {
+    is_chain(links, chain, from, to) and not hides(postponed, chain)
+  }
+}
+
+// Whether an import would lie on a cycle, or make a step of a chain that goes up, if it were the
+// only postponed one to be put back.
+pub spec fn Links.is_at_fault(self, ends: Ends, postponed: Set<Ends>) -> Bool {
+  (any link in @imports {
+    link.written_ends() == ends and leads_around(@imports, postponed, link.imported, link.importer)
+  })
+    or any step: Import, from: Int, to: Int {
+      @steps.has(step)
+        and step.written_ends() == ends
+        and goes_up(@depths, from, to)
+        and leads_around(@steps, postponed, from, step.importer)
+        and leads_around(@steps, postponed, step.imported, to)
+    }
+}
+
+pub fn Links.without(self, removed: Set<Ends>) -> Links {
+  claim result.depths == @depths
+    and is_left(result.imports, @imports, removed)
+    and is_left(result.steps, @steps, removed)
+  claim every chain: [Import], from: Int, to: Int {
+    result.is_fault(chain, from, to) == (@is_fault(chain, from, to) and not hides(removed, chain))
+  }
+
   Links { depths: @depths, imports: without(@imports, removed), steps: without(@steps, removed) }
 }
 
-// The last import of each forbidden chain, and the cuts of the cycles that those leave. Removing
-// them all leaves no fault, but some may not be needed.
-pub fn Links.enough_to_remove(self) -> List<Ends> {
-  last = chains.last_steps(ImportGraph.new(@depths.size, @steps), @depths)
-    .map(step => step.written_ends())
-  cuts = cycles.suggest_cuts(ImportGraph.new(@depths.size, without(@imports, last)))
-  Set.of(last + cuts.map(cut => cut.link.written_ends())).keys()
+// The last import of each forbidden chain, and the cuts of the cycles that those leave. Some of
+// them may not be needed.
+pub fn Links.enough_to_remove(self) -> Set<Ends> {
+  claim every chain: [Import], from: Int, to: Int {
+    if @is_fault(chain, from, to) { hides(result, chain) }
+  }
+
+  last_steps = chains.last_steps(ImportGraph.new(@depths.size, @steps), @depths)
+  last = Set.of(last_steps.map(step => step.written_ends()))
+  left = without(@imports, last)
+  cuts = cycles.suggest_cuts(ImportGraph.new(@depths.size, left))
+  spec steps_left = without(@steps, last)
+  prove every chain: [Import], from: Int, to: Int {
+    if chains.is_breach(steps_left, @depths, chain, from, to) {
+      chains.is_breach(@steps, @depths, chain, from, to)
+    }
+  }
+
+  prove every chain: [Import], from: Int, to: Int {
+    not chains.is_breach(steps_left, @depths, chain, from, to)
+  }
+
+  prove every chain: [Import], from: Int, to: Int {
+    if goes_up(@depths, from, to) and is_chain(@steps, chain, from, to) { hides(last, chain) }
+  } by {
+    chains.upward_chain_has_breach(steps_left, @depths, chain, from, to)
+  }
+
+  prove every chain: [Import], module: Int {
+    if is_chain(@imports, chain, module, module) {
+      hides(last, chain) or is_chain(left, chain, module, module)
+    }
+  }
+
+  last.union(Set.of(cuts.map(cut => cut.link.written_ends())))
 }
 
 // Goes through the postponed imports in order, and puts back each that would be part of no fault.
 // Returns the others.
-pub fn Links.needed(self, postponed: [Ends]) -> List<Ends> {
+pub fn Links.needed(self, postponed: Set<Ends>) -> Set<Ends> {
+  claim every ends in result { postponed.has(ends) and @is_at_fault(ends, result) }
+  claim every ends in postponed {
+    if @is_at_fault(ends, postponed) { result.has(ends) }
+  }
+
+  claim every chain: [Import], from: Int, to: Int {
+    if @is_fault(chain, from, to) and hides(postponed, chain) { hides(result, chain) }
+  }
+
   imports = @imports.group_by(link => link.written_ends())
   steps = @steps.group_by(step => step.written_ends())
-  var left = Graphs.of(@without(postponed)), needed = List<Ends>()
-  for ends in postponed {
+  var left = Remains.new(@depths.size, without(@imports, postponed), without(@steps, postponed))
+  var removed = copy postponed
+  lines = postponed.keys()
+  for at, ends in lines {
+    invariant is_all_left(left, self, removed)
+    invariant every other in removed { postponed.has(other) }
+    invariant every done in lines[..at] {
+      if removed.has(done) { @is_at_fault(done, removed) }
+    }
+
+    invariant every other in postponed {
+      if @is_at_fault(other, postponed) { removed.has(other) }
+    }
+
+    invariant every chain: [Import], from: Int, to: Int {
+      if @is_fault(chain, from, to) and hides(postponed, chain) { hides(removed, chain) }
+    }
+
     own_imports = imports.get(ends) else []
     own_steps = steps.get(ends) else []
-    if left.would_go_up(own_steps, @depths) or left.would_close_cycle(own_imports) {
-      needed.push(ends)
-    } else {
+    prove are_made_by(own_imports, ends, @imports) and are_made_by(own_steps, ends, @steps)
+    proof fault_is_seen_in_what_is_left(self, left, removed, ends, own_imports, own_steps)
+    if not left.would_go_up(own_steps, @depths) and not left.would_close_cycle(own_imports) {
+      spec before = removed
       left.put_back(own_imports, own_steps)
+      removed.swap_remove(ends)
+      proof stays_at_fault(self, postponed, before)
+      proof stays_at_fault(self, before, removed)
+      proof faults_stay_hidden(self, before, removed, ends)
     }
+  }
+
+  // Removing from a Set loses its order.
+  needed = postponed.filter(ends => removed.has(ends))
+  proof stays_at_fault(self, removed, needed)
+  prove every chain: [Import] {
+    if hides(removed, chain) { hides(needed, chain) }
   }
 
   needed
 }
 
-// `steps_back` has the steps turned around, for finding what leads to a module.
-type Graphs { imports: ImportGraph, steps: ImportGraph, steps_back: ImportGraph }
-
-fn Graphs.of(links: Links) -> Graphs {
-  Graphs {
-    imports: ImportGraph.new(links.depths.size, links.imports),
-    steps: ImportGraph.new(links.depths.size, links.steps),
-    steps_back: ImportGraph.new(links.depths.size, links.steps.map(step => turned(step))),
+// Whether `left` is just what's in `all` and isn't removed.
+pub spec fn is_left(left: [Import], all: [Import], removed: Set<Ends>) -> Bool {
+  every link: Import {
+    left.has(link) == (all.has(link) and not removed.has(link.written_ends()))
   }
 }
 
-fn Graphs.put_back(edit self, imports: [Import], steps: [Import]) {
-  for link in imports { @imports.add(link) }
-  for step in steps {
-    @steps.add(step)
-    @steps_back.add(turned(step))
+spec fn is_all_left(left: Remains, links: Links, removed: Set<Ends>) -> Bool {
+  is_left(left.imports.imports, links.imports, removed)
+    and is_left(left.steps.imports, links.steps, removed)
+    and are_turned(left.steps.imports, left.steps_back.imports)
+}
+
+spec fn are_made_by(own: [Import], ends: Ends, all: [Import]) -> Bool {
+  every link: Import {
+    own.has(link) == (all.has(link) and link.written_ends() == ends)
   }
 }
 
-fn turned(step: Import) -> Import {
-  Import { ..step, importer: step.imported, imported: step.importer }
+// Postponing fewer imports never clears one.
+pub proof fn stays_at_fault(links: Links, more: Set<Ends>, fewer: Set<Ends>) {
+  require every ends in fewer { more.has(ends) }
+  claim every ends: Ends {
+    if links.is_at_fault(ends, more) { links.is_at_fault(ends, fewer) }
+  }
+
+  prove every chain: [Import] {
+    if hides(fewer, chain) { hides(more, chain) }
+  }
+
+  prove every from: Int, to: Int {
+    (if leads_around(links.imports, more, from, to) {
+      leads_around(links.imports, fewer, from, to)
+    })
+      and if leads_around(links.steps, more, from, to) {
+        leads_around(links.steps, fewer, from, to)
+      }
+  }
 }
 
-fn Graphs.would_close_cycle(self, imports: [Import]) -> Bool {
-  one_for_each_pair(imports).any(link => search.way_back(@imports, link) is not none)
+// Removing imports from a project is the same as postponing them too.
+pub proof fn at_fault_in_whole(
+  left: Links,
+  all: Links,
+  removed: Set<Ends>,
+  more: Set<Ends>,
+  both: Set<Ends>,
+) {
+  require left.depths == all.depths,
+    is_left(left.imports, all.imports, removed),
+    is_left(left.steps, all.steps, removed)
+  require every ends in both { removed.has(ends) or more.has(ends) }
+  claim every ends: Ends {
+    if left.is_at_fault(ends, more) { not removed.has(ends) and all.is_at_fault(ends, both) }
+  }
+
+  prove every chain: [Import], from: Int, to: Int {
+    (if is_chain(left.imports, chain, from, to) and not hides(more, chain) {
+      is_chain(all.imports, chain, from, to) and not hides(both, chain)
+    })
+      and if is_chain(left.steps, chain, from, to) and not hides(more, chain) {
+        is_chain(all.steps, chain, from, to) and not hides(both, chain)
+      }
+  }
+
+  prove every from: Int, to: Int {
+    (if leads_around(left.imports, more, from, to) { leads_around(all.imports, both, from, to) })
+      and if leads_around(left.steps, more, from, to) { leads_around(all.steps, both, from, to) }
+  }
 }
 
-// Whether a layer that leads to one of the steps is lower than a layer that the step leads to.
-fn Graphs.would_go_up(self, steps: [Import], depths: [Size?]) -> Bool {
-  one_for_each_pair(steps).any(step => {
-    depths_reached(@steps_back, step.importer, depths).max() is some(lowest)
-      and depths_reached(@steps, step.imported, depths).min() is some(highest)
-      and highest < lowest
-  })
+// So an import can be judged without putting it back first.
+proof fn fault_is_seen_in_what_is_left(
+  links: Links,
+  left: Remains,
+  removed: Set<Ends>,
+  ends: Ends,
+  own_imports: [Import],
+  own_steps: [Import],
+) {
+  require is_all_left(left, links, removed)
+  require are_made_by(own_imports, ends, links.imports), are_made_by(own_steps, ends, links.steps)
+  claim links.is_at_fault(ends, removed)
+    == ((any link in own_imports { leads_to(left.imports.imports, link.imported, link.importer) })
+      or any step in own_steps {
+        joins_upward(step.importer, step.imported, left.steps.imports, links.depths)
+      })
+
+  leads_through_what_is_left(left.imports.imports, links.imports, removed)
+  leads_through_what_is_left(left.steps.imports, links.steps, removed)
 }
 
-// An import that's written many times only has to be searched from once.
-fn one_for_each_pair(links: [Import]) -> List<Import> {
-  links.group_by(link => link.ends()).map((_, alike) => alike[0])
+proof fn leads_through_what_is_left(left: [Import], all: [Import], removed: Set<Ends>) {
+  require is_left(left, all, removed)
+  claim every from: Int, to: Int {
+    leads_to(left, from, to) == leads_around(all, removed, from, to)
+  }
+
+  prove every chain: [Import], from: Int, to: Int {
+    is_chain(left, chain, from, to)
+      == (is_chain(all, chain, from, to) and not hides(removed, chain))
+  }
 }
 
-// The layers of a module and of all that it leads to.
-fn depths_reached(graph: ImportGraph, from: Size, depths: [Size?]) -> List<Size> {
-  Search.new(graph, from).reached().filter_map(module => depths[module])
+// An import that isn't at fault is never all that hides a fault.
+proof fn faults_stay_hidden(links: Links, before: Set<Ends>, after: Set<Ends>, ends: Ends) {
+  require not links.is_at_fault(ends, before)
+  require every other: Ends { after.has(other) == (before.has(other) and other != ends) }
+  claim every chain: [Import], from: Int, to: Int {
+    if links.is_fault(chain, from, to) and hides(before, chain) { hides(after, chain) }
+  } by {
+    only_cover_is_at_fault(links, before, ends, chain, from, to)
+  }
+}
+
+// A fault avoids the postponed imports before it first uses this one, and after it last does.
+proof fn only_cover_is_at_fault(
+  links: Links,
+  postponed: Set<Ends>,
+  ends: Ends,
+  chain: [Import],
+  from: Int,
+  to: Int,
+) {
+  require chain.size <= Size.max_items(), links.is_fault(chain, from, to), hides(postponed, chain)
+  claim links.is_at_fault(ends, postponed) or any link in chain {
+    link.written_ends() != ends and postponed.has(link.written_ends())
+  }
+
+  if any link in chain {
+    link.written_ends() != ends and postponed.has(link.written_ends())
+  } {
+    return
+  }
+
+  first = chain.find_where(link => link.written_ends() == ends) else return
+  last = chain.find_last_where(link => link.written_ends() == ends) else return
+  start = chain[..first]
+  link = chain[last]
+  rest = chain[last + 1..]
+  prove not hides(postponed, start) and not hides(postponed, rest)
+  if from == to and is_chain(links.imports, chain, from, to) {
+    prove is_chain(links.imports, start, from, link.importer)
+    prove is_chain(links.imports, rest, link.imported, to)
+    prove is_chain(links.imports, rest + start, link.imported, link.importer)
+    prove not hides(postponed, rest + start)
+    prove leads_around(links.imports, postponed, link.imported, link.importer)
+  } else {
+    prove is_chain(links.steps, start, from, link.importer)
+    prove is_chain(links.steps, rest, link.imported, to)
+    prove leads_around(links.steps, postponed, from, link.importer)
+    prove leads_around(links.steps, postponed, link.imported, to)
+  }
 }

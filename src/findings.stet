@@ -85,6 +85,8 @@ pub fn Findings.of(project: Project, rules: Rules, count_type_hints: Bool = fals
         and matches_nothing(member, project))
   }
 
+  claim result.postponements == Postponements.of(project, rules, count_type_hints)
+
   depths = depths_of(project, rules)
   postponed = named_ends(project.imports, rules.postponements, project.modules)
   steps = without(

@@ -19,13 +19,12 @@ pub fn Import.ends(self) -> Ends { (@importer, @imported) }
 pub fn Import.written_ends(self) -> Ends { (@importer, @on_way_to else @imported) }
 
 // What's left if the imports with these ends are removed, and their loads with them.
-pub fn without(links: [Import], removed: [Ends]) -> List<Import> {
+pub fn without(links: [Import], removed: Set<Ends>) -> List<Import> {
   claim every link: Import {
     result.has(link) == (links.has(link) and not removed.has(link.written_ends()))
   }
 
-  is_removed = Set.of(removed)
-  links.filter(link => not is_removed.has(link.written_ends()))
+  links.filter(link => not removed.has(link.written_ends()))
 }
 
 // Whether `links` are all among `imports`, and lead step by step from one module to the other.

@@ -60,6 +60,16 @@ fn run(options: Options) -> Verdict {
     }
   }
 
+  claim before postpone_all(project, rules, count_type_hints, _) {
+    (any Project.read(_) returned found { found == project })
+      and (any Rules.parse(_) returned parsed { parsed == rules })
+      and count_type_hints == options.count_type_hints
+  }
+
+  claim if succeeds and options.postpone_all {
+    any postpone_all(_, _, _, _) returned outcome { result == outcome }
+  }
+
   rules = Rules.parse(io.read_text(options.rules.path()))
   project = Project.read(options.source.path())
   if project.sources().is_empty() and project.errors.is_empty() { fail NoModules {} }
@@ -81,6 +91,12 @@ fn postpone_all(
   count_type_hints: Bool,
   places: report.Places,
 ) -> Verdict {
+  claim if succeeds {
+    result.exit_code == if project.errors.size > 0 { 2 } else { 0 }
+  }
+
+  claim if project.errors.size > 0 { io.write_stdout never called }
+
   if not project.errors.is_empty() {
     io.print_error(report.render_errors(project, rules, places).trim_end())
     return :incomplete

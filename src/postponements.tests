@@ -77,7 +77,7 @@ test "the needed lines are the model's, and deleting the others brings nothing b
   world = world_of(sketch, in_lowest_layer)
   found = findings_of(world, with_hints)
   shorter = pruned(world, with_hints)
-  expect found.postponements.needed == shorter.postponed.map(ends_of)
+  expect found.postponements.needed.keys() == shorter.postponed.map(ends_of)
   expect found.postponements.needless.map(rule => (rule.importer, rule.imported))
     == world.postponed
       .filter(line => not shorter.postponed.has(line))
@@ -96,7 +96,7 @@ test "the added lines leave no chain or cycle, and none of them is needless" (
   with_hints: Bool,
 ) {
   world = world_of(sketch, in_lowest_layer)
-  added = to_add(world.project(), world.rules(), with_hints)
+  added = to_add(world.project(), world.rules(), with_hints).keys()
   lines = added.map(((importer, imported)) => Drawn { importer, imported, line: 1 })
   longer = World { ..world, postponed: world.postponed + lines }
   expect added.all(ends => not world.postponed.map(ends_of).has(ends))
@@ -125,7 +125,7 @@ fn needed_among(
     mark: if plain.has(pair) { :plain } else { :postponed },
   })
 
-  findings_of(world_of(sketch, in_lowest_layer), with_hints: false).postponements.needed
+  findings_of(world_of(sketch, in_lowest_layer), with_hints: false).postponements.needed.keys()
 }
 
 test "of the lines on one chain, the last in the rules is needed" {

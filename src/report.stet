@@ -44,7 +44,7 @@ pub fn render_errors(project: Project, rules: Rules, places: Places) -> Text {
 pub data UnwritableName { name: Text }
 
 // The lines to append to the rules, whose last line may have no ending.
-pub fn render_postponements(added: [Ends], project: Project) -> Text {
+pub fn render_postponements(added: Set<Ends>, project: Project) -> Text {
   if added.is_empty() { return "" }
 
   var text = "\n"
@@ -105,7 +105,7 @@ spec fn shows(chains: [Chain], link: Import) -> Bool {
   any chain in chains { chain.links.has(link) }
 }
 
-fn Report.add_postponed(edit self, postponed: [Ends], repeats: Repeats) {
+fn Report.add_postponed(edit self, postponed: Set<Ends>, repeats: Repeats) {
   @add_section("Postponed, not counted", postponed.map(ends => @step(repeats[ends][0], repeats)))
 }
 

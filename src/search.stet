@@ -107,9 +107,20 @@ pub fn Search.chain_to(self, graph: ImportGraph, goal: Size) -> List<Import>? {
 }
 
 // The start, and each module that the search came to.
-pub fn Search.reached(self) -> List<Size> {
+pub fn Search.reached(self, graph: ImportGraph) -> List<Size> {
+  proved require @is_finished(graph)
+  claim every links: [Import], to: Size {
+    if is_chain(graph.imports, links, @start, to) and avoids(links, @stops) { result.has(to) }
+  } by {
+    no_chain_is_shorter(self, graph, to, links, to)
+  }
+
   var modules = List<Size>()
   for module, arrival in @arrivals {
+    invariant every done: Size {
+      if done < module and @arrivals[done] is not none { modules.has(done) }
+    }
+
     if arrival is not none { modules.push(module) }
   }
 
