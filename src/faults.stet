@@ -170,19 +170,6 @@ pub proof fn stays_at_fault(links: Links, more: Set<Ends>, fewer: Set<Ends>) {
   claim every ends: Ends {
     if links.is_at_fault(ends, more) { links.is_at_fault(ends, fewer) }
   }
-
-  prove every chain: [Import] {
-    if hides(fewer, chain) { hides(more, chain) }
-  }
-
-  prove every from: Int, to: Int {
-    (if leads_around(links.imports, more, from, to) {
-      leads_around(links.imports, fewer, from, to)
-    })
-      and if leads_around(links.steps, more, from, to) {
-        leads_around(links.steps, fewer, from, to)
-      }
-  }
 }
 
 // Removing imports from a project is the same as postponing them too.
@@ -208,11 +195,6 @@ pub proof fn at_fault_in_whole(
       and if is_chain(left.steps, chain, from, to) and not hides(more, chain) {
         is_chain(all.steps, chain, from, to) and not hides(both, chain)
       }
-  }
-
-  prove every from: Int, to: Int {
-    (if leads_around(left.imports, more, from, to) { leads_around(all.imports, both, from, to) })
-      and if leads_around(left.steps, more, from, to) { leads_around(all.steps, both, from, to) }
   }
 }
 
@@ -241,11 +223,6 @@ proof fn leads_through_what_is_left(left: [Import], all: [Import], removed: Set<
   require is_left(left, all, removed)
   claim every from: Int, to: Int {
     leads_to(left, from, to) == leads_around(all, removed, from, to)
-  }
-
-  prove every chain: [Import], from: Int, to: Int {
-    is_chain(left, chain, from, to)
-      == (is_chain(all, chain, from, to) and not hides(removed, chain))
   }
 }
 
@@ -287,15 +264,11 @@ proof fn only_cover_is_at_fault(
   rest = chain[last + 1..]
   prove not hides(postponed, start) and not hides(postponed, rest)
   if from == to and is_chain(links.imports, chain, from, to) {
-    prove is_chain(links.imports, start, from, link.importer)
-    prove is_chain(links.imports, rest, link.imported, to)
+    // In a cycle, those two parts join into a way back.
     prove is_chain(links.imports, rest + start, link.imported, link.importer)
     prove not hides(postponed, rest + start)
-    prove leads_around(links.imports, postponed, link.imported, link.importer)
   } else {
     prove is_chain(links.steps, start, from, link.importer)
     prove is_chain(links.steps, rest, link.imported, to)
-    prove leads_around(links.steps, postponed, from, link.importer)
-    prove leads_around(links.steps, postponed, link.imported, to)
   }
 }

@@ -27,16 +27,9 @@ pub fn Remains.put_back(edit self, imports: [Import], steps: [Import]) {
     and @steps.imports == old @steps.imports + steps
   claim are_turned(@steps.imports, @steps_back.imports)
 
-  for at, link in imports {
-    invariant @imports.imports == old @imports.imports + imports[..at]
+  for link in imports { @imports.add(link) }
 
-    @imports.add(link)
-  }
-
-  for at, step in steps {
-    invariant @steps.imports == old @steps.imports + steps[..at]
-    invariant are_turned(@steps.imports, @steps_back.imports)
-
+  for step in steps {
     @steps.add(step)
     @steps_back.add(turned(step))
   }
@@ -76,7 +69,6 @@ fn Remains.would_join_upward(self, importer: Size, imported: Size, depths: [Size
     leads_to(@steps.imports, from, importer) == leads_to(@steps_back.imports, importer, from)
   } by {
     leads_back(@steps.imports, @steps_back.imports, from, importer)
-    leads_back(@steps_back.imports, @steps.imports, importer, from)
   }
 
   lowest = outermost_depth(@steps_back, importer, depths, downward: true) else return false
@@ -92,11 +84,7 @@ fn one_for_each_pair(links: [Import]) -> List<Import> {
   }
 
   var firsts = List<Import>()
-  for at, link in links {
-    invariant every done in links[..at] {
-      any first in firsts { first.ends() == done.ends() }
-    }
-
+  for link in links {
     if not firsts.any(first => first.ends() == link.ends()) { firsts.push(link) }
   }
 
@@ -120,12 +108,6 @@ fn outermost_depth(graph: ImportGraph, from: Size, depths: [Size?], downward: Bo
   search = Search.new(graph, from)
   var outermost: Size? = none
   for module, layer in depths {
-    invariant if outermost is not none {
-      any done in 0..module {
-        leads_to(graph.imports, from, done) and depths[done] == outermost
-      }
-    }
-
     invariant every done in 0..module {
       if depths[done] is some(depth) and leads_to(graph.imports, from, done) {
         not is_beyond(depth, outermost, downward)
