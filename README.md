@@ -4,7 +4,7 @@ Checks a Python project's imports against its declared layers, and suggests a fe
 
 Build it with `stet build`, which needs Python 3.11 or later and a C compiler. That writes tmp/main, and tmp/main.foreign, which has to stay beside it. It knows the syntax of the Python that it was built with.
 
-    tmp/main SOURCE RULES [--count-type-hints]
+    tmp/main SOURCE RULES [--count-type-hints] [--postpone-all]
 
 SOURCE is a top-level package that has an `__init__.py`, or the folder that holds your top-level packages and modules, and has none. From the folder above src/, or from a src/ that has a stray `__init__.py`, the check is refused if most of the absolute imports of a package in src/ fit modules inside it. That package has to have an `__init__.py`, and a name that no top-level module or package has. Other folders, such as lib/, aren't guessed at. From above those, or from further out, your absolute imports look like another project's and aren't checked, so look at the count of imports in the last line.
 
@@ -19,6 +19,7 @@ RULES is a file like demo/layers.txt:
 
 - `layer` lists modules or whole packages, with commas between them. A module may depend on its own layer and those below it, but not on one above it, even through modules that are in no layer.
 - `allow` excuses one module's direct import of another. Both names are exact. It excuses all that the import loads too, but never matches a load alone, and doesn't excuse a cycle.
+- `postpone` is written and matched as `allow` is, and names an import that has to go later. Chains, cycles and cuts are found as if it and its loads were gone. A pair can only be postponed once.
 - An import also loads each package around its module that has an `__init__.py` and is in no layer. That's one step of a chain, such as `imports shop.util.text, which loads shop.util`. Loads have three limits:
   - The importer's own packages aren't followed, so what `shop/__init__.py` imports isn't charged to the modules in shop.
   - A package that's in a layer is only followed if an import names it.
@@ -44,19 +45,47 @@ It exits with 0 if all is well, 1 if it found problems, and 2 if it couldn't che
 
     Checked 7 modules (2 in no layer) and 7 imports: 3 problems.
 
+## Adopting the check
+A project that has problems can turn the check on today, and fail only on new ones.
+
+1. Write your layers in layers.txt, with an `allow` for each import that's meant to stay.
+2. Postpone the rest, and commit the file:
+
+       tmp/main shop layers.txt --postpone-all >> layers.txt
+
+   That breaks each forbidden chain at its last import, and the cycles that are left as cuts do. It leaves out any line that the others make needless. Pass `--count-type-hints` if your check will. If the check is incomplete, or a name can't be written in RULES, it prints nothing, says why on standard error, and exits with 2.
+3. Run `tmp/main shop layers.txt` in CI. For demo/shop, once the exception that matches nothing is deleted, it exits with 0 and prints:
+
+       Postponed, not counted
+         demo/shop/money.py:1: imports shop.screens.theme
+         demo/shop/storage/customers.py:5: imports shop.storage.orders
+
+       Through type hints, not counted: shop.storage.orders (storage) depends on shop.screens.receipt (screens)
+         demo/shop/storage/orders.py:7: imports shop.screens.receipt for type hints
+
+       Checked 7 modules (2 in no layer) and 7 imports: 0 problems, 2 postponed.
+
+4. Fix those imports as you can. A line that's no longer needed would hide the problem's return, so it fails the check, under "Postponements that aren't needed". You can delete all of those at once. Lines are judged from the top down, so where either of two would do, the lower one is kept, and adding a line can make an older one needless.
+
+**The limit:** a postponed import also hides new chains and cycles that pass through it. While `shop.money -> shop.screens.theme` is postponed, any storage module can start to import shop.money, and the check still passes.
+
 ## What's proved
 The proofs start from the modules, imports and rules that were read, and end at the findings and the exit code.
 - Each module is in the layer whose member names it most closely, and in none if no member names it or a package around it. Rules that put one name in two layers are never accepted.
-- The steps that a chain may take are exactly the imports that aren't excused, and their loads as given above. A load has its import's line, and is a type hint if that is.
+- The steps that a chain may take are exactly the imports that aren't excused or postponed, and their loads as given above. A load has its import's line, and is a type hint if that is.
 - Each forbidden chain leads from a lower layer to a higher one, by steps that count. No chain of such steps between its ends is shorter.
 - If there's any such chain at all, at least one is found. One is found for each pair of modules that's joined upward directly, or through modules in no layer.
 - Each chain through type hints has a type hint in it, and leads upward step by step. No chain of steps between its ends is shorter. A pair of modules that's joined upward directly, or through modules in no layer, is only left off this list if steps that count join it too.
 - The chains that are chosen to be written out have every step of those that are folded into a count.
-- Every cycle of imports that count includes a suggested cut, so removing those leaves none. No cut could have stayed: with all the others made, it would still close a cycle. Each cut is a real import, and its way back is a shortest one.
+- Every cycle of imports that count and aren't postponed includes a suggested cut, so removing the cuts and the postponed imports leaves none. No cut could have stayed: with all the others made, it would still close a cycle. Each cut is a real import, and its way back is a shortest one.
 - The groups of cycles that the report is given hold all of those cuts and no others.
 - An exception excuses exactly the imports from its first module to its second. It's found to match nothing exactly when there's no such import, and so is a layer's member when there's no such module or package.
+- A `postpone` line removes exactly the imports from its first module to its second, and their loads. So a forbidden chain or a cycle that uses no postponed import still fails the check.
+- In a complete check, each cycle and each chain that goes up, if it uses a postponed import, uses one whose line is called needed. So deleting every needless line brings none back. With those deleted, the import of any other line would lie on a cycle or such a chain if it were put back. A line is called needless exactly when it names none of the needed imports.
+- In an incomplete check, no line is called needless, and the needed ones are just those that match an import that counts.
+- With the imports that `--postpone-all` chooses postponed too, no cycle is left, and no chain that goes up. None of them was postponed already, and each would be called needed. If the check is incomplete, it writes nothing to standard output and exits with 2.
 - If a module's file can't be read or parsed, or one of its imports is refused, as for leaving the top-level package, an error is recorded. With no error, as many files were parsed as there are modules with a .py file.
-- The exit code is 2 if there's an error or the check couldn't be run. Otherwise it's 1 if there's a forbidden chain, a cut or an unmatched rule, and 0 if there's none. The report is made from the same findings. The codes for `--help` and a wrong command line are only tested.
+- Without `--postpone-all`, the exit code is 2 if there's an error or the check couldn't be run. Otherwise it's 1 if there's a forbidden chain, a cut, an unmatched rule or a needless postponement, and 0 if there's none. The report is made from the same findings. The codes for `--help` and a wrong command line are only tested.
 
 ## What's only tested
 - Finding the files, and recording an error for a folder that can't be listed. A simulation makes the disk fail as they're read.
@@ -66,5 +95,7 @@ The proofs start from the modules, imports and rules that were read, and end at 
 - Telling which modules have an `__init__.py`, and that the loads are the ones that Python makes. test/real_loads.py has it import storage modules in generated projects, and expects a chain to just the screens that ran.
 - Recognizing type hints. test/real_type_hints.py has Python run generated modules down every path, with `TYPE_CHECKING` false and then true. It covers the forms that NOTES.md lists.
 - Reading the rules from their text.
+- That postponements are judged from the top down, which decides between two lines that would each do. Drawn tests hold that against a slow model.
+- Which imports `--postpone-all` prefers, their order, and that their lines are read back as the same imports. test/adoption.py adds over a thousand to the rules of a project of 1,500 modules, and then fixes some.
 - Which modules are named in each group of cycles, and that the cuts are few. They aren't always the fewest possible.
 - The printed text. Drawn tests hold each step against a slow model: it has the first line that makes it, and lists every other that keeps it alive. test/large_project.py holds its chains of both kinds, and its cuts, against a generated project of 3,000 modules, and then makes the cuts.
