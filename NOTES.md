@@ -1,7 +1,7 @@
 # Notes
 
 ## Open questions
-- **Is a `postpone` line needed if its import only leads to another layered module's fault?** Say that db.a imports db.b, which imports a screen, and only the first import is postponed. Here the line is needed, since any chain from a lower layer to a higher one is taken to be forbidden, and a reported chain may pass through a layer. It's called needless once db.b's import is removed or postponed. Until then the check fails either way.
+- **What should happen when every import on a cycle is kept?** The ticket says that a kept import is never suggested, but then the cycle couldn't be broken, against SPEC.md and rules 4, 8 and 9. Here those rules win, on just those cycles: one of the kept imports is suggested, or postponed by `--postpone-all`. The report lists its `keep` line after the cycles, which adds no problem to the count.
 
 ## Rules that must always hold
 1. Every step that I'm shown is really made by the line that it names, and each leads to the next.
@@ -14,14 +14,17 @@
 8. A forbidden chain or a cycle that uses no postponed import still fails the check.
 9. Once I add the lines that `--postpone-all` prints, no forbidden chain or cycle is reported, and none of those lines is called needless.
 10. Deleting every line that's called needless brings back no forbidden chain and no cycle.
+11. I'm not told to remove an import that I keep, unless it closes a cycle with other kept imports that all stay.
+12. A `keep` line covers only the import that it names, and I'm told of each that matches nothing.
 
 ## Other rules
 - An import also loads each package around its module that has an `__init__.py` and is in no layer, apart from the importer itself and the packages around the importer. A step of a chain is an import or a load, however far out the package is. A type hint's load is a type hint.
 - An exception excuses all that its import loads, and never matches a load alone. It doesn't excuse a cycle.
 - Chains of both kinds, cycles and cuts are found as if every postponed import and its loads were removed, even if its line is needless. It's still in the count of imports, and an exception for it still matches. Postponing a pair twice is refused.
-- `postpone` lines are judged from the top down. One is needed if its import, put back with those of the needless lines above it, would lie on a cycle or make a step of a forbidden chain, shortest or not. An allowed import makes no such step, and a type hint that doesn't count is never needed. Each other line is a problem.
+- `postpone` lines are judged from the top down. One is needed if its import, put back with those of the needless lines above it, would lie on a cycle or make a step of any chain from a lower layer to a higher one, even through another layered module. An allowed import makes no such step, and a type hint that doesn't count is never needed. Each other line is a problem.
 - While the check is incomplete, no line is called needless, and each that matches an import that counts is listed as postponed.
-- `--postpone-all` takes the last import of each chain that goes up directly or through modules in no layer, and then the cuts of the cycles that are left. It judges those lines in the order that it prints them, with all that RULES postpones still removed, and leaves out the needless ones.
+- As with `allow`, a `keep` line may be repeated, never matches a load alone, and is reported if it matches nothing even while the check is incomplete.
+- `--postpone-all` takes the last import, kept or not, of each chain that goes up directly or through modules in no layer, and then the cuts of the cycles that are left, which heed `keep`. It judges those lines in the order that it prints them, with all that RULES postpones still removed, and leaves out the needless ones.
 - `--postpone-all` prints nothing and exits with 2 if the check is incomplete, or if a line that it would print has a name that RULES wouldn't read back. A name with a control character is refused too, since the report never prints one.
 - Cycles, cuts and the count of imports use only the modules that imports name.
 - If several layers name a module or its packages, the closest name decides. The same name in two layers is refused.
