@@ -1,4 +1,4 @@
-// Chooses which imports to keep, so that they have no cycle and no other could join them.
+// Chooses which imports stay, so that they have no cycle and no other could join them.
 import ./imports { Import, ImportGraph, is_chain, leads_to }
 import ./search
 
@@ -8,9 +8,9 @@ pub spec fn is_acyclic(imports: [Import]) -> Bool {
   }
 }
 
-// Keeps the imports that point forward in an order of the modules, and then puts back each other
+// Takes the imports that point forward in an order of the modules, and then puts back each other
 // one that closes no cycle. The proof holds for any order, which only decides how few are left out.
-pub fn imports_to_keep(graph: ImportGraph, positions: [Int]) -> List<Import> {
+pub fn imports_that_stay(graph: ImportGraph, positions: [Int]) -> List<Import> {
   require positions.size == graph.module_count
   claim every link in result { graph.imports.has(link) }
   claim is_acyclic(result)
@@ -29,20 +29,20 @@ pub fn imports_to_keep(graph: ImportGraph, positions: [Int]) -> List<Import> {
     forward_chain_advances(forward, positions, cycle, module, module)
   }
 
-  var kept = ImportGraph.new(graph.module_count, forward)
+  var staying = ImportGraph.new(graph.module_count, forward)
   for at, link in backward {
     // Putting an import back never closes a cycle.
-    invariant kept.module_count == graph.module_count and is_acyclic(kept.imports)
-    invariant every other in kept.imports { graph.imports.has(other) }
-    invariant every other in forward { kept.imports.has(other) }
+    invariant staying.module_count == graph.module_count and is_acyclic(staying.imports)
+    invariant every other in staying.imports { graph.imports.has(other) }
+    invariant every other in forward { staying.imports.has(other) }
     invariant every done in backward[..at] {
-      kept.imports.has(done) or leads_to(kept.imports, done.imported, done.importer)
+      staying.imports.has(done) or leads_to(staying.imports, done.imported, done.importer)
     }
 
-    put_back(edit kept, link)
+    put_back(edit staying, link)
   }
 
-  kept.imports
+  staying.imports
 }
 
 // The pairs of modules with the most statements get the first chance to stay.
@@ -54,25 +54,26 @@ fn most_repeated_first(imports: [Import]) -> List<Import> {
 }
 
 // Adds an import, unless it would close a cycle.
-fn put_back(edit kept: ImportGraph, link: Import) {
-  require link.importer < kept.module_count, link.imported < kept.module_count
-  proved require is_acyclic(kept.imports)
-  claim kept.module_count == old kept.module_count and is_acyclic(kept.imports)
-  claim kept.imports == old kept.imports + [link]
-    or (kept.imports == old kept.imports and leads_to(kept.imports, link.imported, link.importer))
+fn put_back(edit staying: ImportGraph, link: Import) {
+  require link.importer < staying.module_count, link.imported < staying.module_count
+  proved require is_acyclic(staying.imports)
+  claim staying.module_count == old staying.module_count and is_acyclic(staying.imports)
+  claim staying.imports == old staying.imports + [link]
+    or (staying.imports == old staying.imports
+      and leads_to(staying.imports, link.imported, link.importer))
   claim every from: Int, to: Int {
-    if leads_to(old kept.imports, from, to) { leads_to(kept.imports, from, to) }
+    if leads_to(old staying.imports, from, to) { leads_to(staying.imports, from, to) }
   }
 
-  if search.way_back(kept, link) is not none { return }
+  if search.way_back(staying, link) is not none { return }
 
   prove every cycle: [Import], module: Int {
-    if is_chain(kept.imports + [link], cycle, module, module) { cycle.size == 0 }
+    if is_chain(staying.imports + [link], cycle, module, module) { cycle.size == 0 }
   } by {
-    new_cycle_has_way_back(kept.imports, link, cycle, module)
+    new_cycle_has_way_back(staying.imports, link, cycle, module)
   }
 
-  kept.add(link)
+  staying.add(link)
 }
 
 spec fn is_before(positions: [Int], earlier: Int, later: Int) -> Bool {

@@ -31,29 +31,29 @@ pub fn suggest_cuts(graph: ImportGraph) -> List<Cut> {
   claim are_all_needed(graph.imports, result)
 
   positions = ordering.positions(graph.module_count, graph.imports)
-  kept = acyclic.imports_to_keep(graph, positions)
-  is_kept = Set.of(kept)
-  cuts = graph.imports.filter(link => not is_kept.has(link)).map(link => {
+  staying = acyclic.imports_that_stay(graph, positions)
+  stays = Set.of(staying)
+  cuts = graph.imports.filter(link => not stays.has(link)).map(link => {
     way_back = search.way_back(graph, link)
       else panic("an import is only left out if the others lead back to it")
     Cut { link, way_back }
   })
 
-  prove every cut in cuts { graph.imports.has(cut.link) and not kept.has(cut.link) }
+  prove every cut in cuts { graph.imports.has(cut.link) and not staying.has(cut.link) }
   prove every link in graph.imports {
-    kept.has(link) or any cut in cuts { cut.link == link }
+    staying.has(link) or any cut in cuts { cut.link == link }
   }
 
   prove every cycle: [Import], module: Int {
     if is_chain(graph.imports, cycle, module, module) {
-      is_chain(kept, cycle, module, module) or any cut in cuts { cycle.has(cut.link) }
+      is_chain(staying, cycle, module, module) or any cut in cuts { cycle.has(cut.link) }
     }
   }
 
   spec remaining = graph.imports.filter(link => every cut in cuts { cut.link != link })
-  prove every link in kept { remaining.has(link) }
+  prove every link in staying { remaining.has(link) }
   prove every links: [Import], from: Int, to: Int {
-    if is_chain(kept, links, from, to) { is_chain(remaining, links, from, to) }
+    if is_chain(staying, links, from, to) { is_chain(remaining, links, from, to) }
   }
 
   cuts

@@ -25,15 +25,16 @@ test "the groups hold just the modules on cycles, and their cuts leave none" (
   expect found.flat_map(tangle => tangle.modules).sorted()
     == Set.of(on_cycles.map(link => Int(link.importer))).keys().sorted()
 
-  kept = imports.filter(link => not found.any(tangle => tangle.cuts.any(cut => cut.link == link)))
-  expect kept.all(link => distance(kept, link.imported, link.importer) is none)
+  staying =
+    imports.filter(link => not found.any(tangle => tangle.cuts.any(cut => cut.link == link)))
+  expect staying.all(link => distance(staying, link.imported, link.importer) is none)
 }
 
 test "each cut closes a cycle with the imports that stay" (pairs: [(Number, Number)]) {
   imports = imports_of(pairs)
   cuts = suggest_cuts(ImportGraph.new(module_count, imports)).map(cut => cut.link)
-  kept = imports.filter(link => not cuts.has(link))
+  staying = imports.filter(link => not cuts.has(link))
   for link in cuts {
-    expect distance(kept, link.imported, link.importer) is not none
+    expect distance(staying, link.imported, link.importer) is not none
   }
 }
