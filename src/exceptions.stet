@@ -1,4 +1,4 @@
-// Matches exceptions and postponements with the imports that they name.
+// Matches `allow`, `postpone` and `keep` lines with the imports that they name.
 import ./imports { Ends, Import }
 import ./modules { Module }
 import ./rules { Exception }

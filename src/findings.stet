@@ -17,6 +17,7 @@ pub data Findings {
   cuts: List<Cut>,
   tangles: List<Tangle>,  // the same cuts, in groups
   unmatched_exceptions: List<Exception>,
+  unmatched_keeps: List<Exception>,
   unmatched_members: List<(Layer, Text)>,
   postponements: Postponements,
 }
@@ -76,8 +77,9 @@ pub fn Findings.of(project: Project, rules: Rules, count_type_hints: Bool = fals
   // The report prints the tangles, so what's true of the cuts has to be true of those.
   claim cycles.holds_exactly(result.tangles, result.cuts)
 
-  // An exception for a type hint matches whether or not those count, so one file suits both modes.
+  // A rule for a type hint matches whether or not those count, so one file suits both modes.
   claim result.unmatched_exceptions == unmatched(project.imports, rules.exceptions, project.modules)
+  claim result.unmatched_keeps == unmatched(project.imports, rules.keeps, project.modules)
   claim every layer: Layer, member: Text {
     result.unmatched_members.has((layer, member))
       == (rules.layers.has(layer)
@@ -124,14 +126,15 @@ pub fn Findings.of(project: Project, rules: Rules, count_type_hints: Bool = fals
     cuts,
     tangles: cycles.group_cuts(graph, cuts),
     unmatched_exceptions: unmatched(project.imports, rules.exceptions, project.modules),
+    unmatched_keeps: unmatched(project.imports, rules.keeps, project.modules),
     unmatched_members: unmatched_members(project, rules),
     postponements: Postponements.of(project, rules, count_type_hints),
   }
 }
 
 pub fn Findings.problem_count(self) -> Int {
-  idle_rules = @unmatched_exceptions.size + @unmatched_members.size + @postponements.needless.size
-  @chains.size + @cuts.size + idle_rules
+  unmatched_rules = @unmatched_exceptions.size + @unmatched_keeps.size + @unmatched_members.size
+  @chains.size + @cuts.size + unmatched_rules + @postponements.needless.size
 }
 
 pub fn depths_of(project: Project, rules: Rules) -> List<Size?> {

@@ -50,7 +50,9 @@ test "an exception for a type hint matches in both modes" {
 }
 
 test "a rule that matches nothing is a problem" {
-  expect findings([], each("allow db -> ui", "layer base: util, uti")).problem_count() == 1
+  expect findings([], each("allow db -> ui", "keep db -> ui", "layer base: util, uti"))
+      .problem_count()
+    == 1
 }
 
 test "a type hint isn't listed while a shorter chain that runs joins the same ends" {

@@ -32,6 +32,7 @@ spec fn exit_code_for(project: Project, findings: Findings) -> Int {
   is_clean = findings.chains.is_empty()
     and findings.cuts.is_empty()
     and findings.unmatched_exceptions.is_empty()
+    and findings.unmatched_keeps.is_empty()
     and findings.unmatched_members.is_empty()
     and findings.postponements.needless.is_empty()
 

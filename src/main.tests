@@ -145,7 +145,7 @@ test "operands that can't be used are refused" with scenarios {
     expect run_command("nope rules") == refused("nope: no such file or folder")
     expect run_command("docs rules") == refused("docs: there are no Python modules here")
     expect run_command("src docs/bad")
-      == refused("docs/bad:2: a rule begins with 'layer', 'allow' or 'postpone'")
+      == refused("docs/bad:2: a rule begins with 'layer', 'allow', 'postpone' or 'keep'")
     expect run_command("src").exit_code == 2
   })
 }
@@ -726,5 +726,100 @@ test "--postpone-all sorts by the bytes of one name and then of the other" with 
       postpone shop.storage.a- -> shop.screens
       postpone shop.storage.é -> shop.screens
       """)
+  })
+}
+
+// The shop has just these rules and files.
+fn with_bare_shop(rules: Str, sources: [(Str, Str)], scene: fn()) {
+  scenarios.run(main, autostart: false, () => {
+    write_file("layers.txt", rules)
+    for (file, text) in sources { write_file("shop/{file}", text) }
+    scene()
+  })
+}
+
+// Left to itself, the tool would cut the package's export, since that's one statement and not two.
+fn with_exported_cart(rules: Str, scene: fn()) {
+  sources: List<(Str, Str)> = [
+    ("__init__.py", "VERSION = 1\nfrom .cart import Cart\n"),
+    ("cart.py", "import shop\nfrom shop import VERSION\n"),
+  ]
+
+  with_bare_shop(rules, sources, scene)
+}
+
+test "a keep line is only a problem if it matches no import" with scenarios {
+  rules = """
+    layer screens: shop.screens, shop.cli
+    layer storage: shop.storage
+    keep shop.storage.orders -> shop.money
+    keep shop.screens.cart -> shop.storage.orders
+    keep shop.screens -> shop.storage
+    keep shop.screens.cart -> shop.money
+    postpone shop.screens.cart -> shop.storage.orders
+    allow shop.storage.backup -> shop.screens.cart
+    """
+
+  sources: List<(Str, Str)> = [
+    ("__init__.py", ""),
+    ("screens/__init__.py", ""),
+    ("storage/__init__.py", ""),
+    ("money.py", ""),
+    ("storage/orders.py", ""),
+    (
+      "screens/cart.py",
+      "from typing import TYPE_CHECKING\nif TYPE_CHECKING:\n    import shop.money\nimport shop.storage.orders\n",
+    ),
+  ]
+
+  with_bare_shop(rules, sources, () => {
+    expect run_command("shop layers.txt") == printed(1, """
+      Exceptions that match no import
+        layers.txt:8: allow shop.storage.backup -> shop.screens.cart
+
+      Postponements that aren't needed
+        layers.txt:7: postpone shop.screens.cart -> shop.storage.orders
+
+      Kept imports that don't exist
+        layers.txt:3: keep shop.storage.orders -> shop.money
+        layers.txt:5: keep shop.screens -> shop.storage
+
+      Layer members that match no module
+        layers.txt:1: shop.cli
+
+      Checked 6 modules (2 in no layer) and 2 imports: 5 problems.
+      """)
+  })
+}
+
+test "a keep line never matches a load alone, and is reported in an incomplete check too"
+    with scenarios {
+  with_shop(() => {
+    write_file("rules.txt", "keep shop.money -> shop.util")
+    write_file("shop/money.py", "import shop.util.text")
+    listed = "Kept imports that don't exist\n  rules.txt:1: keep shop.money -> shop.util\n\n"
+    expect run_command("shop rules.txt")
+      == printed(1, "{listed}Checked 7 modules (7 in no layer) and 2 imports: 1 problem.")
+
+    write_file("shop/broken.py", "import")
+    expect run_command("shop rules.txt").stdout.starts_with("{listed}Errors\n")
+  })
+}
+
+test "a kept import may be postponed" with scenarios {
+  with_exported_cart("keep shop -> shop.cart\npostpone shop -> shop.cart\n", () => {
+    expect run_command("shop layers.txt") == printed(0, """
+      Postponed, not counted
+        shop/__init__.py:2: imports shop.cart
+
+      Checked 2 modules (2 in no layer) and 3 imports: 0 problems, 1 postponed.
+      """)
+  })
+}
+
+test "a keep line can't have a wildcard" with scenarios {
+  with_exported_cart("keep shop -> shop.cart\nkeep shop -> shop.*\n", () => {
+    expect run_command("shop layers.txt")
+      == refused("layers.txt:2: expected a module's full name, but found 'shop.*'")
   })
 }

@@ -139,9 +139,11 @@ fn Report.add_unmatched_rules(edit self, findings: Findings) {
   file = @places.rules
   exceptions = findings.unmatched_exceptions.map(rule => @quote("allow", rule))
   needless = findings.postponements.needless.map(rule => @quote("postpone", rule))
+  keeps = findings.unmatched_keeps.map(rule => @quote("keep", rule))
   members = findings.unmatched_members.map(((layer, member)) => "{file}:{layer.line}: {member}")
   @add_section("Exceptions that match no import", exceptions)
   @add_section("Postponements that aren't needed", needless)
+  @add_section("Kept imports that don't exist", keeps)
   @add_section("Layer members that match no module", members)
 }
 

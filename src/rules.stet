@@ -1,23 +1,25 @@
-// The file of layers, exceptions and postponements.
+// The file of layers, exceptions, postponements and kept imports.
 //
 //     # The highest layer comes first.
 //     layer screens: shop.screens, shop.cli
 //     layer storage: shop.storage
 //     allow shop.storage.export -> shop.screens.tables
 //     postpone shop.storage.orders -> shop.screens.cart
+//     keep shop -> shop.cart
 import ./modules { is_within }
 import ./scanner { Line }
 
 // Each member is a module, or a package with all that's in it.
 pub data Layer { name: Text, members: List<Text>, line: Line }
 
-// An `allow` or a `postpone` line. Both name one module's direct import of another.
+// An `allow`, a `postpone` or a `keep` line. Each names one module's direct import of another.
 pub data Exception { importer: Text, imported: Text, line: Line }
 
 pub data Rules {
   layers: List<Layer> = [],  // the highest comes first, and a layer's depth is its position
   exceptions: List<Exception> = [],
   postponements: List<Exception> = [],
+  keeps: List<Exception> = [],
 }
 
 pub data InvalidRule { line: Line, message: Text }
@@ -45,9 +47,10 @@ pub fn Rules.parse(text: Str) -> Rules {
       "layer" => rules.add_layer(rest, line)
       "allow" => rules.exceptions.push(parse_exception(keyword, rest, line))
       "postpone" => rules.add_postponement(parse_exception(keyword, rest, line), edit postponed)
+      "keep" => rules.keeps.push(parse_exception(keyword, rest, line))
       else => fail InvalidRule {
         line,
-        message: "a rule begins with 'layer', 'allow' or 'postpone'",
+        message: "a rule begins with 'layer', 'allow', 'postpone' or 'keep'",
       }
     }
   }

@@ -35,6 +35,14 @@ test "a pair can't be postponed twice" {
   ) fails InvalidRule { line: 4, message: "a -> b is already postponed" }
 }
 
+test "a keep line is written as an exception is, and may be repeated" {
+  expect Rules.parse("keep a -> b\nkeep a->b # public")
+    == Rules { keeps: [1, 2].map(line => Exception { importer: "a", imported: "b", line }) }
+
+  rest = each("", "a", "a ->", "a.* -> b", "a->b->c")
+  expect Rules.parse("keep {rest}") fails InvalidRule { line: 1, .. }
+}
+
 test "the closest member decides a module's layer, by whole names" {
   rules = Rules.parse("layer top: a.db.admin\nlayer middle: a\nlayer bottom: a.db")
   expect rules.depth_of("a.db.admin.page") == 0
