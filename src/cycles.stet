@@ -1,6 +1,6 @@
 // Finds cycles of imports, and the imports to remove to break them.
 import ./acyclic
-import ./imports { Import, ImportGraph, is_chain, is_shortest_chain, leads_to }
+import ./imports { Ends, Import, ImportGraph, is_chain, is_shortest_chain, leads_to }
 import ./ordering
 import ./search
 
@@ -25,13 +25,16 @@ pub spec fn are_all_needed(imports: [Import], cuts: [Cut]) -> Bool {
   every cut in cuts { leads_to(remaining, cut.link.imported, cut.link.importer) }
 }
 
-pub fn suggest_cuts(graph: ImportGraph) -> List<Cut> {
+pub fn suggest_cuts(graph: ImportGraph, kept: Set<Ends>) -> List<Cut> {
   claim every cut in result { cut.is_sound(graph.imports) }
   claim breaks_every_cycle(graph.imports, result)
   claim are_all_needed(graph.imports, result)
 
+  // The kept imports are settled first, so that one only goes if other kept ones lead back to it.
   positions = ordering.positions(graph.module_count, graph.imports)
-  staying = acyclic.imports_that_stay(graph, positions)
+  wanted = graph.imports.filter(link => kept.has(link.ends()))
+  pinned = acyclic.imports_that_stay(ImportGraph.new(graph.module_count, wanted), positions)
+  staying = acyclic.imports_that_stay(graph, ordering.pin_forward(positions, graph.imports, pinned))
   stays = Set.of(staying)
   cuts = graph.imports.filter(link => not stays.has(link)).map(link => {
     way_back = search.way_back(graph, link)

@@ -53,8 +53,8 @@ pub fn Links.without(self, removed: Set<Ends>) -> Links {
 }
 
 // The last import of each forbidden chain, and the cuts of the cycles that those leave. Some of
-// them may not be needed.
-pub fn Links.enough_to_remove(self) -> Set<Ends> {
+// them may not be needed. Only the cuts heed what's kept.
+pub fn Links.enough_to_remove(self, kept: Set<Ends>) -> Set<Ends> {
   claim every chain: [Import], from: Int, to: Int {
     if @is_fault(chain, from, to) { hides(result, chain) }
   }
@@ -62,7 +62,7 @@ pub fn Links.enough_to_remove(self) -> Set<Ends> {
   last_steps = chains.last_steps(ImportGraph.new(@depths.size, @steps), @depths)
   last = Set.of(last_steps.map(step => step.written_ends()))
   left = without(@imports, last)
-  cuts = cycles.suggest_cuts(ImportGraph.new(@depths.size, left))
+  cuts = cycles.suggest_cuts(ImportGraph.new(@depths.size, left), kept)
   spec steps_left = without(@steps, last)
   prove every chain: [Import], from: Int, to: Int {
     if chains.is_breach(steps_left, @depths, chain, from, to) {

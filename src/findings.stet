@@ -104,7 +104,7 @@ pub fn Findings.of(project: Project, rules: Rules, count_type_hints: Bool = fals
   counted =
     without(project.imports, postponed).filter(link => count_type_hints or not link.is_type_hint)
   graph = ImportGraph.new(project.modules.size, counted)
-  cuts = cycles.suggest_cuts(graph)
+  cuts = cycles.suggest_cuts(graph, named_ends(project.imports, rules.keeps, project.modules))
   spec running = bound_with_hints.filter(link => not link.is_type_hint)
   prove every link in running { bound.has(link) }
   prove every links: [Import], from: Int, to: Int {

@@ -823,3 +823,131 @@ test "a keep line can't have a wildcard" with scenarios {
       == refused("layers.txt:2: expected a module's full name, but found 'shop.*'")
   })
 }
+
+test "two statements are cut in place of one that's kept" with scenarios {
+  with_exported_cart("keep shop -> shop.cart\n", () => {
+    expect run_command("shop layers.txt") == printed(1, """
+      Cycles among 2 modules: shop, shop.cart
+        shop/cart.py:1: remove the import of shop, which leads back here:
+          shop/__init__.py:2: imports shop.cart
+        shop/cart.py:2: remove the import of shop, which leads back here:
+          shop/__init__.py:2: imports shop.cart
+
+      Checked 2 modules (2 in no layer) and 3 imports: 2 problems.
+      """)
+  })
+}
+
+test "a keep line covers each statement, and kept imports may be the whole way back"
+    with scenarios {
+  rules = """
+    keep shop -> shop.storage
+    keep shop.storage->shop.storage.orders  # public
+    keep shop.storage -> shop.storage.stock
+    """
+
+  sources: List<(Str, Str)> = [
+    ("__init__.py", "from . import storage\n"),
+    (
+      "storage/__init__.py",
+      "from .orders import find\nfrom .orders import save\nfrom .stock import count\n",
+    ),
+    ("storage/orders.py", "import shop\n"),
+    ("storage/stock.py", "import shop\n"),
+  ]
+
+  with_bare_shop(rules, sources, () => {
+    expect run_command("shop layers.txt") == printed(1, """
+      Cycles among 4 modules: shop, shop.storage, shop.storage.orders, shop.storage.stock
+        shop/storage/orders.py:1: remove the import of shop, which leads back here:
+          shop/__init__.py:1: imports shop.storage
+          shop/storage/__init__.py:1: imports shop.storage.orders (also line 2)
+        shop/storage/stock.py:1: remove the import of shop, which leads back here:
+          shop/__init__.py:1: imports shop.storage
+          shop/storage/__init__.py:3: imports shop.storage.stock
+
+      Checked 4 modules (4 in no layer) and 6 imports: 2 problems.
+      """)
+  })
+}
+
+test "keeping an import excuses no forbidden chain" with scenarios {
+  sources: List<(Str, Str)> = [
+    ("__init__.py", ""),
+    ("screens/__init__.py", ""),
+    ("storage/__init__.py", ""),
+    ("storage/orders.py", "import shop.screens.cart\n"),
+    (
+      "screens/cart.py",
+      "from shop.storage.orders import find\nfrom shop.storage.orders import save\n",
+    ),
+  ]
+
+  with_bare_shop("{shop_layers}keep shop.storage.orders -> shop.screens.cart\n", sources, () => {
+    expect run_command("shop layers.txt") == printed(1, """
+      Forbidden: shop.storage.orders (storage) depends on shop.screens.cart (screens)
+        shop/storage/orders.py:1: imports shop.screens.cart
+
+      Cycles among 2 modules: shop.screens.cart, shop.storage.orders
+        shop/screens/cart.py:1: remove the import of shop.storage.orders, which leads back here:
+          shop/storage/orders.py:1: imports shop.screens.cart
+        shop/screens/cart.py:2: remove the import of shop.storage.orders, which leads back here:
+          shop/storage/orders.py:1: imports shop.screens.cart
+
+      Checked 5 modules (1 in no layer) and 3 imports: 3 problems.
+      """)
+  })
+}
+
+test "a type hint that counts can be kept" with scenarios {
+  sources: List<(Str, Str)> = [
+    ("__init__.py", ""),
+    (
+      "orders.py",
+      "from typing import TYPE_CHECKING\nif TYPE_CHECKING:\n    from .cart import Cart\n",
+    ),
+    ("cart.py", "from .orders import find\nfrom .orders import save\n"),
+  ]
+
+  with_bare_shop("keep shop.orders -> shop.cart\n", sources, () => {
+    expect run_command("shop layers.txt --count-type-hints") == printed(1, """
+      Cycles among 2 modules: shop.cart, shop.orders
+        shop/cart.py:1: remove the import of shop.orders, which leads back here:
+          shop/orders.py:3: imports shop.cart for type hints
+        shop/cart.py:2: remove the import of shop.orders, which leads back here:
+          shop/orders.py:3: imports shop.cart for type hints
+
+      Checked 3 modules (3 in no layer) and 3 imports: 2 problems.
+      """)
+  })
+}
+
+test "--postpone-all heeds keep in a cycle, but not in a forbidden chain" with scenarios {
+  sources: List<(Str, Str)> = [
+    ("__init__.py", "VERSION = 1\nfrom .cart import Cart\n"),
+    ("cart.py", "import shop\nfrom shop import VERSION\n"),
+    ("money.py", "import shop.screens.theme\n"),
+    ("storage/orders.py", "import shop.money\n"),
+  ]
+
+  with_old_shop("keep shop -> shop.cart\nkeep shop.money -> shop.screens.theme\n", sources, () => {
+    expect run_command("shop layers.txt --postpone-all") == printed(0, """
+
+      postpone shop.cart -> shop
+      postpone shop.money -> shop.screens.theme
+      """)
+  })
+}
+
+test "a cycle of kept imports fails the check, until --postpone-all's line is added"
+    with scenarios {
+  rules = "keep shop.cart -> shop\nkeep shop -> shop.cart"
+  with_exported_cart(rules, () => {
+    expect run_command("shop layers.txt").exit_code == 1
+
+    added = run_command("shop layers.txt --postpone-all")
+    expect added == printed(0, "\npostpone shop -> shop.cart")
+    write_file("layers.txt", rules + added.stdout)
+    expect run_command("shop layers.txt").exit_code == 0
+  })
+}

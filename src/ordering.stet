@@ -1,18 +1,39 @@
 // Orders modules so that few imports point backward. Finding the fewest is NP-hard (it's the
 // minimum feedback arc set), so this is a local search.
-import graph { Graph }
+import graph { Components, Graph }
 import ./imports { Import }
 
 // Returns each module's position. An import only points backward if it's on a cycle.
 pub fn positions(module_count: Size, imports: [Import]) -> List<Int> {
   groups = graph_of(module_count, imports).strongly_connected_components()
-  on_cycles = imports.filter(link => groups.labels[link.importer] == groups.labels[link.imported])
+  improved(groups.order.reversed(), groups, imports, pinned: [])
+}
 
-  var order = Order.of(groups.order.reversed().map(module => Int(module)))
-  order.improve(on_cycles)
+// Moves modules so that the pinned imports point forward, and then so that few others point
+// backward. The pinned ones are among `imports`, and have no cycle of their own.
+pub fn pin_forward(positions: [Int], imports: [Import], pinned: [Import]) -> List<Int> {
+  if pinned.all(link => positions[link.importer] < positions[link.imported]) { return positions }
+
+  // From the last module to the first, each is placed before all that it has a pinned import of.
+  last_first =
+    List.filled_by(positions.size, module => module).sorted_by(module => -positions[module])
+
+  // allow(slow-guard): it looks at each module once, as the walk itself does
+  start = graph_of(positions.size, pinned).postorder(last_first).reversed()
+  groups = graph_of(positions.size, imports).strongly_connected_components()
+  improved(start, groups, imports, pinned)
+}
+
+fn improved(start: [u32], groups: Components, imports: [Import], pinned: [Import]) -> List<Int> {
+  var order = Order.of(start.map(module => Int(module)))
+  order.improve(on_cycles(imports, groups), on_cycles(pinned, groups))
 
   // That only took account of the imports on cycles, and may have moved a module out of its group.
   Order.of(order.modules.sorted_by(module => -Int(groups.labels[module]))).positions
+}
+
+fn on_cycles(imports: [Import], groups: Components) -> List<Import> {
+  imports.filter(link => groups.labels[link.importer] == groups.labels[link.imported])
 }
 
 pub fn graph_of(module_count: Size, imports: [Import]) -> Graph {
@@ -34,11 +55,12 @@ fn Order.of(modules: [Int]) -> Order {
 }
 
 // Moves one module at a time until no move helps. It ends because each move saves an import.
-fn Order.improve(edit self, imports: [Import]) {
+fn Order.improve(edit self, imports: [Import], pinned: [Import]) {
+  // A pinned import outweighs all the others together, so no move turns one backward.
   var neighbors = List.filled(@modules.size, List<Neighbor>())
-  for link in imports {
-    neighbors[link.importer].push(Neighbor { module: link.imported, cost: 1 })
-    neighbors[link.imported].push(Neighbor { module: link.importer, cost: -1 })
+  for (link, cost) in imports.map(link => (link, 1)) + pinned.map(link => (link, imports.size)) {
+    neighbors[link.importer].push(Neighbor { module: link.imported, cost })
+    neighbors[link.imported].push(Neighbor { module: link.importer, cost: -cost })
   }
 
   var has_moved = true

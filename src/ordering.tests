@@ -23,3 +23,18 @@ test "an import only points backward if it's on a cycle" (pairs: [(Number, Numbe
     expect distance(imports_of(pairs), imported, importer) is not none
   }
 }
+
+test "pinned imports point forward, and so does each that's on no cycle" (
+  pairs: [(Number, Number)],
+  ranks: [Number; module_count],
+) {
+  // Imports that all go up in rank have no cycle.
+  imports = imports_of(pairs)
+  pinned = imports.filter(link => ranks[link.importer] < ranks[link.imported])
+  places = pin_forward(positions(module_count, imports), imports, pinned)
+  for link in imports {
+    if pinned.has(link) or distance(imports, link.imported, link.importer) is none {
+      expect places[link.importer] < places[link.imported]
+    }
+  }
+}

@@ -79,7 +79,8 @@ pub fn to_add(project: Project, rules: Rules, count_type_hints: Bool) -> Set<End
 
   postponed = named_ends(project.imports, rules.postponements, project.modules)
   left = links_of(project, rules, count_type_hints).without(postponed)
-  by_name = left.enough_to_remove().keys().sorted_by(((importer, imported)) => {
+  kept = named_ends(project.imports, rules.keeps, project.modules)
+  by_name = left.enough_to_remove(kept).keys().sorted_by(((importer, imported)) => {
     (project.modules[importer].name[..], project.modules[imported].name[..])
   })
 
