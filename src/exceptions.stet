@@ -33,6 +33,15 @@ pub fn unmatched(imports: [Import], exceptions: [Exception], modules: [Module]) 
   exceptions.filter(exception => not present.has((exception.importer, exception.imported)))
 }
 
+pub fn matched(imports: [Import], rules: [Exception], modules: [Module]) -> List<Exception> {
+  claim every rule: Exception {
+    result.has(rule) == (rules.has(rule) and any link in imports { names(rule, link, modules) })
+  }
+
+  idle = Set.of(unmatched(imports, rules, modules))
+  rules.filter(rule => not idle.has(rule))
+}
+
 // The ends of the imports that some rules name, in the order of those rules.
 pub fn named_ends(imports: [Import], rules: [Exception], modules: [Module]) -> Set<Ends> {
   claim every ends: Ends {

@@ -1,7 +1,7 @@
 // Checks a project against its rules, and decides which imports each check looks at.
 import ./chains { Chain, forbidden_chains, goes_up }
 import ./cycles { Cut, Tangle }
-import ./exceptions { named_ends, unexcused, unmatched }
+import ./exceptions { matched, named_ends, unexcused, unmatched }
 import ./imports { Import, ImportGraph, is_chain, leads_to, without }
 import ./loads { with_loads }
 import ./modules
@@ -15,7 +15,8 @@ pub data Findings {
   chains: List<Chain>,
   hinted_chains: List<Chain>,  // these rely on a type hint, and aren't problems
   cuts: List<Cut>,
-  tangles: List<Tangle>,  // the same cuts, in groups
+  tangles: List<Tangle>,             // the same cuts, in groups
+  overruled_keeps: List<Exception>,  // these name a cut, and aren't further problems
   unmatched_exceptions: List<Exception>,
   unmatched_keeps: List<Exception>,
   unmatched_members: List<(Layer, Text)>,
@@ -125,6 +126,7 @@ pub fn Findings.of(project: Project, rules: Rules, count_type_hints: Bool = fals
     },
     cuts,
     tangles: cycles.group_cuts(graph, cuts),
+    overruled_keeps: matched(cuts.map(cut => cut.link), rules.keeps, project.modules),
     unmatched_exceptions: unmatched(project.imports, rules.exceptions, project.modules),
     unmatched_keeps: unmatched(project.imports, rules.keeps, project.modules),
     unmatched_members: unmatched_members(project, rules),

@@ -943,7 +943,16 @@ test "a cycle of kept imports fails the check, until --postpone-all's line is ad
     with scenarios {
   rules = "keep shop.cart -> shop\nkeep shop -> shop.cart"
   with_exported_cart(rules, () => {
-    expect run_command("shop layers.txt").exit_code == 1
+    expect run_command("shop layers.txt") == printed(1, """
+      Cycles among 2 modules: shop, shop.cart
+        shop/__init__.py:2: remove the import of shop.cart, which leads back here:
+          shop/cart.py:1: imports shop (also line 2)
+
+      Kept imports that are cut anyway, since a whole cycle is kept
+        layers.txt:2: keep shop -> shop.cart
+
+      Checked 2 modules (2 in no layer) and 3 imports: 1 problem.
+      """)
 
     added = run_command("shop layers.txt --postpone-all")
     expect added == printed(0, "\npostpone shop -> shop.cart")

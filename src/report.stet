@@ -21,6 +21,7 @@ pub fn render(findings: Findings, project: Project, rules: Rules, places: Places
     by_ends(findings.steps, findings.count_type_hints),
   )
   for tangle in findings.tangles { report.add_tangle(tangle, imports) }
+  report.add_overruled(findings.overruled_keeps)
   report.add_unmatched_rules(findings)
   report.add_chains(
     "Through type hints, not counted",
@@ -133,6 +134,11 @@ fn Report.add_tangle(edit self, tangle: Tangle, repeats: Repeats) {
 
   names = tangle.modules.map(module => @name(module))
   @add_section("Cycles among {names.size.with_noun("module")}: {names.join(", ")}", lines)
+}
+
+fn Report.add_overruled(edit self, keeps: [Exception]) {
+  lines = keeps.map(rule => @quote("keep", rule))
+  @add_section("Kept imports that are cut anyway, since a whole cycle is kept", lines)
 }
 
 fn Report.add_unmatched_rules(edit self, findings: Findings) {
