@@ -6,7 +6,7 @@ import ./worlds { Drawn, World, names }
 // Rules that are drawn apart from the imports seldom match one, so each import comes with its own.
 type Mark = plain | excused | postponed | both
 
-data Marked { link: Drawn, mark: Mark }
+data Marked { link: Drawn, mark: Mark, is_kept: Bool = false }
 
 type Sketch = List<Marked> where it.size <= 14
 
@@ -16,6 +16,7 @@ fn world_of(sketch: [Marked], in_lowest_layer: Number?) -> World {
     drawn: sketch.map(marked => marked.link),
     excused: sketch.filter(marked => marked.mark is :excused | :both).map(marked => marked.link),
     postponed: postponed.group_by(link => ends_of(link)).map((_, alike) => alike[0]),
+    kept: sketch.filter(marked => marked.is_kept).map(marked => marked.link),
     has_init: [true; module_count],
     in_lowest_layer,
   }
@@ -111,6 +112,43 @@ test "the added lines leave no chain or cycle, and none of them is needless" (
   for line in lines {
     others = longer.postponed.filter(other => other != line)
     expect is_at_fault(World { ..longer, postponed: others }, ends_of(line), with_hints)
+  }
+}
+
+test "keeping imports changes only the cuts" (
+  sketch: Sketch,
+  in_lowest_layer: Number?,
+  with_hints: Bool,
+) {
+  world =
+    world_of(sketch.filter(marked => marked.link.importer != marked.link.imported), in_lowest_layer)
+  found = findings_of(world, with_hints)
+  plain = findings_of(World { ..world, kept: [] }, with_hints)
+  expect found.tangles.map(tangle => tangle.modules).sorted()
+    == plain.tangles.map(tangle => tangle.modules).sorted()
+  expect Findings { ..found, cuts: plain.cuts, tangles: plain.tangles, overruled_keeps: [] }
+    == plain
+}
+
+test "a kept import is only added if it ends a forbidden chain, or is on a cycle of kept imports" (
+  sketch: Sketch,
+  with_hints: Bool,
+) {
+  world = world_of(sketch, in_lowest_layer: none)
+  kept = world.project().imports.filter(link => {
+    (with_hints or not link.is_type_hint)
+      and world.kept.map(ends_of).has(link.ends())
+      and not world.postponed.map(ends_of).has(link.ends())
+  })
+
+  // The only chains that go up here lead from module 2 to module 0.
+  steps = world.steps(with_hints).map(step => step.link)
+  added = to_add(world.project(), world.rules(), with_hints)
+  for link in kept {
+    if added.has(link.ends()) {
+      expect (link.imported == 0 and distance(steps, 2, link.importer) is not none)
+        or distance(kept, link.imported, link.importer) is not none
+    }
   }
 }
 

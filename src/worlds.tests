@@ -16,6 +16,7 @@ pub data World {
   drawn: List<Drawn>,
   excused: List<Drawn>,  // as in exceptions, only their ends matter
   postponed: List<Drawn>,
+  kept: List<Drawn> = [],
   has_init: [Bool; module_count],
   in_lowest_layer: Number?,
 }
@@ -48,6 +49,10 @@ pub fn World.rules(self) -> Rules {
 
   for (importer, imported) in Set.of(@postponed.map(link => (link.importer, link.imported))) {
     text.add("postpone {names[importer]} -> {names[imported]}\n")
+  }
+
+  for link in @kept {
+    text.add("keep {names[link.importer]} -> {names[link.imported]}\n")
   }
 
   Rules.parse(text)
