@@ -15,6 +15,10 @@ pub fn imports_that_stay(graph: ImportGraph, positions: [Int]) -> List<Import> {
   claim every link in result { graph.imports.has(link) }
   claim is_acyclic(result)
   claim every link in graph.imports {
+    if is_before(positions, link.importer, link.imported) { result.has(link) }
+  }
+
+  claim every link in graph.imports {
     result.has(link) or leads_to(result, link.imported, link.importer)
   }
 
@@ -76,7 +80,7 @@ fn put_back(edit staying: ImportGraph, link: Import) {
   staying.add(link)
 }
 
-spec fn is_before(positions: [Int], earlier: Int, later: Int) -> Bool {
+pub spec fn is_before(positions: [Int], earlier: Int, later: Int) -> Bool {
   positions.get(earlier) is some(first) and positions.get(later) is some(second) and first < second
 }
 

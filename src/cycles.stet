@@ -25,10 +25,30 @@ pub spec fn are_all_needed(imports: [Import], cuts: [Cut]) -> Bool {
   every cut in cuts { leads_to(remaining, cut.link.imported, cut.link.importer) }
 }
 
+// A kept import is only cut if it closes a cycle with other kept imports, none of which is cut.
+pub spec fn spare_kept(imports: [Import], cuts: [Cut], kept: Set<Ends>) -> Bool {
+  spared = imports.filter(link => kept.has(link.ends()) and every cut in cuts { cut.link != link })
+  every cut in cuts {
+    if kept.has(cut.link.ends()) { leads_to(spared, cut.link.imported, cut.link.importer) }
+  }
+}
+
 pub fn suggest_cuts(graph: ImportGraph, kept: Set<Ends>) -> List<Cut> {
   claim every cut in result { cut.is_sound(graph.imports) }
   claim breaks_every_cycle(graph.imports, result)
   claim are_all_needed(graph.imports, result)
+  claim spare_kept(graph.imports, result, kept)
+
+  // Nobody is told to remove an import that they keep, unless they keep the rest of a cycle too.
+  claim every cut in result {
+    if kept.has(cut.link.ends()) {
+      leads_to(
+        graph.imports.filter(link => kept.has(link.ends())),
+        cut.link.imported,
+        cut.link.importer,
+      )
+    }
+  }
 
   // The kept imports are settled first, so that one only goes if other kept ones lead back to it.
   positions = ordering.positions(graph.module_count, graph.imports)
@@ -59,7 +79,35 @@ pub fn suggest_cuts(graph: ImportGraph, kept: Set<Ends>) -> List<Cut> {
     if is_chain(staying, links, from, to) { is_chain(remaining, links, from, to) }
   }
 
+  prove every link in pinned { staying.has(link) }
+  proof pinning_spares_kept(graph.imports, cuts, kept, pinned)
+
   cuts
+}
+
+// It's enough to cut no pinned import, if those lead back to each other one that's kept.
+proof fn pinning_spares_kept(imports: [Import], cuts: [Cut], kept: Set<Ends>, pinned: [Import]) {
+  spec wanted = imports.filter(link => kept.has(link.ends()))
+
+  require every link in pinned { wanted.has(link) }
+  require every link in wanted {
+    pinned.has(link) or leads_to(pinned, link.imported, link.importer)
+  }
+
+  require every cut in cuts { imports.has(cut.link) and not pinned.has(cut.link) }
+
+  claim spare_kept(imports, cuts, kept)
+  claim every cut in cuts {
+    if kept.has(cut.link.ends()) { leads_to(wanted, cut.link.imported, cut.link.importer) }
+  }
+
+  spared = imports.filter(link => kept.has(link.ends()) and every cut in cuts { cut.link != link })
+  prove every link in pinned { spared.has(link) }
+  prove every links: [Import], from: Int, to: Int {
+    if is_chain(pinned, links, from, to) {
+      is_chain(spared, links, from, to) and is_chain(wanted, links, from, to)
+    }
+  }
 }
 
 // Modules that all depend on each other, and the cuts that break their cycles.

@@ -25,6 +25,7 @@ pub data Findings {
 
 pub fn Findings.of(project: Project, rules: Rules, count_type_hints: Bool = false) -> Findings {
   spec waived = named_ends(project.imports, rules.postponements, project.modules)
+  spec wanted = named_ends(project.imports, rules.keeps, project.modules)
   spec live =
     without(project.imports, waived).filter(link => count_type_hints or not link.is_type_hint)
   spec layers = depths_of(project, rules)
@@ -74,6 +75,13 @@ pub fn Findings.of(project: Project, rules: Rules, count_type_hints: Bool = fals
   claim cycles.breaks_every_cycle(live, result.cuts)
   claim every cut in result.cuts { cut.is_sound(live) }
   claim cycles.are_all_needed(live, result.cuts)
+  claim cycles.spare_kept(live, result.cuts, wanted)
+
+  claim every rule: Exception {
+    result.overruled_keeps.has(rule)
+      == (rules.keeps.has(rule)
+        and any cut in result.cuts { exceptions.names(rule, cut.link, project.modules) })
+  }
 
   // The report prints the tangles, so what's true of the cuts has to be true of those.
   claim cycles.holds_exactly(result.tangles, result.cuts)
@@ -101,6 +109,7 @@ pub fn Findings.of(project: Project, rules: Rules, count_type_hints: Bool = fals
     postponed,
   )
   counted_steps = steps.filter(link => count_type_hints or not link.is_type_hint)
+  prove if count_type_hints { counted_steps.size == steps.size }
   forbidden = forbidden_chains(ImportGraph.new(project.modules.size, counted_steps), depths)
   counted =
     without(project.imports, postponed).filter(link => count_type_hints or not link.is_type_hint)

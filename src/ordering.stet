@@ -1,6 +1,7 @@
 // Orders modules so that few imports point backward. Finding the fewest is NP-hard (it's the
 // minimum feedback arc set), so this is a local search.
 import graph { Components, Graph }
+import ./acyclic { is_before }
 import ./imports { Import }
 
 // Returns each module's position. An import only points backward if it's on a cycle.
@@ -12,7 +13,9 @@ pub fn positions(module_count: Size, imports: [Import]) -> List<Int> {
 // Moves modules so that the pinned imports point forward, and then so that few others point
 // backward. The pinned ones are among `imports`, and have no cycle of their own.
 pub fn pin_forward(positions: [Int], imports: [Import], pinned: [Import]) -> List<Int> {
-  if pinned.all(link => positions[link.importer] < positions[link.imported]) { return positions }
+  claim every link in pinned { is_before(result, link.importer, link.imported) }
+
+  if point_forward(pinned, positions) { return positions }
 
   // From the last module to the first, each is placed before all that it has a pinned import of.
   last_first =
@@ -21,7 +24,14 @@ pub fn pin_forward(positions: [Int], imports: [Import], pinned: [Import]) -> Lis
   // allow(slow-guard): it looks at each module once, as the walk itself does
   start = graph_of(positions.size, pinned).postorder(last_first).reversed()
   groups = graph_of(positions.size, imports).strongly_connected_components()
-  improved(start, groups, imports, pinned)
+  moved = improved(start, groups, imports, pinned)
+  if not point_forward(pinned, moved) { panic("no move turns a pinned import backward") }
+
+  moved
+}
+
+fn point_forward(imports: [Import], positions: [Int]) -> Bool {
+  imports.all(link => positions[link.importer] < positions[link.imported])
 }
 
 fn improved(start: [u32], groups: Components, imports: [Import], pinned: [Import]) -> List<Int> {
