@@ -20,6 +20,8 @@ RULES is a file like demo/layers.txt:
 - `layer` lists modules or whole packages, with commas between them. A module may depend on its own layer and those below it, but not on one above it, even through modules that are in no layer.
 - `allow` excuses one module's direct import of another. Both names are exact. It excuses all that the import loads too, but never matches a load alone, and doesn't excuse a cycle.
 - `postpone` is written and matched as `allow` is, and names an import that has to go later. Chains, cycles and cuts are found as if it and its loads were gone. A pair can only be postponed once.
+- `keep` is written and matched as `allow` is, and names an import that you can't give up, as in `keep shop -> shop.cart` for a package's export. Other imports are suggested as cuts instead, even if that takes more statements. It's otherwise an ordinary import: it excuses no forbidden chain, and may be allowed or postponed too. A line that matches no import is a problem.
+  - **If every import on a cycle is kept, one of them is still suggested,** since nothing else would break it. Its line is listed under "Kept imports that are cut anyway, since a whole cycle is kept". The way back that's shown is a shortest one, so it may not be that cycle.
 - An import also loads each package around its module that has an `__init__.py` and is in no layer. That's one step of a chain, such as `imports shop.util.text, which loads shop.util`. Loads have three limits:
   - The importer's own packages aren't followed, so what `shop/__init__.py` imports isn't charged to the modules in shop.
   - A package that's in a layer is only followed if an import names it.
@@ -53,7 +55,7 @@ A project that has problems can turn the check on today, and fail only on new on
 
        tmp/main shop layers.txt --postpone-all >> layers.txt
 
-   That breaks each forbidden chain at its last import, and the cycles that are left as cuts do. It leaves out any line that the others make needless. Pass `--count-type-hints` if your check will. If the check is incomplete, or a name can't be written in RULES, it prints nothing, says why on standard error, and exits with 2.
+   That breaks each forbidden chain at its last import, kept or not, and the cycles that are left as cuts do, heeding `keep`. It leaves out any line that the others make needless. Pass `--count-type-hints` if your check will. If the check is incomplete, or a name can't be written in RULES, it prints nothing, says why on standard error, and exits with 2.
 3. Run `tmp/main shop layers.txt` in CI. For demo/shop, once the exception that matches nothing is deleted, it exits with 0 and prints:
 
        Postponed, not counted
@@ -78,6 +80,8 @@ The proofs start from the modules, imports and rules that were read, and end at 
 - Each chain through type hints has a type hint in it, and leads upward step by step. No chain of steps between its ends is shorter. A pair of modules that's joined upward directly, or through modules in no layer, is only left off this list if steps that count join it too.
 - The chains that are chosen to be written out have every step of those that are folded into a count.
 - Every cycle of imports that count and aren't postponed includes a suggested cut, so removing the cuts and the postponed imports leaves none. No cut could have stayed: with all the others made, it would still close a cycle. Each cut is a real import, and its way back is a shortest one.
+- A kept import is only cut if it closes a cycle with other kept imports, none of which is cut. That relies on an order of the modules that's checked on every call, so a slip there would stop the tool, and not give a wrong cut. The lines that are found to be cut anyway are exactly those that name a cut.
+- A `keep` line covers exactly the imports from its first module to its second, and is found to match nothing exactly when there's no such import.
 - The groups of cycles that the report is given hold all of those cuts and no others.
 - An exception excuses exactly the imports from its first module to its second. It's found to match nothing exactly when there's no such import, and so is a layer's member when there's no such module or package.
 - A `postpone` line removes exactly the imports from its first module to its second, and their loads. So a forbidden chain or a cycle that uses no postponed import still fails the check.
@@ -97,5 +101,6 @@ The proofs start from the modules, imports and rules that were read, and end at 
 - Reading the rules from their text.
 - That postponements are judged from the top down, which decides between two lines that would each do. Drawn tests hold that against a slow model.
 - Which imports `--postpone-all` prefers, their order, and that their lines are read back as the same imports. test/adoption.py adds over a thousand to the rules of a project of 1,500 modules, and then fixes some.
+- That `--postpone-all` heeds `keep`, and that the order of the modules always passes its check. Drawn tests try both, and test/kept_imports.py keeps some, half and all of the imports of 1,500 modules.
 - Which modules are named in each group of cycles, and that the cuts are few. They aren't always the fewest possible.
 - The printed text. Drawn tests hold each step against a slow model: it has the first line that makes it, and lists every other that keeps it alive. test/large_project.py holds its chains of both kinds, and its cuts, against a generated project of 3,000 modules, and then makes the cuts.

@@ -12,6 +12,7 @@ import ./rules { InvalidRule, Rules }
 // imports to remove to break each cycle. RULES lists the layers from the highest down, as in
 // "layer screens: shop.screens, shop.cli", and any exceptions, as in "allow shop.db -> shop.cli".
 // An import that has to go later is listed as in "postpone shop.db -> shop.screens".
+// One that shouldn't be suggested for removal is listed as in "keep shop -> shop.cart".
 data Options {
   source: cli.File,
   rules: cli.File,
