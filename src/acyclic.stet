@@ -38,6 +38,8 @@ pub fn imports_that_stay(graph: ImportGraph, positions: [Int]) -> List<Import> {
     // Putting an import back never closes a cycle.
     invariant staying.module_count == graph.module_count and is_acyclic(staying.imports)
     invariant every other in staying.imports { graph.imports.has(other) }
+
+    // No forward import is lost, which is how the pinned ones stay.
     invariant every other in forward { staying.imports.has(other) }
     invariant every done in backward[..at] {
       staying.imports.has(done) or leads_to(staying.imports, done.imported, done.importer)

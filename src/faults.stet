@@ -266,7 +266,6 @@ proof fn only_cover_is_at_fault(
   if from == to and is_chain(links.imports, chain, from, to) {
     // In a cycle, those two parts join into a way back.
     prove is_chain(links.imports, rest + start, link.imported, link.importer)
-    prove not hides(postponed, rest + start)
   } else {
     prove is_chain(links.steps, start, from, link.importer)
     prove is_chain(links.steps, rest, link.imported, to)

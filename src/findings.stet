@@ -116,7 +116,6 @@ pub fn Findings.of(project: Project, rules: Rules, count_type_hints: Bool = fals
   graph = ImportGraph.new(project.modules.size, counted)
   cuts = cycles.suggest_cuts(graph, named_ends(project.imports, rules.keeps, project.modules))
   spec running = bound_with_hints.filter(link => not link.is_type_hint)
-  prove every link in running { bound.has(link) }
   prove every links: [Import], from: Int, to: Int {
     if is_chain(running, links, from, to) { is_chain(bound, links, from, to) }
   }

@@ -108,6 +108,7 @@ fn outermost_depth(graph: ImportGraph, from: Size, depths: [Size?], downward: Bo
   search = Search.new(graph, from)
   var outermost: Size? = none
   for module, layer in depths {
+    // No module so far that it leads to is further out.
     invariant every done in 0..module {
       if depths[done] is some(depth) and leads_to(graph.imports, from, done) {
         not is_beyond(depth, outermost, downward)
