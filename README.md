@@ -72,24 +72,35 @@ A project that has problems can turn the check on today, and fail only on new on
 **The limit:** a postponed import also hides new chains and cycles that pass through it. While `shop.money -> shop.screens.theme` is postponed, any storage module can start to import shop.money, and the check still passes.
 
 ## What's proved
-The proofs start from the modules, imports and rules that were read, and end at the findings and the exit code.
+The proofs start from the modules, imports and rules that were read, and end at the findings and the exit code. **Reading them and printing the report are only tested,** so if an import is missed, or is taken to lead to the wrong module, the check can pass when it shouldn't. Below, a type hint only counts with `--count-type-hints`, and a cycle is made of written imports, never of loads.
+
+Layers and rules:
 - Each module is in the layer whose member names it most closely, and in none if no member names it or a package around it. Rules that put one name in two layers are never accepted.
-- The steps that a chain may take are exactly the imports that aren't excused or postponed, and their loads as given above. A load has its import's line, and is a type hint if that is.
+- A layer's member is reported exactly when it matches no module or package. A module may be just a name that something imports, so this doesn't show that the layer has any files.
+- An `allow`, `postpone` or `keep` line covers exactly the imports from its first module to its second. An `allow` or `keep` line is reported as matching nothing exactly when there's no such import.
+
+Chains:
+- The steps that a chain may take are exactly the imports that aren't excused or postponed, and their loads as given above. A load has its import's line, and is a type hint if that import is.
 - Each forbidden chain leads from a lower layer to a higher one, by steps that count. No chain of such steps between its ends is shorter.
-- If there's any such chain at all, at least one is found. One is found for each pair of modules that's joined upward directly, or through modules in no layer.
-- Each chain through type hints has a type hint in it, and leads upward step by step. No chain of steps between its ends is shorter. A pair of modules that's joined upward directly, or through modules in no layer, is only left off this list if steps that count join it too.
-- The chains that are chosen to be written out have every step of those that are folded into a count.
-- Every cycle of imports that count and aren't postponed includes a suggested cut, so removing the cuts and the postponed imports leaves none. No cut could have stayed: with all the others made, it would still close a cycle. Each cut is a real import, and its way back is a shortest one.
-- A kept import is only cut if it closes a cycle with other kept imports, none of which is cut. That relies on an order of the modules that's checked on every call, so a slip there would stop the tool, and not give a wrong cut. The lines that are found to be cut anyway are exactly those that name a cut.
-- A `keep` line covers exactly the imports from its first module to its second, and is found to match nothing exactly when there's no such import.
-- The groups of cycles that the report is given hold all of those cuts and no others.
-- An exception excuses exactly the imports from its first module to its second. It's found to match nothing exactly when there's no such import, and so is a layer's member when there's no such module or package.
-- A `postpone` line removes exactly the imports from its first module to its second, and their loads. So a forbidden chain or a cycle that uses no postponed import still fails the check.
-- In a complete check, each cycle and each chain that goes up, if it uses a postponed import, uses one whose line is called needed. So deleting every needless line brings none back. With those deleted, the import of any other line would lie on a cycle or such a chain if it were put back. A line is called needless exactly when it names none of the needed imports.
-- In an incomplete check, no line is called needless, and the needed ones are just those that match an import that counts.
-- With the imports that `--postpone-all` chooses postponed too, no cycle is left, and no chain that goes up. None of them was postponed already, and each would be called needed. If the check is incomplete, it writes nothing to standard output and exits with 2.
-- If a module's file can't be read or parsed, or one of its imports is refused, as for leaving the top-level package, an error is recorded. With no error, as many files were parsed as there are modules with a .py file.
-- Without `--postpone-all`, the exit code is 2 if there's an error or the check couldn't be run. Otherwise it's 1 if there's a forbidden chain, a cut, an unmatched rule or a needless postponement, and 0 if there's none. The report is made from the same findings. The codes for `--help` and a wrong command line are only tested.
+- If there's any such chain, the check fails. One is found for each module and each higher one that it reaches directly, or through modules in no layer.
+- Each chain through type hints leads from a lower layer to a higher one, has a type hint in it, and is a shortest one. These are found for such pairs of modules too, except that a pair may be left out if steps that count also join it.
+- When chains are folded into a count, each of their steps is in a chain that's written out.
+
+Cycles:
+- Removing the suggested cuts and the postponed imports leaves no cycle. No cut could have stayed: with all the others made, it would still close a cycle.
+- Each cut is an import that was read, and its way back is a shortest one. The groups of cycles hold all of the cuts and no others.
+- A kept import is only suggested as a cut if it closes a cycle with other kept imports, none of which is cut. Part of this is checked on every call, so a slip there would stop the tool, and not give a wrong cut. The `keep` lines that are called "cut anyway" are exactly those that name a cut.
+
+Postponing:
+- A forbidden chain or a cycle that uses no postponed import, or load of one, still fails the check.
+- Deleting every `postpone` line that's called needless brings back no forbidden chain and no cycle. Each import that's still postponed would then lie on one if it were put back.
+- In an incomplete check, no line is called needless, and each that matches an import that counts is taken to be needed.
+- Postponing the imports that `--postpone-all` chooses leaves no forbidden chain and no cycle. None of them was postponed already, and none would be called needless.
+
+Errors and exit codes:
+- Each module's .py file is parsed, or else an error is recorded. An import that's refused, as for leaving the top-level package, is an error too. A file that's skipped isn't a module, and needn't give an error.
+- The exit code is 2 if there's an error or the check couldn't be run. After a recorded error, `--postpone-all` writes nothing to standard output.
+- Otherwise, a check exits with 1 if there's a forbidden chain, a cut, an unmatched rule or a needless postponement, and with 0 if there's none. The report is made from the same findings. The codes for `--help` and a wrong command line are only tested.
 
 ## What's only tested
 - Finding the files, and recording an error for a folder that can't be listed. A simulation makes the disk fail as they're read.
