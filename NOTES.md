@@ -1,7 +1,7 @@
 # Notes
 
 ## Open questions
-- **What should happen when every import on a cycle is kept?** The ticket says that a kept import is never suggested, but then the cycle couldn't be broken, against SPEC.md and rules 4, 8 and 9. Here those rules win, on just those cycles: one of the kept imports is suggested, or postponed by `--postpone-all`. The report lists its `keep` line after the cycles, which adds no problem to the count.
+None.
 
 ## Rules that must always hold
 1. Every step that I'm shown is really made by the line that it names, and each leads to the next.
@@ -24,6 +24,7 @@
 - `postpone` lines are judged from the top down. One is needed if its import, put back with those of the needless lines above it, would lie on a cycle or make a step of any chain from a lower layer to a higher one, even through another layered module. An allowed import makes no such step, and a type hint that doesn't count is never needed. Each other line is a problem.
 - While the check is incomplete, no line is called needless, and each that matches an import that counts is listed as postponed.
 - As with `allow`, a `keep` line may be repeated, never matches a load alone, and is reported if it matches nothing even while the check is incomplete.
+- On a cycle that's all kept, one of the imports is still suggested, or postponed by `--postpone-all`. The report lists the `keep` line of one that's suggested, which adds no problem to the count.
 - `--postpone-all` takes the last import, kept or not, of each chain that goes up directly or through modules in no layer, and then the cuts of the cycles that are left, which heed `keep`. It judges those lines in the order that it prints them, with all that RULES postpones still removed, and leaves out the needless ones.
 - `--postpone-all` prints nothing and exits with 2 if the check is incomplete, or if a line that it would print has a name that RULES wouldn't read back. A name with a control character is refused too, since the report never prints one.
 - Cycles, cuts and the count of imports use only the modules that imports name.
@@ -35,7 +36,7 @@
 - A step shows the first line that makes it, by importing or by loading, and lists each other line that would keep it alive. A line that does both is shown as an import. Excused imports aren't among them, except in a cycle. Type hints are, if they count or if the chain is one through type hints.
 - A chain through type hints isn't listed if a forbidden chain has the same ends, or if the shortest way between them is one that runs. The check fails in both cases.
 - A type hint is an import that can't run unless `TYPE_CHECKING` is true, so an ordinary import whose name is only used in annotations counts. In doubt, an import counts, as under `if MYPY:`. Each module is judged alone, so another module's `TYPE_CHECKING` is taken to be false.
-- An import is a type hint if it's in a branch of an `if` that's ruled out by the flag being false, or comes later in the block than one like `if not TYPE_CHECKING: return`, which may also use `raise`, `break` or `continue`. The condition may use `not`, `and`, `or`, constants, and `is`, `is not`, `==` or `!=` between the flag and a constant. If the flag may be given another false value, such as `None`, a comparison only rules a branch out if it does for each.
+- An import is a type hint if it's in a branch of an `if` that's ruled out by the flag being false, or comes later in the block than one like `if not TYPE_CHECKING: return`, which may also use `raise`, `break` or `continue`. The condition may use `not`, `and`, `or`, constants, and `is`, `is not`, `==` or `!=` between the flag and a constant. A comparison only marks a type hint if the flag comes first, so an import under `if True == TYPE_CHECKING:` counts. If the flag may be given another false value, such as `None`, a comparison only rules a branch out if it does for each.
 - The flag is `TYPE_CHECKING`, that attribute of something imported, or an alias made by an import or an assignment. A name isn't the flag if it may be given anything true in that scope or one around it. Nothing is, in a module that may set such an attribute to true.
 - Imports in functions, classes and `try` blocks count. Dynamic ones, such as `importlib.import_module`, aren't seen. `from a import *` leads to `a`, and to each module whose name is written out in `a`'s `__all__`. Names that are computed there aren't seen.
 - `from a import b` leads to the module `a.b` if there is one, and otherwise to `a`. `a.__init__` means `a`'s own file.
@@ -46,6 +47,7 @@
 - A source folder that has an `__init__.py` is a package, so its own name begins every module's name. If SOURCE is a link, that's the link's name.
 - It's an error if the code imports its own modules through another name for the source folder, as in `from src import ui`. That's taken to be so when most of the imports that begin with that name fit modules here.
 - It's also an error if most of the absolute imports that begin with the name of a package in src fit modules inside it. That's a package with an `__init__.py`, directly inside a folder named src that's SOURCE or is directly inside it. If SOURCE is a link, either of its names may be src. A package is left out if its name is already that of a top-level module, even a compiled one, or of a top-level folder with .py files in it, even one with no `__init__.py`. Each name gets one error, at the first import that fits.
+- In both of those guesses at a wrong SOURCE, each name in a `from` statement counts as an import.
 - Only .py files are read, and folders needn't have an `__init__.py`. Hidden names and virtual environments are passed over silently, but importing from a virtual environment inside a package is an error.
 - A linked folder is never read, so chains that start in one are missed. An import that leads into one is an error, unless it's at the top of a source folder that isn't a package, where it's taken to be another project. A link that leads out of the source folder, or to nothing, is taken for a folder. A link to a plain file inside it hides nothing, so with a link shop/VERSION, `from shop import VERSION` is an import of shop.
 - A file with an extra dot in its path, a module that a package of the same name shadows, a file in a folder that has no `__init__.py` and that a module of the same name shadows, and a link with no dot in its path are listed as skipped, which alone doesn't fail the check. A link to a .py file is read, but is an error if it leads out of the source folder.

@@ -206,7 +206,16 @@ test "a package in src is only refused if more than half of its absolute imports
   expect places_of_errors() == ["src/till/a.py:1"]
 }
 
-test "nor is it if a top-level module or package has its name" {
+test "in that guess, each name in a from statement counts" {
+  write("src/till/__init__.py", "import till.b\nimport till.b")
+  write("src/till/b.py", "from till import A")
+  expect places_of_errors() == ["src/till/__init__.py:1"]
+
+  write("src/till/b.py", "from till import A, B")
+  expect places_of_errors() == []
+}
+
+test "a package in src isn't refused if a top-level module or package has its name" {
   write("src/till/__init__.py", "import till.b")
   write("src/till/b.py")
   write(each("till.py", "till.pyx", "till/__init__.py", "till/c.py"))

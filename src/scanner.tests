@@ -74,6 +74,10 @@ test "the flag may be compared with a constant, or joined to one" {
   expect hinted("if {condition}: import a\nelse: import b") == ["a"]
 }
 
+test "a comparison marks nothing unless the flag comes first" {
+  expect hinted("if True {each("==", "is")} TYPE_CHECKING: import a\nelse: import b") == []
+}
+
 test "a flag that may be None or 0 isn't compared as if it were False" {
   expect hinted("TYPE_CHECKING = None\nif TYPE_CHECKING is None: import a") == []
   expect hinted("TYPE_CHECKING = 0\nif TYPE_CHECKING is not False: import a") == []
