@@ -960,3 +960,53 @@ test "a cycle of kept imports fails the check, until --postpone-all's line is ad
     expect run_command("shop layers.txt").exit_code == 0
   })
 }
+
+test "layers that hold no code don't pass, as under a stray __init__.py" with scenarios {
+  sources: List<(Str, Str)> = [
+    ("__init__.py", ""),
+    ("shop/__init__.py", ""),
+    ("shop/screens/__init__.py", ""),
+    ("shop/screens/theme.py", "import shop.storage.db\n"),
+    ("shop/storage/__init__.py", ""),
+    ("shop/storage/db.py", "import shop.screens.theme\n"),
+  ]
+
+  with_bare_shop(shop_layers, sources, () => {
+    expect run_command("shop layers.txt") == printed(1, """
+      Layer members that match no module
+        layers.txt:1: shop.screens
+        layers.txt:2: shop.storage
+
+      Checked 6 modules (6 in no layer) and 2 imports: 2 problems.
+      """)
+  })
+}
+
+test "a member that's only imported matches in a layer that has code, and a stub is code"
+    with scenarios {
+  rules = """
+    layer screens: shop.screens
+    layer storage: shop.storage, shop.rows_pb2, shop.sql
+    layer basics: shop._speed
+    """
+
+  sources: List<(Str, Str)> = [
+    ("__init__.py", ""),
+    ("screens/notes.txt", ""),
+    ("old.py", "def show():\n    import shop.screens.theme\n"),
+    ("storage/__init__.py", ""),
+    ("storage/db.py", "import shop.rows_pb2\n"),
+    ("sql/schema.sql", ""),
+    ("_speed.pyi", ""),
+  ]
+
+  with_bare_shop(rules, sources, () => {
+    expect run_command("shop layers.txt") == printed(1, """
+      Layer members that match no module
+        layers.txt:1: shop.screens
+        layers.txt:2: shop.sql
+
+      Checked 4 modules (2 in no layer) and 2 imports: 2 problems.
+      """)
+  })
+}
