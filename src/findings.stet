@@ -96,6 +96,12 @@ pub fn Findings.of(project: Project, rules: Rules, count_type_hints: Bool = fals
         and matches_nothing(member, project))
   }
 
+  // A layer with no code would check nothing, so it never goes unreported.
+  claim every layer in rules.layers {
+    has_code(layer, project)
+      or every member in layer.members { result.unmatched_members.has((layer, member)) }
+  }
+
   claim result.postponements == Postponements.of(project, rules, count_type_hints)
 
   depths = depths_of(project, rules)
@@ -181,6 +187,15 @@ fn hinted_chains(graph: ImportGraph, depths: [Size?], reported: [Chain]) -> List
   upward.filter(chain => {
     chain.links.any(link => link.is_type_hint) and not reported_ends.has((chain.from, chain.to))
   })
+}
+
+// Whether one of a layer's members names a .py or compiled module, or a package around one.
+spec fn has_code(layer: Layer, project: Project) -> Bool {
+  any member in layer.members {
+    any module in project.modules {
+      (module.file is not none or module.is_compiled) and modules.is_within(module.name, member)
+    }
+  }
 }
 
 spec fn matches_nothing(member: Str, project: Project) -> Bool {

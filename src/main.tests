@@ -1010,3 +1010,19 @@ test "a member that's only imported matches in a layer that has code, and a stub
       """)
   })
 }
+
+test "whatever imports it, a layer passes just if there's a module's file in it" with scenarios {
+  code: List<Text> = [
+    "ui.py", "ui.pyi", "ui.pyx", "ui.abi3.so", "ui/__init__.py", "ui/a/b.py", "ui/a/b.pyd",
+  ]
+  others: List<Text> = ["ui.txt", "ui/a.sql", "ui/a.old.py", "ui/.a.py", "ui.pyi/a.txt", "uix.py"]
+  file = (code + others)[each(0..code.size + others.size)]
+  sources: List<(Str, Str)> = [
+    ("__init__.py", each("", "import shop.ui", "from .ui.a import b")),
+    (file, ""),
+  ]
+
+  with_bare_shop("layer screens: shop.ui", sources, () => {
+    expect run_command("shop layers.txt").exit_code == if code.has(file) { 0 } else { 1 }
+  })
+}

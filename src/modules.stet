@@ -2,8 +2,9 @@
 import ./scanner { Contents, Statement }
 
 pub data Module {
-  name: Text,          // such as shop.storage.orders
-  file: Text? = none,  // its .py file below the source folder. Without one, it's never read
+  name: Text,                 // such as shop.storage.orders
+  file: Text? = none,         // its .py file below the source folder. Without one, it's never read
+  is_compiled: Bool = false,  // whether it has an extension or a stub in place of a .py file
 }
 
 // Returns the module in a .py file, or none if a dot in its path keeps Python from importing it.
@@ -130,6 +131,8 @@ fn Catalog.add(edit self, name: Str, kind: Kind) {
 pub fn Catalog.names(self) -> List<Text> {
   @kinds.keys().filter(name => @kinds[name] is not :unread)
 }
+
+pub fn Catalog.is_compiled(self, name: Str) -> Bool { @kinds.get(name) is some(:compiled) }
 
 // Returns the names of the project's modules that a statement imports. `contents` is by module.
 pub fn Catalog.targets(

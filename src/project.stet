@@ -131,7 +131,7 @@ fn Project.link(edit self, contents: Map<Text, Contents>, catalog: Catalog) {
 
   var numbers = Map<Text, Size>()
   for number, module in @modules { numbers[module.name] = number }
-  for name in catalog.names() { _ = @number_of(name, edit numbers) }
+  for name in catalog.names() { _ = @number_of(name, catalog, edit numbers) }
 
   // `from a import f, g` is one import of a.
   var found = Set<Import>()
@@ -153,7 +153,7 @@ fn Project.link(edit self, contents: Map<Text, Contents>, catalog: Catalog) {
       }
 
       for target in targets {
-        imported = @number_of(target, edit numbers)
+        imported = @number_of(target, catalog, edit numbers)
         if imported != importer {
           found.add(Import { importer, imported, line, is_type_hint: statement.is_type_hint })
         }
@@ -165,12 +165,17 @@ fn Project.link(edit self, contents: Map<Text, Contents>, catalog: Catalog) {
 }
 
 // Adds the module if it's new. An import may be all that shows there to be one.
-fn Project.number_of(edit self, name: Str, edit numbers: Map<Text, Size>) -> Size {
+fn Project.number_of(
+  edit self,
+  name: Str,
+  catalog: Catalog,
+  edit numbers: Map<Text, Size>,
+) -> Size {
   claim @sources().size == (old self).sources().size
 
   if not numbers.has(name) {
     numbers[name] = @modules.size
-    @modules.push(Module { name })
+    @modules.push(Module { name, is_compiled: catalog.is_compiled(name) })
   }
 
   numbers[name]
