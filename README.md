@@ -8,6 +8,8 @@ Build it with `stet build`, which needs Python 3.11 or later and a C compiler. T
 
 SOURCE is a top-level package that has an `__init__.py`, or the folder that holds your top-level packages and modules, and has none. From the folder above src/, or from a src/ that has a stray `__init__.py`, the check is refused if most of the absolute imports of a package in src/ fit modules inside it. That package has to have an `__init__.py`, and a name that no top-level module or package has. Other folders, such as lib/, aren't guessed at. From above those, or from further out, your absolute imports look like another project's and aren't checked, so look at the count of imports in the last line.
 
+If a project's folder shop/ holds the package shop/ and a stray `__init__.py`, its modules are named as in shop.shop.screens. The check then fails, since your layers have no code. **With no layers, this SOURCE isn't noticed.**
+
 RULES is a file like demo/layers.txt:
 
     # The highest layer comes first.
@@ -18,6 +20,7 @@ RULES is a file like demo/layers.txt:
     allow shop.storage.backup -> shop.screens.theme
 
 - `layer` lists modules or whole packages, with commas between them. A module may depend on its own layer and those below it, but not on one above it, even through modules that are in no layer.
+  - A layer has to have code: one of its members has to name a .py or compiled module, or a package around one. A stub will do. If it has none, each of its members is listed under "Layer members that match no module", even if something imports it. In a layer that has code, a member that's imported but is yet to be generated still matches.
 - `allow` excuses one module's direct import of another. Both names are exact. It excuses all that the import loads too, but never matches a load alone, and doesn't excuse a cycle.
 - `postpone` is written and matched as `allow` is, and names an import that has to go later. Chains, cycles and cuts are found as if it and its loads were gone. A pair can only be postponed once.
 - `keep` is written and matched as `allow` is, and names an import that you can't give up, as in `keep shop -> shop.cart` for a package's export. Other imports are suggested as cuts instead, even if that takes more statements. It's otherwise an ordinary import: it excuses no forbidden chain, and may be allowed or postponed too. A line that matches no import is a problem.
@@ -76,7 +79,7 @@ The proofs start from the modules, imports and rules that were read, and end at 
 
 Layers and rules:
 - Each module is in the layer whose member names it most closely, and in none if no member names it or a package around it. Rules that put one name in two layers are never accepted.
-- A layer's member is reported exactly when it matches no module or package. A module may be just a name that something imports, so this doesn't show that the layer has any files.
+- A layer's member is reported exactly when it matches no module or package, or its layer has no code. So the check never passes with a layer that has no code. Telling which modules have a .py file or are compiled is only tested.
 - An `allow`, `postpone` or `keep` line covers exactly the imports from its first module to its second. An `allow` or `keep` line is reported as matching nothing exactly when there's no such import.
 
 Chains:

@@ -93,7 +93,7 @@ pub fn Findings.of(project: Project, rules: Rules, count_type_hints: Bool = fals
     result.unmatched_members.has((layer, member))
       == (rules.layers.has(layer)
         and layer.members.has(member)
-        and matches_nothing(member, project))
+        and (matches_nothing(member, project) or not has_code(layer, project)))
   }
 
   // A layer with no code would check nothing, so it never goes unreported.
@@ -202,18 +202,22 @@ spec fn matches_nothing(member: Str, project: Project) -> Bool {
   every module in project.modules { not modules.is_within(module.name, member) }
 }
 
-// A misspelled member would otherwise leave its code unchecked without a word.
+// A misspelled member, or a wrong source folder, would otherwise leave code unchecked without a
+// word.
 fn unmatched_members(project: Project, rules: Rules) -> List<(Layer, Text)> {
   claim every layer: Layer, member: Text {
     result.has((layer, member))
       == (rules.layers.has(layer)
         and layer.members.has(member)
-        and matches_nothing(member, project))
+        and (matches_nothing(member, project) or not has_code(layer, project)))
   }
 
   known = names_with_parents(project.modules)
+  code = project.modules.filter(module => module.file is not none or module.is_compiled)
+  with_code = names_with_parents(code)
   rules.layers.flat_map(layer => {
-    layer.members.filter(member => not known.has(member)).map(member => (layer, member))
+    is_empty = not layer.members.any(member => with_code.has(member))
+    layer.members.filter(member => is_empty or not known.has(member)).map(member => (layer, member))
   })
 }
 

@@ -41,10 +41,11 @@ pub fn Project.read(folder: Path) -> Project {
 
   root = Root.of(folder, is_package: entries.any(entry => entry.name == "__init__.py"))
   visible = entries.filter(entry => not is_hidden(entry.name))
-  for entry in visible { project.add_entry(entry, root.package) }
+  files = visible.filter(entry => entry.stat.kind is not :folder)
+  for entry in files { project.add_entry(entry, root.package) }
   project.skip_shadowed_modules()
 
-  compiled = visible.filter_map(entry => modules.compiled_name(entry.name, root.package))
+  compiled = files.filter_map(entry => modules.compiled_name(entry.name, root.package))
   unread += visible.filter(entry => may_be_linked_folder(folder, entry)).map(entry => entry.name)
   unread_names = unread.filter_map(path => modules.name_at(path, root.package))
   catalog = Catalog.of(project.modules, compiled, unread_names)
@@ -56,8 +57,6 @@ pub fn Project.read(folder: Path) -> Project {
 
 fn Project.add_entry(edit self, entry: io.WalkEntry, root_package: Str) {
   file = entry.name
-  if entry.stat.kind is :folder { return }
-
   if not file.ends_with(".py") {
     if entry.stat.kind is :link and not file.has('.') {
       @skipped.push(Remark { file, message: "only links to .py files are followed" })
