@@ -1026,3 +1026,38 @@ test "whatever imports it, a layer passes just if there's a module's file in it"
     expect run_command("shop layers.txt").exit_code == if code.has(file) { 0 } else { 1 }
   })
 }
+
+test "a module that's yet to be generated can be imported from its package" with scenarios {
+  rules = """
+    layer screens: shop.screens, shop.ui_main, shop.forms
+    layer storage: shop.storage
+    allow shop.storage.db -> shop.forms
+    """
+
+  sources: List<(Str, Str)> = [
+    ("storage/db.py", "from shop import ui_main\nfrom shop import forms\n"),
+    ("window.py", "from shop.ui_main import Window\nimport shop.forms.login\n"),
+  ]
+
+  with_old_shop("", sources, () => {
+    write_file("layers.txt", rules)
+    expect run_command("shop layers.txt") == printed(1, """
+      Forbidden: shop.storage.db (storage) depends on shop.ui_main (screens)
+        shop/storage/db.py:1: imports shop.ui_main
+
+      Checked 6 modules (2 in no layer) and 4 imports: 1 problem.
+      """)
+  })
+}
+
+test "importing such a module makes no cycle with its package" with scenarios {
+  sources: List<(Str, Str)> = [
+    ("__init__.py", "from ._version import v\nfrom .cart import Cart\n"),
+    ("cart.py", "from . import _version\n"),
+  ]
+
+  with_bare_shop("keep shop.cart -> shop._version\n", sources, () => {
+    expect run_command("shop layers.txt")
+      == printed(0, "Checked 2 modules (2 in no layer) and 3 imports: 0 problems.")
+  })
+}
