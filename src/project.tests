@@ -288,3 +288,73 @@ test "a link hides nothing just if it leads to a plain file inside the source fo
       == [Remark { file: "p/a.py", line: 1, message: "p.name is a folder that isn't read" }]
   }
 }
+
+type Part = p | q | r
+type Parts = List<Part> where 1 <= it.size <= 3
+type Form = whole | from_package | star
+
+// An import of the module at `path` below shop, in one of two files.
+data Drawn { path: Parts, form: Form, is_type_hint: Bool, is_in_first_file: Bool }
+
+fn name_of(path: [Part]) -> Text { "shop" + path.map(part => ".{part.name}").join("") }
+
+fn Drawn.written_module(self) -> Text {
+  name_of(if @form is :from_package { @path[..@path.size - 1] } else { @path[..] })
+}
+
+fn Drawn.source(self) -> Text {
+  statement = match @form {
+    :whole => "import {@written_module()}"
+    :from_package => "from {@written_module()} import {@path[@path.size - 1].name}"
+    :star => "from {@written_module()} import *"
+  }
+
+  if @is_type_hint { "if TYPE_CHECKING: {statement}" } else { statement }
+}
+
+// Writes each import on a line whose number no other has, and returns where each one leads.
+fn targets_of(drawn: [Drawn], first_file: Str, second_file: Str) -> List<List<Text>> {
+  for (file, is_first) in [(first_file, true), (second_file, false)] {
+    lines = drawn.map(one => if one.is_in_first_file == is_first { one.source() } else { "" })
+    write(file, lines.join("\n"))
+  }
+
+  project = Project.read("shop")
+  List.filled_by(drawn.size, at => {
+    on_line = project.imports.filter(link => link.line == at + 1)
+    on_line.map(link => project.modules[link.imported].name)
+  })
+}
+
+test "a name with no file is a module just if some import makes one of it" (drawn: [Drawn]) {
+  for file in ["__init__.py", "p/__init__.py"] { write(file) }
+  written = drawn.map(one => one.written_module()) + ["shop.p"]
+  for at, targets in targets_of(drawn, "a.py", "z.py") {
+    name = name_of(drawn[at].path)
+    is_module = written.any(module => "{module}.".starts_with("{name}."))
+    expect targets == [if is_module { name } else { drawn[at].written_module() }]
+  }
+}
+
+table Shape | ending: Str {
+  plain     | ".py"
+  package   | "/__init__.py"
+  folder    | "/m.py"
+  compiled  | ".pyx"
+  stub      | ".pyi"
+  resources | "/notes.txt"
+  unread    | "/pyvenv.cfg"
+}
+
+test "where an import leads doesn't depend on the order of the files or of their imports" (
+  tree: [(Parts, Shape)],
+  drawn: [Drawn],
+) {
+  write("__init__.py", "__all__ = ['p', 'q']")
+  for (path, shape) in tree {
+    write(path.map(part => part.name).join("/") + shape.ending, "__all__ = ['p', 'q']\nq = 1")
+  }
+
+  forward = targets_of(drawn, "a.py", "z.py")
+  expect targets_of(drawn.reversed(), "z.py", "a.py").reversed() == forward
+}
