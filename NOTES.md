@@ -17,6 +17,7 @@ None.
 11. I'm not told to remove an import that I keep, unless it closes a cycle with other kept imports that all stay.
 12. A `keep` line covers only the import that it names, and I'm told of each that matches nothing.
 13. The check never passes with a layer that has no code.
+14. Where an import leads doesn't depend on the order of my files or of their imports.
 
 ## Other rules
 - An import also loads each package around its module that has an `__init__.py` and is in no layer, apart from the importer itself and the packages around the importer. A step of a chain is an import or a load, however far out the package is. A type hint's load is a type hint.
@@ -40,7 +41,7 @@ None.
 - An import is a type hint if it's in a branch of an `if` that's ruled out by the flag being false, or comes later in the block than one like `if not TYPE_CHECKING: return`, which may also use `raise`, `break` or `continue`. The condition may use `not`, `and`, `or`, constants, and `is`, `is not`, `==` or `!=` between the flag and a constant. A comparison only marks a type hint if the flag comes first, so an import under `if True == TYPE_CHECKING:` counts. If the flag may be given another false value, such as `None`, a comparison only rules a branch out if it does for each.
 - The flag is `TYPE_CHECKING`, that attribute of something imported, or an alias made by an import or an assignment. A name isn't the flag if it may be given anything true in that scope or one around it. Nothing is, in a module that may set such an attribute to true.
 - Imports in functions, classes and `try` blocks count. Dynamic ones, such as `importlib.import_module`, aren't seen. `from a import *` leads to `a`, and to each module whose name is written out in `a`'s `__all__`. Names that are computed there aren't seen.
-- `from a import b` leads to the module `a.b` if there is one, and otherwise to `a`. `a.__init__` means `a`'s own file.
+- `from a import b` leads to the module `a.b` if there is one, and otherwise to `a`. There is one if any import in the project, even a type hint, makes a module of `a.b` or of something inside it. `a.__init__` means `a`'s own file.
 - A module with no .py file has its own name and layer, and imports nothing. The summary doesn't count it among those checked. It may be compiled (b.pyx, b.pyi, b.pyd or b.TAG.so), a folder of modules with no `__init__.py`, or just a name that's imported from inside one of the project's packages, as one that's yet to be generated is. A compiled one is known by the name of its file or link alone.
 - A top-level folder with no `__init__.py` may share its name with another project, as alembic/ does. So there, a name that no file or folder shows is taken to be that project's.
 - Imports of other projects, and a module's import of itself, are ignored. A relative import that leaves the top-level package is an error.

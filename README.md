@@ -29,6 +29,7 @@ RULES is a file like demo/layers.txt:
   - The importer's own packages aren't followed, so what `shop/__init__.py` imports isn't charged to the modules in shop.
   - A package that's in a layer is only followed if an import names it.
   - Cycles, cuts and the count of imports use only the modules that imports name, so a cycle that needs a load isn't found.
+- `from a import b` leads to the module `a.b` if there is one, and otherwise to `a`. A module that's yet to be generated counts, if any import in the project makes a module of it or of something inside it, as `from a.b import c` does.
 - Dynamic imports aren't seen.
 - Imports under `if TYPE_CHECKING:` don't count, unless you pass `--count-type-hints`. The chains that they make are listed apart.
 
@@ -109,7 +110,7 @@ Errors and exit codes:
 - Finding the files, and recording an error for a folder that can't be listed. A simulation makes the disk fail as they're read.
 - Telling a link to a file from one that may be to a folder.
 - Noticing an import that leads into a linked folder, or that knows SOURCE or a package in src/ by another name.
-- Finding imports and resolving their names. test/real_imports.py has Python run each form of import in generated trees with compiled modules and `__all__` lists, and expects the same targets. Imports of a module that has no file at all only have chosen examples.
+- Finding imports and resolving their names. test/real_imports.py has Python run each form of import in generated trees with compiled modules and `__all__` lists, and expects the same targets. Drawn tests try imports of modules that have no file at all, and that the order of the files and of their imports doesn't change where any of them leads.
 - Telling which modules have an `__init__.py`, and that the loads are the ones that Python makes. test/real_loads.py has it import storage modules in generated projects, and expects a chain to just the screens that ran.
 - Recognizing type hints. test/real_type_hints.py has Python run generated modules down every path, with `TYPE_CHECKING` false and then true. It covers the forms that NOTES.md lists.
 - Reading the rules from their text.

@@ -95,8 +95,11 @@ type Kind =
   | compiled  // an extension, which may have modules inside it
   | unread    // a folder that wasn't entered
 
-// The names that the project's files show there to be.
-pub type Catalog { kinds: Map<Text, Kind> }
+// The names that a project shows there to be.
+pub type Catalog {
+  kinds: Map<Text, Kind>,       // those that its files show
+  codeless: Set<Text> = Set(),  // these are modules too, even if no code shows it
+}
 
 pub fn Catalog.of(sources: [Module], compiled: [Text], unread: [Text] = []) -> Catalog {
   var catalog = Catalog {
@@ -127,7 +130,25 @@ fn Catalog.add(edit self, name: Str, kind: Kind) {
   if not is_hidden and not @kinds.has(name) { @kinds[name] = kind }
 }
 
-// The modules that there are known to be.
+// Adds the modules that only an import shows there to be, and the packages around them. No name is
+// added until all are found, so the order of the imports doesn't matter.
+pub fn Catalog.add_imported(edit self, sources: [Module], contents: Map<Text, Contents>) {
+  var imported = Set<Text>()
+  for importer in sources {
+    source = contents.get(importer.name) else continue
+    for statement in source.statements {
+      // A statement that's refused makes no module, and is reported when its targets are asked for.
+      target = @resolve(statement, importer) catch _ { continue }
+      if target is some(name) and not @kinds.has(name) { imported.add(name) }
+    }
+  }
+
+  for name in imported {
+    for outer in with_parents(name) { @codeless.add(outer) }
+  }
+}
+
+// The modules that the files show there to be.
 pub fn Catalog.names(self) -> List<Text> {
   @kinds.keys().filter(name => @kinds[name] is not :unread)
 }
@@ -170,6 +191,6 @@ fn Catalog.resolve(self, statement: Statement, importer: Module) -> Text? {
     :unread => fail UnreadFolder { name: nearest }
     :plain => nearest
     :folder if nearest == module => name
-    else => if nearest == name { name } else { module }
+    else => if nearest == name or @codeless.has(name) { name } else { module }
   }
 }

@@ -48,9 +48,11 @@ pub fn Project.read(folder: Path) -> Project {
   compiled = files.filter_map(entry => modules.compiled_name(entry.name, root.package))
   unread += visible.filter(entry => may_be_linked_folder(folder, entry)).map(entry => entry.name)
   unread_names = unread.filter_map(path => modules.name_at(path, root.package))
-  catalog = Catalog.of(project.modules, compiled, unread_names)
   contents = project.scan(folder)
   project.check_root(root, compiled, contents)
+
+  var catalog = Catalog.of(project.modules, compiled, unread_names)
+  catalog.add_imported(project.modules, contents)
   project.link(contents, catalog)
   project
 }
