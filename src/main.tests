@@ -1061,3 +1061,35 @@ test "importing such a module makes no cycle with its package" with scenarios {
       == printed(0, "Checked 2 modules (2 in no layer) and 3 imports: 0 problems.")
   })
 }
+
+test "importing a folder of data makes no chain or cycle through its package" with scenarios {
+  sources: List<(Str, Str)> = [
+    ("__init__.py", "from .screens import theme\nfrom .storage import db\nfrom . import sql\n"),
+    ("storage/db.py", "from shop import sql\n"),
+    ("sql/schema.sql", ""),
+  ]
+
+  with_old_shop("", sources, () => {
+    expect run_command("shop layers.txt")
+      == printed(0, "Checked 5 modules (1 in no layer) and 4 imports: 0 problems.")
+  })
+}
+
+test "a package may give the name of a folder of data another meaning" with scenarios {
+  sources: List<(Str, Str)> = [
+    ("__init__.py", "from .screens import theme\ntemplates = theme.load()\n"),
+    ("storage/db.py", "from shop import sql\nfrom shop import templates\n"),
+    ("sql/schema.sql", ""),
+    ("templates/home.html", ""),
+  ]
+
+  with_old_shop("", sources, () => {
+    expect run_command("shop layers.txt") == printed(1, """
+      Forbidden: shop.storage.db (storage) depends on shop.screens.theme (screens)
+        shop/storage/db.py:2: imports shop
+        shop/__init__.py:1: imports shop.screens.theme
+
+      Checked 5 modules (1 in no layer) and 3 imports: 1 problem.
+      """)
+  })
+}
