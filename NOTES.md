@@ -1,7 +1,7 @@
 # Notes
 
 ## Open questions
-None.
+- **Where does `from a import b` lead, if b is a folder of data whose name `a` may give another meaning, and something else has `import a.b`?** One rule says that it stays an import of the package, and another that it leads to `a.b` if any import makes a module of that. Here the second wins, as it does for a module that has a file.
 
 ## Rules that must always hold
 1. Every step that I'm shown is really made by the line that it names, and each leads to the next.
@@ -43,7 +43,8 @@ None.
 - Imports in functions, classes and `try` blocks count. Dynamic ones, such as `importlib.import_module`, aren't seen. `from a import *` leads to `a`, and to each module whose name is written out in `a`'s `__all__`. Names that are computed there aren't seen.
 - `from a import b` leads to the module `a.b` if there is one, and otherwise to `a`. There is one if any import in the project, even a type hint, makes a module of `a.b` or of something inside it. `a.__init__` means `a`'s own file.
 - A module with no .py file has its own name and layer, and imports nothing. The summary doesn't count it among those checked. It may be compiled (b.pyx, b.pyi, b.pyd or b.TAG.so), a folder of modules with no `__init__.py`, or just a name that's imported from inside one of the project's packages, as one that's yet to be generated is. A compiled one is known by the name of its file or link alone.
-- A top-level folder with no `__init__.py` may share its name with another project, as alembic/ does. So there, a name that no file or folder shows is taken to be that project's.
+- A folder of data is one with no module anywhere in it, even an empty one. Its package's `__init__.py` may give the name another meaning if it can't be parsed, or has `from . import other as NAME`. A parameter, an attribute or a bare annotation of that name doesn't, and nor does a class's `__getattr__`.
+- A top-level folder with no `__init__.py` may share its name with another project, as alembic/ does. So there, a name that no module or folder of modules shows is taken to be that project's, even if a folder of data has it.
 - Imports of other projects, and a module's import of itself, are ignored. A relative import that leaves the top-level package is an error.
 - Cuts are counted in statements, so an import that's written twice costs two. Cycles that need a type hint are only shown with `--count-type-hints`.
 - A source folder that has an `__init__.py` is a package, so its own name begins every module's name. If SOURCE is a link, that's the link's name.

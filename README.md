@@ -30,6 +30,7 @@ RULES is a file like demo/layers.txt:
   - A package that's in a layer is only followed if an import names it.
   - Cycles, cuts and the count of imports use only the modules that imports name, so a cycle that needs a load isn't found.
 - `from a import b` leads to the module `a.b` if there is one, and otherwise to `a`. A module that's yet to be generated counts, if any import in the project makes a module of it or of something inside it, as `from a.b import c` does.
+  - A folder of data counts too, as in `from shop import sql`, unless the package's `__init__.py` may give the name another meaning. That's if it has a `*` import or defines `__getattr__`, or anywhere assigns, defines or imports the name, other than from the package itself. Such a folder isn't code, and is only a module once it's imported.
 - Dynamic imports aren't seen.
 - Imports under `if TYPE_CHECKING:` don't count, unless you pass `--count-type-hints`. The chains that they make are listed apart.
 
@@ -111,6 +112,7 @@ Errors and exit codes:
 - Telling a link to a file from one that may be to a folder.
 - Noticing an import that leads into a linked folder, or that knows SOURCE or a package in src/ by another name.
 - Finding imports and resolving their names. test/real_imports.py has Python run each form of import in generated trees with compiled modules and `__all__` lists, and expects the same targets. Drawn tests try imports of modules that have no file at all, and that the order of the files and of their imports doesn't change where any of them leads.
+- Telling what a folder of data's name means. test/real_data_folders.py asks Python, under over 40 kinds of `__init__.py`.
 - Telling which modules have an `__init__.py`, and that the loads are the ones that Python makes. test/real_loads.py has it import storage modules in generated projects, and expects a chain to just the screens that ran.
 - Recognizing type hints. test/real_type_hints.py has Python run generated modules down every path, with `TYPE_CHECKING` false and then true. It covers the forms that NOTES.md lists.
 - Reading the rules from their text.

@@ -82,10 +82,23 @@ pub data BeyondTopLevel {}
 pub data UnreadFolder { name: Text }
 
 fn absolute_module(statement: Statement, importer: Module) -> Text {
-  if statement.dots == 0 { return statement.module }
+  importer.full_name(statement.dots, statement.module) else fail BeyondTopLevel {}
+}
 
-  packages = with_parents(importer.own_package() else fail BeyondTopLevel {})
-  joined(packages.get(statement.dots - 1) else fail BeyondTopLevel {}, statement.module)
+// What a name after so many dots means in this module, unless there are too many.
+fn Module.full_name(self, dots: Size, name: Str) -> Text? {
+  if dots == 0 { return name }
+  joined(try with_parents(try @own_package()).get(dots - 1), name)
+}
+
+// Whether a package's __init__.py may make `member` mean anything but the module of that name.
+fn Module.may_redefine(self, member: Str, contents: Map<Text, Contents>) -> Bool {
+  source = contents.get(@name) else return true
+  source.bindings.any(binding => {
+    if binding.name != member { return binding.name is "*" | "__getattr__" }
+    origin = binding.origin else return true
+    @full_name(origin.dots, origin.module) != @name
+  })
 }
 
 type Kind =
@@ -97,8 +110,8 @@ type Kind =
 
 // The names that a project shows there to be.
 pub type Catalog {
-  kinds: Map<Text, Kind>,       // those that its files show
-  codeless: Set<Text> = Set(),  // these are modules too, even if no code shows it
+  kinds: Map<Text, Kind>,       // those that its code shows
+  codeless: Set<Text> = Set(),  // `from a import b` leads to these too, even with no code there
 }
 
 pub fn Catalog.of(sources: [Module], compiled: [Text], unread: [Text] = []) -> Catalog {
@@ -130,6 +143,23 @@ fn Catalog.add(edit self, name: Str, kind: Kind) {
   if not is_hidden and not @kinds.has(name) { @kinds[name] = kind }
 }
 
+// Adds the folders that hold no code, apart from those whose package may mean something else by the
+// name. They aren't among `names`, since such a folder is only a module once it's imported.
+pub fn Catalog.add_data_folders(
+  edit self,
+  folders: [Text],
+  sources: [Module],
+  contents: Map<Text, Contents>,
+) {
+  packages = Map.of(sources.filter(module => module.is_package()), module => (module.name, module))
+  for name in folders {
+    if @kinds.has(name) { continue }
+    (outer, some(member)) = name.cut_last('.') else continue
+    if packages.get(outer) is some(package) and package.may_redefine(member, contents) { continue }
+    @codeless.add(name)
+  }
+}
+
 // Adds the modules that only an import shows there to be, and the packages around them. No name is
 // added until all are found, so the order of the imports doesn't matter.
 pub fn Catalog.add_imported(edit self, sources: [Module], contents: Map<Text, Contents>) {
@@ -148,7 +178,7 @@ pub fn Catalog.add_imported(edit self, sources: [Module], contents: Map<Text, Co
   }
 }
 
-// The modules that the files show there to be.
+// The modules that the code shows there to be.
 pub fn Catalog.names(self) -> List<Text> {
   @kinds.keys().filter(name => @kinds[name] is not :unread)
 }

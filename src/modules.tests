@@ -26,7 +26,8 @@ const files: List<Text> = [
 fn target(file: Str, source: Str) -> Text? {
   sources = files.filter_map(known => Module.in_file(known, ""))
   catalog = Catalog.of(sources, files.filter_map(known => compiled_name(known, "")))
-  name = try catalog.resolve(Scanner.scan(source).statements[0], try Module.in_file(file, ""))
+  statement = Scanner.scan(source, is_package: false).statements[0]
+  name = try catalog.resolve(statement, try Module.in_file(file, ""))
   sources.first_where(module => module.name == name)?.file else name
 }
 

@@ -48,10 +48,13 @@ pub fn Project.read(folder: Path) -> Project {
   compiled = files.filter_map(entry => modules.compiled_name(entry.name, root.package))
   unread += visible.filter(entry => may_be_linked_folder(folder, entry)).map(entry => entry.name)
   unread_names = unread.filter_map(path => modules.name_at(path, root.package))
+  folders = visible.filter(entry => entry.stat.kind is :folder)
+  folder_names = folders.filter_map(entry => modules.name_at(entry.name, root.package))
   contents = project.scan(folder)
   project.check_root(root, compiled, contents)
 
   var catalog = Catalog.of(project.modules, compiled, unread_names)
+  catalog.add_data_folders(folder_names, project.modules, contents)
   catalog.add_imported(project.modules, contents)
   project.link(contents, catalog)
   project
@@ -104,7 +107,8 @@ fn Project.scan(edit self, folder: Path) -> Map<Text, Contents> {
     }
 
     file = module.source_file()
-    contents[module.name] = Scanner.scan(io.read(path_below(folder, file))) catch e {
+    path = path_below(folder, file)
+    contents[module.name] = Scanner.scan(io.read(path), module.is_package()) catch e {
       @errors.push(match e {
         io.Error(error) => unreadable(file, error)
         scanner.InvalidSource(error) => Remark { file, line: error.line, message: error.message }

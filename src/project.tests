@@ -358,3 +358,34 @@ test "where an import leads doesn't depend on the order of the files or of their
   forward = targets_of(drawn, "a.py", "z.py")
   expect targets_of(drawn.reversed(), "z.py", "a.py").reversed() == forward
 }
+
+test "a folder of data is only a module once it's imported, in any form" {
+  write("__init__.py", "__all__ = ['sql']")
+  write("sql/old/schema.sql")
+  expect Project.read("shop").modules.map(module => module.name) == ["shop"]
+
+  write("a.py", each("from . import sql", "import shop.sql", "from .sql import f"))
+  expect imports_found() == ["shop.a:1 shop.sql"]
+
+  write("a.py", "from . import *")
+  expect imports_found() == ["shop.a:1 shop", "shop.a:1 shop.sql"]
+
+  write("a.py", "from .sql import old")
+  expect imports_found() == ["shop.a:1 shop.sql.old"]
+}
+
+test "once an import makes a module of it, that's what its name means" {
+  write("__init__.py", "sql = 1")
+  write("sql/schema.sql")
+  write("a.py", "from shop import sql")
+  expect imports_found() == ["shop.a:1 shop"]
+
+  write("b.py", "import shop.sql")
+  expect imports_found() == ["shop.a:1 shop.sql", "shop.b:1 shop.sql"]
+}
+
+test "a folder of data that's in no package is taken for another project's name" {
+  for file in ["json/a.txt", "alembic/env.py", "alembic/config/a.txt"] { write(file) }
+  write("a.py", "import json, alembic.config\nfrom alembic import config")
+  expect imports_found() == []
+}

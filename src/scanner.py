@@ -3,7 +3,7 @@ import ast
 import operator
 import warnings
 
-from stet import Contents, InvalidSource, Statement
+from stet import Binding, Contents, InvalidSource, Origin, Statement
 
 FLAG = "TYPE_CHECKING"
 DEFINITIONS = (ast.FunctionDef, ast.AsyncFunctionDef, ast.ClassDef)
@@ -14,7 +14,7 @@ COMPARISONS = {ast.Is: operator.is_, ast.IsNot: operator.is_not, ast.Eq: operato
 warnings.simplefilter("ignore")
 
 
-def scan(source: bytes) -> Contents:
+def scan(source: bytes, is_package: bool) -> Contents:
     tree = parse(source)
 
     # Finding the scopes visits every expression, and most modules have no need of it.
@@ -32,7 +32,39 @@ def scan(source: bytes) -> Contents:
                 statements.append(Statement(node.lineno, node.level, node.module or "", alias.name, is_type_hint))
         elif not is_type_hint:
             star_names += strings_in(values_given_to_all(node))
-    return Contents(statements, star_names)
+    return Contents(statements, star_names, list(bindings_in(tree)) if is_package else [])
+
+
+def bindings_in(tree):
+    """Yields each name that's assigned, defined or imported, apart from a class's own __getattr__."""
+    pending = [(tree, tree)]
+    while pending:
+        node, owner = pending.pop()
+        for binding in bindings_made_by(node):
+            if binding.name != "__getattr__" or not isinstance(owner, ast.ClassDef):
+                yield binding
+
+        # `name: int` gives the name no value.
+        if not isinstance(node, ast.AnnAssign) or node.value:
+            inner_owner = node if isinstance(node, DEFINITIONS) else owner
+            pending += [(child, inner_owner) for child in ast.iter_child_nodes(node)]
+
+
+def bindings_made_by(node):
+    match node:
+        case ast.Name(id=name, ctx=ast.Store()) | ast.MatchMapping(rest=str(name)):
+            yield Binding(name, None)
+        case ast.ExceptHandler(name=str(name)) | ast.MatchAs(name=str(name)) | ast.MatchStar(name=str(name)):
+            yield Binding(name, None)
+        case ast.FunctionDef() | ast.AsyncFunctionDef() | ast.ClassDef():
+            yield Binding(node.name, None)
+        case ast.Import():
+            for alias in node.names:
+                yield Binding(alias.asname or alias.name.partition(".")[0], None)
+        case ast.ImportFrom():
+            for alias in node.names:
+                name = alias.asname or alias.name
+                yield Binding(name, Origin(node.level, node.module or "") if name == alias.name else None)
 
 
 def values_given_to_all(statement):

@@ -1,6 +1,8 @@
+fn scan(source: [u8]) -> Contents { Scanner.scan(source, is_package: false) }
+
 // The modules that the source imports only for type hints.
 fn hinted(source: Str) -> List<Text> {
-  Scanner.scan(source).statements.filter(found => found.is_type_hint).map(found => found.module)
+  scan(source).statements.filter(found => found.is_type_hint).map(found => found.module)
 }
 
 test "each form of import is found, with the line where it begins" {
@@ -13,7 +15,7 @@ test "each form of import is found, with the line where it begins" {
     from .j import *
     """
 
-  expect Scanner.scan(source).statements == [
+  expect scan(source).statements == [
     Statement { line: 1, module: "a" },
     Statement { line: 1, module: "b.c" },
     Statement { line: 2, module: "e", member: "f" },
@@ -39,7 +41,7 @@ test "imports are found in every kind of block, but not in strings or comments" 
         else: import g
     """
 
-  expect Scanner.scan(source).statements.map(found => found.module).join("") == "abcdefg"
+  expect scan(source).statements.map(found => found.module).join("") == "abcdefg"
 }
 
 test "only the names that are written out in __all__ are found" {
@@ -50,7 +52,7 @@ test "only the names that are written out in __all__ are found" {
     if TYPE_CHECKING: __all__.append("no")
     """
 
-  expect Scanner.scan(source).star_names == ["a", "b"]
+  expect scan(source).star_names == ["a", "b"]
 }
 
 test "a condition that needs TYPE_CHECKING marks its body" {
@@ -123,15 +125,15 @@ test "an alias can be made by assignment, but not out of nothing" {
 
 test "a file's own encoding is used" {
   latin1 = concat(["# coding: latin-1\r\nimport caf", [0xe9]])
-  expect Scanner.scan(latin1).statements == [Statement { line: 2, module: "café" }]
-  expect Scanner.scan(concat([[0xef, 0xbb, 0xbf], "import a"])).statements.size == 1
+  expect scan(latin1).statements == [Statement { line: 2, module: "café" }]
+  expect scan(concat([[0xef, 0xbb, 0xbf], "import a"])).statements.size == 1
 }
 
 test "source that Python rejects is a failure" {
-  expect Scanner.scan("import a\nimport") fails InvalidSource { line: some(2), .. }
-  expect Scanner.scan("# coding: nonsense") fails InvalidSource { line: none, .. }
-  expect Scanner.scan([0]) fails InvalidSource { .. }
-  expect Scanner.scan([0xff]) fails InvalidSource { .. }
+  expect scan("import a\nimport") fails InvalidSource { line: some(2), .. }
+  expect scan("# coding: nonsense") fails InvalidSource { line: none, .. }
+  expect scan([0]) fails InvalidSource { .. }
+  expect scan([0xff]) fails InvalidSource { .. }
 }
 
 test "deep nesting doesn't crash the scanner" {
