@@ -389,3 +389,12 @@ test "a folder of data that's in no package is taken for another project's name"
   write("a.py", "import json, alembic.config\nfrom alembic import config")
   expect imports_found() == []
 }
+
+test "a file beside a linked folder doesn't hide the error for importing from it" {
+  write("__init__.py")
+  write(each("util.pyi", "util.py"))
+  write("storage/db.py", "import shop.util.x")
+  file_details.make_symlink("../common", "shop/util")
+  expect Project.read("shop").errors
+    == [Remark { file: "storage/db.py", line: 1, message: "shop.util is a folder that isn't read" }]
+}
