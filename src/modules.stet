@@ -115,6 +115,10 @@ pub type Catalog {
 }
 
 pub fn Catalog.of(sources: [Module], compiled: [Text], unread: [Text] = []) -> Catalog {
+  claim every name in unread {
+    if name.has('.') { result.is_unread(name) }
+  }
+
   var catalog = Catalog {
     kinds: Map.of(sources, module => {
       (module.name, if module.is_package() { Kind.package } else { Kind.plain })
@@ -185,6 +189,8 @@ pub fn Catalog.names(self) -> List<Text> {
 
 pub fn Catalog.is_compiled(self, name: Str) -> Bool { @kinds.get(name) is some(:compiled) }
 
+spec fn Catalog.is_unread(self, name: Text) -> Bool { @kinds.get(name) is some(:unread) }
+
 // Returns the names of the project's modules that a statement imports. `contents` is by module.
 pub fn Catalog.targets(
   self,
@@ -192,6 +198,13 @@ pub fn Catalog.targets(
   importer: Module,
   contents: Map<Text, Contents>,
 ) -> List<Text> {
+  // Whatever else there is, an import that's written to go inside an unread folder is refused.
+  claim if importer.full_name(statement.dots, statement.module) is some(written) {
+    every folder: Text {
+      if @is_unread(folder) and is_within(written, folder) and written != folder { fails }
+    }
+  }
+
   var statements: List<Statement> = [statement]
 
   // `from a import *` also imports each name in the __all__ of a.

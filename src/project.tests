@@ -398,3 +398,47 @@ test "a file beside a linked folder doesn't hide the error for importing from it
   expect Project.read("shop").errors
     == [Remark { file: "storage/db.py", line: 1, message: "shop.util is a folder that isn't read" }]
 }
+
+test "only a module beside an unread folder can be imported, and nothing that's inside it" {
+  real: List<Text> = ["util.py", "util.pyx", "util.pyd", "util.abi3.so"]
+  beside = (real + ["util.txt"])[each(0..=real.size)]
+  write("p/{beside}")
+  for file in ["p/util.pyi", "p/__init__.py"] {
+    if each(false, true) { write(file) }
+  }
+
+  match each("link", "virtual environment") {
+    "link" => file_details.make_symlink("../../common", "shop/p/util")
+    else => write("p/util/pyvenv.cfg")
+  }
+
+  refusal = Remark { file: "p/a.py", line: 1, message: "p.util is a folder that isn't read" }
+  inside: List<Text> = [
+    "import p.util.x",
+    "import p.util.x.y as z",
+    "from p.util.x import f",
+    "from .util.x import *",
+    "from .util.__init__ import f",
+    "if TYPE_CHECKING: import p.util.x",
+  ]
+  for source in inside {
+    write("p/a.py", source)
+    expect Project.read("shop").errors == [refusal]
+  }
+
+  for source in ["import p.util", "from . import util", "from p.util import x"] {
+    write("p/a.py", source)
+    if real.has(beside) {
+      expect Project.read("shop").errors == [] and imports_found() == ["p.a:1 p.util"]
+    } else {
+      expect Project.read("shop").errors == [refusal]
+    }
+  }
+}
+
+test "nor does a module hide a link that's further down in a folder of its name" {
+  for file in ["__init__.py", "p.py", "p/notes.txt"] { write(file) }
+  file_details.make_symlink("../../common", "shop/p/util")
+  write("a.py", "from .p import util\n{each("import shop.p.util.x", "from .p.util import x")}")
+  expect imports_found() == ["shop.a:1 shop.p"] and places_of_errors() == ["a.py:2"]
+}
