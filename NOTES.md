@@ -18,6 +18,7 @@
 12. A `keep` line covers only the import that it names, and I'm told of each that matches nothing.
 13. The check never passes with a layer that has no code.
 14. Where an import leads doesn't depend on the order of my files or of their imports.
+15. An import that's written to go inside a linked folder in a package never passes.
 
 ## Other rules
 - An import also loads each package around its module that has an `__init__.py` and is in no layer, apart from the importer itself and the packages around the importer. A step of a chain is an import or a load, however far out the package is. A type hint's load is a type hint.
@@ -51,6 +52,6 @@
 - It's an error if the code imports its own modules through another name for the source folder, as in `from src import ui`. That's taken to be so when most of the imports that begin with that name fit modules here.
 - It's also an error if most of the absolute imports that begin with the name of a package in src fit modules inside it. That's a package with an `__init__.py`, directly inside a folder named src that's SOURCE or is directly inside it. If SOURCE is a link, either of its names may be src. A package is left out if its name is already that of a top-level module, even a compiled one, or of a top-level folder with .py files in it, even one with no `__init__.py`. Each name gets one error, at the first import that fits.
 - In both of those guesses at a wrong SOURCE, each name in a `from` statement counts as an import.
-- Only .py files are read, and folders needn't have an `__init__.py`. Hidden names and virtual environments are passed over silently, but importing from a virtual environment inside a package is an error.
+- Only .py files are read, and folders needn't have an `__init__.py`. Hidden names and virtual environments are passed over silently, but importing from a virtual environment inside a package is an error, just as from a linked folder.
 - A linked folder is never read, so chains that start in one are missed. An import that leads into one is an error, unless it's at the top of a source folder that isn't a package, where it's taken to be another project. A link that leads out of the source folder, or to nothing, is taken for a folder. A link to a plain file inside it hides nothing, so with a link shop/VERSION, `from shop import VERSION` is an import of shop.
 - A file with an extra dot in its path, a module that a package of the same name shadows, a file in a folder that has no `__init__.py` and that a module of the same name shadows, and a link with no dot in its path are listed as skipped, which alone doesn't fail the check. A link to a .py file is read, but is an error if it leads out of the source folder.

@@ -31,6 +31,7 @@ RULES is a file like demo/layers.txt:
   - Cycles, cuts and the count of imports use only the modules that imports name, so a cycle that needs a load isn't found.
 - `from a import b` leads to the module `a.b` if there is one, and otherwise to `a`. A module that's yet to be generated counts, if any import in the project makes a module of it or of something inside it, as `from a.b import c` does.
   - A folder of data counts too, as in `from shop import sql`, unless the package's `__init__.py` may give the name another meaning. That's if it has a `*` import or defines `__getattr__`, or anywhere assigns, defines or imports the name, other than from the package itself. Such a folder isn't code, and is only a module once it's imported.
+- A linked folder isn't read, so importing from one that's in a package is an error. If shop/util is a link, `import shop.util.x` is always an error. **But a module beside the link, such as util.py, is where `import shop.util` and `from shop.util import x` lead,** unless it's only a stub. Python may take the linked package instead, and what that imports is missed.
 - Dynamic imports aren't seen.
 - Imports under `if TYPE_CHECKING:` don't count, unless you pass `--count-type-hints`. The chains that they make are listed apart.
 
@@ -104,13 +105,14 @@ Postponing:
 
 Errors and exit codes:
 - Each module's .py file is parsed, or else an error is recorded. An import that's refused, as for leaving the top-level package, is an error too. A file that's skipped isn't a module, and needn't give an error.
+- An import that's written to go inside a linked folder in a package, such as `import shop.util.x`, is refused when its name is resolved, whatever files are beside the link. Finding the links, and passing each import on to be resolved, are only tested.
 - The exit code is 2 if there's an error or the check couldn't be run. After a recorded error, `--postpone-all` writes nothing to standard output.
 - Otherwise, a check exits with 1 if there's a forbidden chain, a cut, an unmatched rule or a needless postponement, and with 0 if there's none. The report is made from the same findings. The codes for `--help` and a wrong command line are only tested.
 
 ## What's only tested
 - Finding the files, and recording an error for a folder that can't be listed. A simulation makes the disk fail as they're read.
 - Telling a link to a file from one that may be to a folder.
-- Noticing an import that leads into a linked folder, or that knows SOURCE or a package in src/ by another name.
+- Noticing an import of a linked folder itself, or one that knows SOURCE or a package in src/ by another name.
 - Finding imports and resolving their names. test/real_imports.py has Python run each form of import in generated trees with compiled modules and `__all__` lists, and expects the same targets. Drawn tests try imports of modules that have no file at all, and that the order of the files and of their imports doesn't change where any of them leads.
 - Telling what a folder of data's name means. test/real_data_folders.py asks Python, under over 40 kinds of `__init__.py`.
 - Telling which modules have an `__init__.py`, and that the loads are the ones that Python makes. test/real_loads.py has it import storage modules in generated projects, and expects a chain to just the screens that ran.

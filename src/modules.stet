@@ -13,18 +13,25 @@ pub fn Module.in_file(file: Str, root_package: Str) -> Module? {
   Module { name: try name_at(try file.strip_suffix(".py"), root_package), file }
 }
 
+// A stub only describes a module, so Python never loads it.
+pub data Compiled { name: Text, is_stub: Bool }
+
 // Returns the module that a file such as a.pyx or a.abi3.so shows there to be. A plain a.so is more
 // often a C library.
-pub fn compiled_name(file: Str, root_package: Str) -> Text? {
+pub fn Compiled.in_file(file: Str, root_package: Str) -> Compiled? {
   (stem, some(ending)) = file.cut('.') else return none
   is_compiled = ending.ends_with(".so") or [".pyd", ".pyi", ".pyx"].any(end => file.ends_with(end))
-  if is_compiled and not ending.has('/') { name_at(stem, root_package) } else { none }
+  if not is_compiled or ending.has('/') { return none }
+  Compiled { name: try name_at(stem, root_package), is_stub: file.ends_with(".pyi") }
 }
 
 // The name of the module at a path that has no ending, unless a dot keeps it from being imported.
-pub fn name_at(path: Str, root_package: Str) -> Text? {
-  if path.has('.') { return none }
-  Text(joined(root_package, path.replace("/", ".")).trim_suffix(".__init__"))
+fn name_at(path: Str, root_package: Str) -> Text? {
+  folder_name(path, root_package).map(name => Text(name.trim_suffix(".__init__")))
+}
+
+pub fn folder_name(path: Str, root_package: Str) -> Text? {
+  if path.has('.') { none } else { joined(root_package, path.replace("/", ".")) }
 }
 
 pub fn Module.source_file(self) -> Str { @file else panic("only a module with a .py file is read") }
@@ -106,36 +113,38 @@ type Kind =
   | package   // a folder with an __init__.py
   | folder    // one without, which has nothing but modules inside it
   | compiled  // an extension, which may have modules inside it
-  | unread    // a folder that wasn't entered
+  | stub      // the same, but with only a .pyi file to show for it
 
 // The names that a project shows there to be.
 pub type Catalog {
   kinds: Map<Text, Kind>,       // those that its code shows
+  unread: Set<Text>,            // the folders that weren't entered, whatever else has their names
   codeless: Set<Text> = Set(),  // `from a import b` leads to these too, even with no code there
 }
 
-pub fn Catalog.of(sources: [Module], compiled: [Text], unread: [Text] = []) -> Catalog {
+pub fn Catalog.of(sources: [Module], compiled: [Compiled], unread: [Text] = []) -> Catalog {
   claim every name in unread {
-    if name.has('.') { result.is_unread(name) }
+    if name.has('.') { result.unread.has(name) }
   }
 
   var catalog = Catalog {
     kinds: Map.of(sources, module => {
       (module.name, if module.is_package() { Kind.package } else { Kind.plain })
     }),
+    // One at the top is as much another project as anything that's installed.
+    unread: Set.of(unread.filter(name => name.has('.'))),
   }
 
-  for name in compiled { catalog.add(name, :compiled) }
+  extensions = Set.of(compiled.filter(module => not module.is_stub).map(module => module.name))
+  for module in compiled {
+    catalog.add(module.name, if extensions.has(module.name) { :compiled } else { :stub })
+  }
+
   for name in catalog.names() {
     for outer in with_parents(name) {
       // At the top, such a folder gives way to an installed package, as alembic/ does.
       if outer.has('.') { catalog.add(outer, :folder) }
     }
-  }
-
-  // One at the top is as much another project as anything that's installed.
-  for name in unread {
-    if name.has('.') { catalog.add(name, :unread) }
   }
 
   catalog
@@ -183,13 +192,23 @@ pub fn Catalog.add_imported(edit self, sources: [Module], contents: Map<Text, Co
 }
 
 // The modules that the code shows there to be.
-pub fn Catalog.names(self) -> List<Text> {
-  @kinds.keys().filter(name => @kinds[name] is not :unread)
+pub fn Catalog.names(self) -> List<Text> { @kinds.keys() }
+
+pub fn Catalog.is_compiled(self, name: Str) -> Bool { @kinds.get(name) is some(:compiled | :stub) }
+
+// Whether Python could load a module of this name from a file that's beside the folder.
+fn Catalog.has_module_beside(self, folder: Str) -> Bool {
+  @kinds.get(folder) is some(:plain | :compiled)
 }
 
-pub fn Catalog.is_compiled(self, name: Str) -> Bool { @kinds.get(name) is some(:compiled) }
-
-spec fn Catalog.is_unread(self, name: Text) -> Bool { @kinds.get(name) is some(:unread) }
+// Whether an import of `written` has to go into an unread folder.
+spec fn Catalog.goes_unread(self, written: Str) -> Bool {
+  any folder: Text {
+    @unread.has(folder)
+      and is_within(written, folder)
+      and (written != folder or not @has_module_beside(folder))
+  }
+}
 
 // Returns the names of the project's modules that a statement imports. `contents` is by module.
 pub fn Catalog.targets(
@@ -200,9 +219,7 @@ pub fn Catalog.targets(
 ) -> List<Text> {
   // Whatever else there is, an import that's written to go inside an unread folder is refused.
   claim if importer.full_name(statement.dots, statement.module) is some(written) {
-    every folder: Text {
-      if @is_unread(folder) and is_within(written, folder) and written != folder { fails }
-    }
+    if @goes_unread(written) { fails }
   }
 
   var statements: List<Statement> = [statement]
@@ -219,19 +236,32 @@ pub fn Catalog.targets(
 // Returns the name of the module that a statement imports, or none if it's outside the project.
 // That may have no file here at all, as when it's yet to be generated.
 fn Catalog.resolve(self, statement: Statement, importer: Module) -> Text? {
+  claim if importer.full_name(statement.dots, statement.module) is some(full_name) {
+    if @goes_unread(full_name) { fails }
+  }
+
   written = absolute_module(statement, importer)
+  for outer in with_parents(written) {
+    if @unread.has(outer) and not (outer == written and @has_module_beside(outer)) {
+      fail UnreadFolder { name: outer }
+    }
+  }
 
   // `from .__init__ import b` runs the package's own file again, and never reaches a module in it.
   module = written.trim_suffix(".__init__")
+  may_hold_modules = module == written and @kinds.get(module) is not some(:plain)
   name: Text = match statement.member {
-    some(member) if member != "*" and module == written => joined(module, member)
+    some(member) if member != "*" and may_hold_modules => joined(module, member)
     else => module
   }
 
   // `from a import b` means the module a.b if there is one, and otherwise a.
-  nearest = try with_parents(name).first_where(outer => @kinds.has(outer))
+  nearest = try with_parents(name).first_where(outer => @kinds.has(outer) or @unread.has(outer))
+  if @unread.has(nearest) and not @has_module_beside(nearest) {
+    fail UnreadFolder { name: nearest }
+  }
+
   match @kinds[nearest] {
-    :unread => fail UnreadFolder { name: nearest }
     :plain => nearest
     :folder if nearest == module => name
     else => if nearest == name or @codeless.has(name) { name } else { module }

@@ -7,8 +7,10 @@ expect Module.in_file("__init__.py", "shop")?.name == "shop"
 expect Module.in_file("a.b.py", "") is none
 expect Module.in_file("a.old/b.py", "") is none
 
-expect compiled_name("a/b.{each("pyx", "pyi", "pyd", "cp311-win32.pyd", "abi3.so")}", "") == "a.b"
-expect compiled_name(each("a/b.py", "a/libb.so", "a/libb.so.1", "a.old/b.pyx"), "") is none
+expect Compiled.in_file("a/b.{each("pyx", "pyi", "pyd", "cp311-win32.pyd", "abi3.so")}", "")?.name
+  == "a.b"
+
+expect Compiled.in_file(each("a/b.py", "a/libb.so", "a/libb.so.1", "a.old/b.pyx"), "") is none
 
 const files: List<Text> = [
   "top.py",
@@ -25,7 +27,7 @@ const files: List<Text> = [
 // The file that a statement in `file` leads to, or the module's name if it has no .py file.
 fn target(file: Str, source: Str) -> Text? {
   sources = files.filter_map(known => Module.in_file(known, ""))
-  catalog = Catalog.of(sources, files.filter_map(known => compiled_name(known, "")))
+  catalog = Catalog.of(sources, files.filter_map(known => Compiled.in_file(known, "")))
   statement = Scanner.scan(source, is_package: false).statements[0]
   name = try catalog.resolve(statement, try Module.in_file(file, ""))
   sources.first_where(module => module.name == name)?.file else name

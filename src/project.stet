@@ -2,7 +2,7 @@
 import io
 import ./imports { Import }
 import ./links
-import ./modules { Catalog, Module }
+import ./modules { Catalog, Compiled, Module }
 import ./roots { Root }
 import ./scanner { Contents, Line, Scanner }
 
@@ -45,13 +45,13 @@ pub fn Project.read(folder: Path) -> Project {
   for entry in files { project.add_entry(entry, root.package) }
   project.skip_shadowed_modules()
 
-  compiled = files.filter_map(entry => modules.compiled_name(entry.name, root.package))
+  compiled = files.filter_map(entry => Compiled.in_file(entry.name, root.package))
   unread += visible.filter(entry => may_be_linked_folder(folder, entry)).map(entry => entry.name)
-  unread_names = unread.filter_map(path => modules.name_at(path, root.package))
+  unread_names = unread.filter_map(path => modules.folder_name(path, root.package))
   folders = visible.filter(entry => entry.stat.kind is :folder)
-  folder_names = folders.filter_map(entry => modules.name_at(entry.name, root.package))
+  folder_names = folders.filter_map(entry => modules.folder_name(entry.name, root.package))
   contents = project.scan(folder)
-  project.check_root(root, compiled, contents)
+  project.check_root(root, compiled.map(module => module.name), contents)
 
   var catalog = Catalog.of(project.modules, compiled, unread_names)
   catalog.add_data_folders(folder_names, project.modules, contents)
