@@ -1093,3 +1093,43 @@ test "a package may give the name of a folder of data another meaning" with scen
       """)
   })
 }
+
+test "a star imports names in a conditional, chained, sorted or inserted __all__" with scenarios {
+  package = """
+    import os
+    __all__ = API = sorted(["money"])
+    __all__ += ["screens"] if os.name == "posix" else ["plain"]
+    __all__.insert(0, "tax")
+    """
+
+  sources: List<(Str, Str)> = [
+    ("__init__.py", package),
+    ("storage/db.py", "from shop import *\n"),
+    ("money.py", ""),
+    ("plain.py", ""),
+    ("tax.py", ""),
+  ]
+
+  with_old_shop("", sources, () => {
+    expect run_command("shop layers.txt") == printed(1, """
+      Forbidden: shop.storage.db (storage) depends on shop.screens (screens)
+        shop/storage/db.py:1: imports shop.screens
+
+      Checked 8 modules (4 in no layer) and 5 imports: 1 problem.
+      """)
+  })
+}
+
+test "a star doesn't import a name in a condition, or in a class's __all__" with scenarios {
+  package = """
+    import os
+    class Menu:
+        __all__ = ["screens"]
+    __all__ = [] if os.environ.get("MODE") == "screens" else ["Menu"]
+    """
+
+  with_old_shop("", [("__init__.py", package), ("storage/db.py", "from shop import *\n")], () => {
+    expect run_command("shop layers.txt")
+      == printed(0, "Checked 5 modules (1 in no layer) and 1 import: 0 problems.")
+  })
+}
