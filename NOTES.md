@@ -41,7 +41,8 @@
 - A type hint is an import that can't run unless `TYPE_CHECKING` is true, so an ordinary import whose name is only used in annotations counts. In doubt, an import counts, as under `if MYPY:`. Each module is judged alone, so another module's `TYPE_CHECKING` is taken to be false.
 - An import is a type hint if it's in a branch of an `if` that's ruled out by the flag being false, or comes later in the block than one like `if not TYPE_CHECKING: return`, which may also use `raise`, `break` or `continue`. The condition may use `not`, `and`, `or`, constants, and `is`, `is not`, `==` or `!=` between the flag and a constant. A comparison only marks a type hint if the flag comes first, so an import under `if True == TYPE_CHECKING:` counts. If the flag may be given another false value, such as `None`, a comparison only rules a branch out if it does for each.
 - The flag is `TYPE_CHECKING`, that attribute of something imported, or an alias made by an import or an assignment. A name isn't the flag if it may be given anything true in that scope or one around it. Nothing is, in a module that may set such an attribute to true.
-- Imports in functions, classes and `try` blocks count. Dynamic ones, such as `importlib.import_module`, aren't seen. `from a import *` leads to `a`, and to each module whose name is written out in `a`'s `__all__`. Names that are computed there aren't seen.
+- Imports in functions, classes and `try` blocks count. Dynamic ones, such as `importlib.import_module`, aren't seen.
+- What a function gives to `__all__` counts for a `*`, even without `global`. So does what a class's body adds to the module's `__all__`, until the class assigns one of its own.
 - `from a import b` leads to the module `a.b` if there is one, and otherwise to `a`. There is one if any import in the project, even a type hint, makes a module of `a.b` or of something inside it. `a.__init__` means `a`'s own file.
 - A module with no .py file has its own name and layer, and imports nothing. The summary doesn't count it among those checked. It may be compiled (b.pyx, b.pyi, b.pyd or b.TAG.so), a folder of modules with no `__init__.py`, or just a name that's imported from inside one of the project's packages, as one that's yet to be generated is. A compiled one is known by the name of its file or link alone.
 - A folder of data is one with no module anywhere in it, even an empty one. Its package's `__init__.py` may give the name another meaning if it can't be parsed, or has `from . import other as NAME`. A parameter, an attribute or a bare annotation of that name doesn't, and nor does a class's `__getattr__`.

@@ -31,6 +31,10 @@ RULES is a file like demo/layers.txt:
   - Cycles, cuts and the count of imports use only the modules that imports name, so a cycle that needs a load isn't found.
 - `from a import b` leads to the module `a.b` if there is one, and otherwise to `a`. A module that's yet to be generated counts, if any import in the project makes a module of it or of something inside it, as `from a.b import c` does.
   - A folder of data counts too, as in `from shop import sql`, unless the package's `__init__.py` may give the name another meaning. That's if it has a `*` import or defines `__getattr__`, or anywhere assigns, defines or imports the name, other than from the package itself. Such a folder isn't code, and is only a module once it's imported.
+- `from a import *` leads to `a`, and to each module whose name is written out in `a`'s `__all__`.
+  - A name may be assigned, even as in `__all__ = API = [...]`, or added by `+=`, `append`, `extend` or `insert`. It may be in a list, a tuple, a sum, either branch of `x if c else y`, or a list that's given to `sorted`, `list` or `tuple`.
+  - A string in the condition doesn't count. Nor does a branch that needs `TYPE_CHECKING`, or an `__all__` that's assigned in a class's body.
+  - **Other forms, and removals, aren't seen.**
 - A linked folder isn't read, so importing from one that's in a package is an error. If shop/util is a link, `import shop.util.x` is always an error. **But a module beside the link, such as util.py, is where `import shop.util` and `from shop.util import x` lead,** unless it's only a stub. Python may take the linked package instead, and what that imports is missed.
 - Dynamic imports aren't seen.
 - Imports under `if TYPE_CHECKING:` don't count, unless you pass `--count-type-hints`. The chains that they make are listed apart.
@@ -114,6 +118,7 @@ Errors and exit codes:
 - Telling a link to a file from one that may be to a folder.
 - Noticing an import of a linked folder itself, or one that knows SOURCE or a package in src/ by another name.
 - Finding imports and resolving their names. test/real_imports.py has Python run each form of import in generated trees with compiled modules and `__all__` lists, and expects the same targets. Drawn tests try imports of modules that have no file at all, and that the order of the files and of their imports doesn't change where any of them leads.
+- Finding the names in `__all__`. test/real_stars.py has Python run generated ones down every path, and expects a `*` to lead to just the modules that were loaded.
 - Telling what a folder of data's name means. test/real_data_folders.py asks Python, under over 40 kinds of `__init__.py`.
 - Telling which modules have an `__init__.py`, and that the loads are the ones that Python makes. test/real_loads.py has it import storage modules in generated projects, and expects a chain to just the screens that ran.
 - Recognizing type hints. test/real_type_hints.py has Python run generated modules down every path, with `TYPE_CHECKING` false and then true. It covers the forms that NOTES.md lists.

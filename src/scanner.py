@@ -22,8 +22,8 @@ def scan(source: bytes, is_package: bool) -> Contents:
     settled = {
         node: value_at_run_time(node.test, scope) for node, scope in scopes.items() if has_flag(node.test, scope)
     }
-    statements, star_names = [], []
-    for node, is_type_hint in walk(tree, settled):
+    statements, others = [], []
+    for node, owner, is_type_hint in walk(tree, settled):
         if isinstance(node, ast.Import):
             for alias in node.names:
                 statements.append(Statement(node.lineno, 0, alias.name, None, is_type_hint))
@@ -31,7 +31,8 @@ def scan(source: bytes, is_package: bool) -> Contents:
             for alias in node.names:
                 statements.append(Statement(node.lineno, node.level, node.module or "", alias.name, is_type_hint))
         elif not is_type_hint:
-            star_names += strings_in(values_given_to_all(node))
+            others.append((node, owner))
+    star_names = list(strings_in(values_of_module_all(others), settled))
     return Contents(statements, star_names, list(bindings_in(tree)) if is_package else [])
 
 
@@ -67,29 +68,55 @@ def bindings_made_by(node):
                 yield Binding(name, Origin(node.level, node.module or "") if name == alias.name else None)
 
 
+def values_of_module_all(statements):
+    """Returns the expressions that go into the module's __all__. A class that assigns one has its own."""
+    values, has_own = [], {}
+    for node, owner in statements:
+        given = values_given_to_all(node)
+        if isinstance(owner, ast.ClassDef):
+            if isinstance(node, ast.Global) and "__all__" in node.names:
+                has_own[owner] = False
+            elif given and isinstance(node, (ast.Assign, ast.AnnAssign)):
+                has_own.setdefault(owner, True)
+        if given and not has_own.get(owner):
+            values += given
+    return values
+
+
 def values_given_to_all(statement):
     """Returns the expressions that a statement assigns or adds to __all__."""
     match statement:
-        case ast.Assign(targets=[ast.Name(id="__all__")]):
-            return [statement.value]
+        case ast.Assign(targets=targets):
+            for target in targets:
+                if isinstance(target, ast.Name) and target.id == "__all__":
+                    return [statement.value]
         case ast.AnnAssign(target=ast.Name(id="__all__")) | ast.AugAssign(target=ast.Name(id="__all__"), op=ast.Add()):
-            return [statement.value]
-        case ast.Expr(value=ast.Call(func=ast.Attribute(value=ast.Name(id="__all__"), attr="append" | "extend"))):
-            return statement.value.args
+            return [statement.value] if statement.value else []
+        case ast.Expr(value=ast.Call(func=ast.Attribute(value=ast.Name(id="__all__"), attr=method), args=args)):
+            return {"append": args, "extend": args, "insert": args[1:]}.get(method, [])
     return []
 
 
-def strings_in(values):
-    """Yields the names that are written out in lists, tuples and sums. Any others are computed."""
-    pending = values[::-1]
+def strings_in(values, settled):
+    """Yields the names that are written out in those expressions. Any others are computed.
+
+    A string that's given straight to a call, as in `list("ab")`, is split, and so isn't a name.
+    """
+    pending = [(value, False) for value in reversed(values)]
     while pending:
-        match pending.pop():
-            case ast.Constant(value=str(name)) if name.isidentifier():
+        node, is_split = pending.pop()
+        match node:
+            case ast.Constant(value=str(name)) if name.isidentifier() and not is_split:
                 yield name
             case ast.List(elts=items) | ast.Tuple(elts=items):
-                pending += reversed(items)
+                pending += [(item, False) for item in reversed(items)]
             case ast.BinOp(left=left, op=ast.Add(), right=right):
-                pending += [right, left]
+                pending += [(right, is_split), (left, is_split)]
+            case ast.IfExp(body=body, orelse=orelse):
+                branches = {True: [body], False: [orelse]}.get(settled.get(node), [orelse, body])
+                pending += [(branch, is_split) for branch in branches]
+            case ast.Call(func=ast.Name(id="sorted" | "list" | "tuple"), args=[items]):
+                pending.append((items, True))
 
 
 def parse(source):
@@ -105,23 +132,25 @@ def parse(source):
 
 
 def walk(tree, settled):
-    """Yields each statement in source order, with whether it's only there for a type checker.
+    """Yields each statement in source order, with its owner and whether it's only there for a type checker.
 
+    The owner is the innermost class or function around it, or else the module.
     `settled` has the value at run time of each `if` that the flag decides.
     It doesn't recurse, since each `elif` nests one level deeper.
     """
-    pending = [(tree, False)]
+    pending = [(tree, tree, False)]
     while pending:
-        node, is_type_hint = pending.pop()
-        yield node, is_type_hint
+        node, owner, is_type_hint = pending.pop()
+        yield node, owner, is_type_hint
 
+        inner_owner = node if isinstance(node, DEFINITIONS) else owner
         unused_branch = {True: "orelse", False: "body"}.get(settled.get(node))
         children = []
         for field, block in ast.iter_fields(node):
             is_unreached = is_type_hint or field == unused_branch
             for child in block if isinstance(block, list) else []:
                 if isinstance(child, (ast.stmt, ast.ExceptHandler, ast.match_case)):
-                    children.append((child, is_unreached))
+                    children.append((child, inner_owner, is_unreached))
                     is_unreached = is_unreached or always_exits(child, settled.get(child))
         pending.extend(reversed(children))
 
@@ -161,7 +190,7 @@ def scopes_of_conditions(tree):
         elif isinstance(node, ast.Attribute):
             if node.attr == FLAG and isinstance(node.ctx, ast.Store) and not is_false(assigned.get(node)):
                 return {}
-        elif isinstance(node, ast.If):
+        elif isinstance(node, (ast.If, ast.IfExp)):
             scopes[node] = scope
         elif isinstance(node, ast.Assign):
             assigned.update(dict.fromkeys(node.targets, node.value))

@@ -55,6 +55,16 @@ test "only the names that are written out in __all__ are found" {
   expect scan(source).star_names == ["a", "b"]
 }
 
+test "a name isn't seen in any other form, and nor is its removal" {
+  value = each("list('no')", "sorted(set(['no']))", "f(['no'])", "x.list(['no'])", "x or ['no']")
+  expect scan("__all__ = ['a'] + ({value})\n__all__.remove('a')").star_names == ["a"]
+}
+
+test "a method doesn't see its class's __all__" {
+  source = "class C:\n  __all__: list = ['no']\n  def f(self): __all__.append('a')"
+  expect scan(source).star_names == ["a"]
+}
+
 test "a condition that needs TYPE_CHECKING marks its body" {
   condition = each("TYPE_CHECKING", "t.TYPE_CHECKING", "TC", "x and TC", "not not TC", "TC or TC")
   source = "from typing import TYPE_CHECKING as TC\nif {condition}: import a\nelse: import b"
