@@ -86,7 +86,7 @@ The proofs start from the modules, imports and rules that were read, and end at 
 
 Layers and rules:
 - Each module is in the layer whose member names it most closely, and in none if no member names it or a package around it. Rules that put one name in two layers are never accepted.
-- A layer's member is reported exactly when it matches no module or package, or its layer has no code. So the check never passes with a layer that has no code. Telling which modules have a .py file or are compiled is only tested.
+- A layer's member is reported exactly when it matches no module or package, or its layer has no code. Either fails the check. Refusing a layer with no members, and telling which modules have a .py file or are compiled, are only tested.
 - An `allow`, `postpone` or `keep` line covers exactly the imports from its first module to its second. An `allow` or `keep` line is reported as matching nothing exactly when there's no such import.
 
 Chains:
