@@ -1,9 +1,5 @@
 # Notes
 
-## Open questions
-- **Where does `from a import b` lead, if b is a folder of data whose name `a` may give another meaning, and something else has `import a.b`?** One rule says that it stays an import of the package, and another that it leads to `a.b` if any import makes a module of that. Here the second wins, as it does for a module that has a file.
-- **Should a `*` count the names in `["screens"] if TYPE_CHECKING else []`?** Names count in either branch of such a value, but that one never runs. Here rule 6 wins, and they don't count, as under an `if TYPE_CHECKING:` statement.
-
 ## Rules that must always hold
 1. Every step that I'm shown is really made by the line that it names, and each leads to the next.
 2. No chain of such steps between the same two ends is shorter, among the steps that count and aren't excused or postponed.
@@ -43,8 +39,8 @@
 - An import is a type hint if it's in a branch of an `if` that's ruled out by the flag being false, or comes later in the block than one like `if not TYPE_CHECKING: return`, which may also use `raise`, `break` or `continue`. The condition may use `not`, `and`, `or`, constants, and `is`, `is not`, `==` or `!=` between the flag and a constant. A comparison only marks a type hint if the flag comes first, so an import under `if True == TYPE_CHECKING:` counts. If the flag may be given another false value, such as `None`, a comparison only rules a branch out if it does for each.
 - The flag is `TYPE_CHECKING`, that attribute of something imported, or an alias made by an import or an assignment. A name isn't the flag if it may be given anything true in that scope or one around it. Nothing is, in a module that may set such an attribute to true.
 - Imports in functions, classes and `try` blocks count. Dynamic ones, such as `importlib.import_module`, aren't seen.
-- What a function gives to `__all__` counts for a `*`, even without `global`. So does what a class's body adds to the module's `__all__`, until the class assigns one of its own.
-- `from a import b` leads to the module `a.b` if there is one, and otherwise to `a`. There is one if any import in the project, even a type hint, makes a module of `a.b` or of something inside it. `a.__init__` means `a`'s own file.
+- What a function gives to `__all__` counts for a `*`, even without `global`. So does what a class's body adds to the module's `__all__`, until the class assigns one of its own. A name in a branch that needs `TYPE_CHECKING` doesn't count.
+- `from a import b` leads to the module `a.b` if there is one, and otherwise to `a`. There is one if any import in the project, even a type hint, makes a module of `a.b` or of something inside it. That goes for a folder of data too, whatever its package's `__init__.py` says. `a.__init__` means `a`'s own file.
 - A module with no .py file has its own name and layer, and imports nothing. The summary doesn't count it among those checked. It may be compiled (b.pyx, b.pyi, b.pyd or b.TAG.so), a folder of modules with no `__init__.py`, or just a name that's imported from inside one of the project's packages, as one that's yet to be generated is. A compiled one is known by the name of its file or link alone.
 - A folder of data is one with no module anywhere in it, and may be empty. Its package's `__init__.py` may give the name another meaning if it can't be parsed, or has `from . import other as NAME`. A parameter, an attribute or a bare annotation of that name doesn't, and nor does a class's `__getattr__`.
 - A top-level folder with no `__init__.py` may share its name with another project, as alembic/ does. So there, a name that no module or folder of modules shows is taken to be that project's, even if a folder of data has it.
