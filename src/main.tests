@@ -4,9 +4,25 @@ import server/scenarios { CommandResult, read_file, run_command, write_file }
 const two_layers = "layer screens: ui\nlayer storage: db\n"
 const shop_layers = "layer screens: shop.screens\nlayer storage: shop.storage\n"
 
-fn with_project(scene: fn()) {
-  files: List<(Str, [u8])> = [("rules", two_layers), ("src/ui.py", ""), ("src/db/rows.py", "")]
-  scenarios.run(main, autostart: false, files: files, scene)
+// Each file's path and text.
+type Files = List<(Text, Text)>
+
+const ui_and_db: Files = [("src/ui.py", ""), ("src/db/rows.py", "")]
+
+const empty_shop: Files = [
+  ("shop/__init__.py", ""),
+  ("shop/screens/__init__.py", ""),
+  ("shop/screens/theme.py", ""),
+  ("shop/storage/__init__.py", ""),
+]
+
+// The rules go in layers.txt. If two files have the same path, the later one is kept.
+fn with_project(rules: Str, files: Files, scene: fn()) {
+  scenarios.run(main, autostart: false, () => {
+    write_file("layers.txt", rules)
+    for (file, text) in files { write_file(file, text) }
+    scene()
+  })
 }
 
 fn printed(exit_code: u8, report: Str) -> CommandResult {
@@ -18,19 +34,19 @@ fn refused(message: Str) -> CommandResult {
 }
 
 test "a project that keeps its rules passes" with scenarios {
-  with_project(() => {
+  with_project(two_layers, ui_and_db, () => {
     write_file("src/ui.py", "import os, db.rows")
-    expect run_command("src rules")
+    expect run_command("src layers.txt")
       == printed(0, "Checked 2 modules (0 in no layer) and 1 import: 0 problems.")
   })
 }
 
 test "chains and cuts are shown with their files and lines" with scenarios {
-  with_project(() => {
+  with_project(two_layers, ui_and_db, () => {
     write_file("src/db/rows.py", "import util\nimport util")
     write_file("src/util.py", "def f():\n  import ui\nimport ui")
     write_file("src/ui.py", "from db import rows")
-    expect run_command("./src/ rules") == printed(1, """
+    expect run_command("./src/ layers.txt") == printed(1, """
       Forbidden: db.rows (storage) depends on ui (screens)
         src/db/rows.py:1: imports util (also line 2)
         src/util.py:2: imports ui (also line 3)
@@ -46,13 +62,12 @@ test "chains and cuts are shown with their files and lines" with scenarios {
 }
 
 test "a chain that has no new import is counted, but not written out" with scenarios {
-  with_project(() => {
-    write_file("rules", "layer screens: cli, ui\nlayer storage: db")
+  with_project("layer screens: cli, ui\nlayer storage: db", ui_and_db, () => {
     write_file("src/cli.py", "")
     write_file("src/util.py", "import cli, ui")
     write_file("src/db/keys.py", "import util")
     write_file("src/db/rows.py", "import util")
-    expect run_command("src rules") == printed(1, """
+    expect run_command("src layers.txt") == printed(1, """
       Forbidden: db.keys (storage) depends on cli (screens)
         src/db/keys.py:1: imports util
         src/util.py:1: imports cli
@@ -73,10 +88,10 @@ test "a chain that has no new import is counted, but not written out" with scena
 }
 
 test "a type hint only fails the check on request" with scenarios {
-  with_project(() => {
+  with_project(two_layers, ui_and_db, () => {
     write_file("src/db/rows.py", "if TYPE_CHECKING: import ui")
-    expect run_command("src rules --count-type-hints").exit_code == 1
-    expect run_command("src rules") == printed(0, """
+    expect run_command("src layers.txt --count-type-hints").exit_code == 1
+    expect run_command("src layers.txt") == printed(0, """
       Through type hints, not counted: db.rows (storage) depends on ui (screens)
         src/db/rows.py:1: imports ui for type hints
 
@@ -86,23 +101,22 @@ test "a type hint only fails the check on request" with scenarios {
 }
 
 test "a type hint that repeats an import is shown if it counts" with scenarios {
-  with_project(() => {
+  with_project(two_layers, ui_and_db, () => {
     write_file("src/db/rows.py", "if TYPE_CHECKING: import ui\nimport ui")
-    expect run_command("src rules").stdout.contains("rows.py:2: imports ui\n")
-    expect run_command("src rules --count-type-hints").stdout
+    expect run_command("src layers.txt").stdout.contains("rows.py:2: imports ui\n")
+    expect run_command("src layers.txt --count-type-hints").stdout
       .contains("rows.py:1: imports ui for type hints (also line 2)\n")
   })
 }
 
 test "rules that match nothing fail the check" with scenarios {
-  with_project(() => {
-    write_file("rules", "{two_layers}layer base: utill\nallow db.rows -> ui")
-    expect run_command("src rules") == printed(1, """
+  with_project("{two_layers}layer base: utill\nallow db.rows -> ui", ui_and_db, () => {
+    expect run_command("src layers.txt") == printed(1, """
       Exceptions that match no import
-        rules:4: allow db.rows -> ui
+        layers.txt:4: allow db.rows -> ui
 
       Layer members that match no module
-        rules:3: utill
+        layers.txt:3: utill
 
       Checked 2 modules (0 in no layer) and 0 imports: 2 problems.
       """)
@@ -111,10 +125,10 @@ test "rules that match nothing fail the check" with scenarios {
 
 test "a file that can't be parsed makes the check incomplete, and its name can't forge a line"
     with scenarios {
-  with_project(() => {
+  with_project(two_layers, ui_and_db, () => {
     write_file("src/a\nb.py", "import")
     write_file("src/ui.old.py", "")
-    expect run_command("src rules") == printed(2, """
+    expect run_command("src layers.txt") == printed(2, """
       Skipped
         src/ui.old.py: a dot in its path keeps it from being imported
 
@@ -128,22 +142,22 @@ test "a file that can't be parsed makes the check incomplete, and its name can't
 }
 
 test "an error outranks the problems that were found, which are still shown" with scenarios {
-  with_project(() => {
+  with_project(two_layers, ui_and_db, () => {
     write_file("src/db/rows.py", "import ui")
-    expect run_command("src rules").exit_code == 1
+    expect run_command("src layers.txt").exit_code == 1
 
     write_file("src/ui.py", each("import", "from . import db"))
-    result = run_command("src rules")
+    result = run_command("src layers.txt")
     expect result.exit_code == 2 and result.stdout.starts_with("Forbidden: db.rows")
   })
 }
 
 test "operands that can't be used are refused" with scenarios {
-  with_project(() => {
+  with_project(two_layers, ui_and_db, () => {
     write_file("docs/bad", "\nscreens: ui")
     expect run_command("src nope") == refused("nope: no such file or folder")
-    expect run_command("nope rules") == refused("nope: no such file or folder")
-    expect run_command("docs rules") == refused("docs: there are no Python modules here")
+    expect run_command("nope layers.txt") == refused("nope: no such file or folder")
+    expect run_command("docs layers.txt") == refused("docs: there are no Python modules here")
     expect run_command("src docs/bad")
       == refused("docs/bad:2: a rule begins with 'layer', 'allow', 'postpone' or 'keep'")
     expect run_command("src").exit_code == 2
@@ -151,12 +165,11 @@ test "operands that can't be used are refused" with scenarios {
 }
 
 test "a module with no .py file is in its layer like any other" with scenarios {
-  with_project(() => {
-    write_file("rules", "layer screens: app.ui\nlayer storage: db")
+  with_project("layer screens: app.ui\nlayer storage: db", ui_and_db, () => {
     write_file("src/app/ui/theme.py", "")
     write_file("src/app/ui/_fast.pyx", "")
     write_file("src/db/rows.py", "from app.ui._fast import draw\nfrom app import ui")
-    expect run_command("src rules") == printed(1, """
+    expect run_command("src layers.txt") == printed(1, """
       Forbidden: db.rows (storage) depends on app.ui._fast (screens)
         src/db/rows.py:1: imports app.ui._fast
 
@@ -169,33 +182,33 @@ test "a module with no .py file is in its layer like any other" with scenarios {
 }
 
 test "an exception names a module with no .py file, and not its package" with scenarios {
-  with_project(() => {
+  with_project(two_layers, ui_and_db, () => {
     write_file("src/ui/__init__.py", "")
     write_file("src/db/rows.py", "from ui.messages_pb2 import Row")
-    write_file("rules", "{two_layers}allow db.rows -> ui.messages_pb2")
-    expect run_command("src rules").exit_code == 0
+    write_file("layers.txt", "{two_layers}allow db.rows -> ui.messages_pb2")
+    expect run_command("src layers.txt").exit_code == 0
 
-    write_file("rules", "{two_layers}allow db.rows -> ui")
-    expect run_command("src rules").exit_code == 1
+    write_file("layers.txt", "{two_layers}allow db.rows -> ui")
+    expect run_command("src layers.txt").exit_code == 1
   })
 }
 
 test "importing an extension from its own package makes no cycle" with scenarios {
-  with_project(() => {
+  with_project(two_layers, ui_and_db, () => {
     write_file("src/db/__init__.py", "from . import rows")
     write_file("src/db/rows.py", "from . import _fast")
     write_file("src/db/_fast.cpython-311-x86_64-linux-gnu.so", "")
-    expect run_command("src rules")
+    expect run_command("src layers.txt")
       == printed(0, "Checked 3 modules (0 in no layer) and 2 imports: 0 problems.")
   })
 }
 
 test "a star imports the modules that the package's __all__ lists" with scenarios {
-  with_project(() => {
+  with_project(two_layers, ui_and_db, () => {
     write_file("src/db/rows.py", "from util import *")
     write_file("src/util/__init__.py", "__all__ = ['tables']")
     write_file("src/util/tables.py", "import ui")
-    expect run_command("src rules") == printed(1, """
+    expect run_command("src layers.txt") == printed(1, """
       Forbidden: db.rows (storage) depends on ui (screens)
         src/db/rows.py:1: imports util.tables
         src/util/tables.py:1: imports ui
@@ -206,9 +219,9 @@ test "a star imports the modules that the package's __all__ lists" with scenario
 }
 
 test "a project that imports itself through the source folder's name doesn't pass" with scenarios {
-  with_project(() => {
+  with_project(two_layers, ui_and_db, () => {
     write_file("src/db/rows.py", "import os\nfrom src import ui")
-    expect run_command("src rules") == printed(2, """
+    expect run_command("src layers.txt") == printed(2, """
       Errors
         src/db/rows.py:2: src is imported as a package, so SOURCE may be the wrong folder
 
@@ -219,31 +232,20 @@ test "a project that imports itself through the source folder's name doesn't pas
 }
 
 test "a doubled slash doesn't make a relative path absolute" with scenarios {
-  with_project(() => {
+  with_project(two_layers, ui_and_db, () => {
     write_file("src/db/rows.py", "import ui")
-    expect run_command(".//src rules").stdout.contains("\n  src/db/rows.py:1: imports ui\n")
+    expect run_command(".//src layers.txt").stdout.contains("\n  src/db/rows.py:1: imports ui\n")
   })
 }
 
 // The package shop.util is in no layer, and imports a screen.
-fn with_shop(scene: fn()) {
-  files: List<(Str, [u8])> = [
-    ("rules.txt", shop_layers),
-    ("shop/__init__.py", ""),
-    ("shop/screens/__init__.py", ""),
-    ("shop/screens/theme.py", ""),
-    ("shop/storage/__init__.py", ""),
-    ("shop/util/__init__.py", "from shop.screens import theme\n"),
-    ("shop/util/text.py", ""),
-  ]
-
-  scenarios.run(main, autostart: false, files: files, scene)
-}
+const shop_with_util: Files = empty_shop
+  + [("shop/util/__init__.py", "from shop.screens import theme\n"), ("shop/util/text.py", "")]
 
 test "a chain is followed through a package that an import loads" with scenarios {
-  with_shop(() => {
+  with_project(shop_layers, shop_with_util, () => {
     write_file("shop/storage/orders.py", "from shop.util.text import slug\n")
-    expect run_command("shop rules.txt") == printed(1, """
+    expect run_command("shop layers.txt") == printed(1, """
       Forbidden: shop.storage.orders (storage) depends on shop.screens.theme (screens)
         shop/storage/orders.py:1: imports shop.util.text, which loads shop.util
         shop/util/__init__.py:1: imports shop.screens.theme
@@ -255,7 +257,7 @@ test "a chain is followed through a package that an import loads" with scenarios
 
 test "a load is one step however far out it is, and the first line that makes it is shown"
     with scenarios {
-  with_shop(() => {
+  with_project(shop_layers, shop_with_util, () => {
     write_file("shop/util/deep/__init__.py", "")
     write_file("shop/util/deep/dates.py", "")
     write_file("shop/money.py", "import shop.tax\n")
@@ -264,7 +266,7 @@ test "a load is one step however far out it is, and the first line that makes it
       "shop/storage/orders.py",
       "import shop.money\nfrom ..util.deep import dates\nimport shop.util\n",
     )
-    expect run_command("shop rules.txt") == printed(1, """
+    expect run_command("shop layers.txt") == printed(1, """
       Forbidden: shop.storage.orders (storage) depends on shop.screens.theme (screens)
         shop/storage/orders.py:2: imports shop.util.deep.dates, which loads shop.util (also line 3)
         shop/util/__init__.py:1: imports shop.screens.theme
@@ -275,34 +277,31 @@ test "a load is one step however far out it is, and the first line that makes it
 }
 
 test "a line that makes a step twice is listed once, and as an import if it is one" with scenarios {
-  with_shop(() => {
+  with_project(shop_layers, shop_with_util, () => {
     write_file("shop/storage/orders.py", "from shop.util import text, slug\n".repeat(2))
-    expect run_command("shop rules.txt").stdout
+    expect run_command("shop layers.txt").stdout
       .contains("orders.py:1: imports shop.util (also line 2)\n")
   })
 }
 
 test "an exception excuses what its import loads, and never matches a load alone" with scenarios {
-  with_shop(() => {
-    write_file(
-      "rules.txt",
-      shop_layers + """
-        allow shop.storage.orders -> shop.util.text
-        allow shop.storage.users -> shop.util.text
-        allow shop.storage.orders -> shop.util
-        """,
-    )
+  more_rules = """
+    allow shop.storage.orders -> shop.util.text
+    allow shop.storage.users -> shop.util.text
+    allow shop.storage.orders -> shop.util
+    """
 
+  with_project(shop_layers + more_rules, shop_with_util, () => {
     write_file("shop/util/dates.py", "")
     write_file("shop/storage/orders.py", "import shop.util.text\nimport shop.util.dates\n")
     write_file("shop/storage/users.py", "import shop.util.text\n")
-    expect run_command("shop rules.txt") == printed(1, """
+    expect run_command("shop layers.txt") == printed(1, """
       Forbidden: shop.storage.orders (storage) depends on shop.screens.theme (screens)
         shop/storage/orders.py:2: imports shop.util.dates, which loads shop.util
         shop/util/__init__.py:1: imports shop.screens.theme
 
       Exceptions that match no import
-        rules.txt:5: allow shop.storage.orders -> shop.util
+        layers.txt:5: allow shop.storage.orders -> shop.util
 
       Checked 9 modules (4 in no layer) and 4 imports: 2 problems.
       """)
@@ -310,7 +309,7 @@ test "an exception excuses what its import loads, and never matches a load alone
 }
 
 test "a type hint's load is a type hint" with scenarios {
-  with_shop(() => {
+  with_project(shop_layers, shop_with_util, () => {
     write_file(
       "shop/storage/orders.py",
       """
@@ -320,8 +319,8 @@ test "a type hint's load is a type hint" with scenarios {
         """,
     )
 
-    expect run_command("shop rules.txt --count-type-hints").exit_code == 1
-    expect run_command("shop rules.txt") == printed(0, """
+    expect run_command("shop layers.txt --count-type-hints").exit_code == 1
+    expect run_command("shop layers.txt") == printed(0, """
       Through type hints, not counted: shop.storage.orders (storage) depends on shop.screens.theme (screens)
         shop/storage/orders.py:3: imports shop.util.text for type hints, which loads shop.util
         shop/util/__init__.py:1: imports shop.screens.theme
@@ -333,39 +332,36 @@ test "a type hint's load is a type hint" with scenarios {
 
 test "the importer's own packages and those in a layer aren't loaded, and a load makes no cycle"
     with scenarios {
-  with_shop(() => {
-    write_file("rules.txt", "{shop_layers}layer basics: shop.screens.sizes\n")
+  with_project("{shop_layers}layer basics: shop.screens.sizes\n", shop_with_util, () => {
     write_file("shop/__init__.py", "from .screens import theme\n")
     write_file("shop/screens/__init__.py", "from . import theme\n")
     write_file("shop/screens/sizes.py", "")
     write_file("shop/util/__init__.py", "import shop.storage.orders\n")
     write_file("shop/storage/orders.py", "import shop.util.text\nimport shop.screens.sizes\n")
-    expect run_command("shop rules.txt")
+    expect run_command("shop layers.txt")
       == printed(0, "Checked 8 modules (3 in no layer) and 5 imports: 0 problems.")
   })
 }
 
 test "a cycle's way back lists an excused line, but not one that only loads" with scenarios {
-  with_shop(() => {
-    write_file("rules.txt", "allow shop.money -> shop.util")
+  with_project("allow shop.money -> shop.util", shop_with_util, () => {
     write_file("shop/util/__init__.py", "import shop.money")
     write_file("shop/money.py", "import shop.util.text\nimport shop.util\nimport shop.util")
-    expect run_command("shop rules.txt").stdout
+    expect run_command("shop layers.txt").stdout
       .contains("money.py:2: imports shop.util (also line 3)\n")
   })
 }
 
 test "a project doesn't pass unchecked from above src, or if src has a stray __init__.py"
     with scenarios {
-  files: List<(Str, [u8])> = [
-    ("rules.txt", ""),
+  files: Files = [
     ("src/shop/__init__.py", ""),
     ("src/shop/a.py", "import shop.b\n"),
     ("src/shop/b.py", "from . import a\n"),
   ]
 
-  scenarios.run(main, autostart: false, files: files, () => {
-    expect run_command(". rules.txt") == printed(2, """
+  with_project("", files, () => {
+    expect run_command(". layers.txt") == printed(2, """
       Errors
         src/shop/a.py:1: shop is imported as a package, so SOURCE may be the wrong folder
 
@@ -374,7 +370,7 @@ test "a project doesn't pass unchecked from above src, or if src has a stray __i
       """)
 
     write_file("src/__init__.py", "")
-    expect run_command("src rules.txt") == printed(2, """
+    expect run_command("src layers.txt") == printed(2, """
       Errors
         src/shop/a.py:1: shop is imported as a package, so SOURCE may be the wrong folder
 
@@ -385,14 +381,13 @@ test "a project doesn't pass unchecked from above src, or if src has a stray __i
 }
 
 test "a package in src may share its name with a library that it uses" with scenarios {
-  files: List<(Str, [u8])> = [
-    ("rules.txt", ""),
+  files: Files = [
     ("src/__init__.py", ""),
     ("src/email/__init__.py", ""),
     ("src/email/utils.py", ""),
   ]
 
-  scenarios.run(main, autostart: false, files: files, () => {
+  with_project("", files, () => {
     write_file(
       "src/email/send.py",
       """
@@ -403,24 +398,8 @@ test "a package in src may share its name with a library that it uses" with scen
         """,
     )
 
-    expect run_command(". rules.txt")
+    expect run_command(". layers.txt")
       == printed(0, "Checked 4 modules (4 in no layer) and 1 import: 0 problems.")
-  })
-}
-
-// The shop's layers are followed by `more_rules`, and it has these files besides its empty ones.
-fn with_old_shop(more_rules: Str, sources: [(Str, Str)], scene: fn()) {
-  files: List<(Str, [u8])> = [
-    ("shop/__init__.py", ""),
-    ("shop/screens/__init__.py", ""),
-    ("shop/screens/theme.py", ""),
-    ("shop/storage/__init__.py", ""),
-  ]
-
-  scenarios.run(main, autostart: false, files: files, () => {
-    write_file("layers.txt", shop_layers + more_rules)
-    for (file, text) in sources { write_file("shop/{file}", text) }
-    scene()
   })
 }
 
@@ -430,16 +409,16 @@ test "postponed imports are listed, and don't fail the check" with scenarios {
     postpone shop.money -> shop.screens.theme
     """
 
-  sources: List<(Str, Str)> = [
-    ("money.py", "from shop.screens import theme\n"),
+  files: Files = [
+    ("shop/money.py", "from shop.screens import theme\n"),
     (
-      "storage/orders.py",
+      "shop/storage/orders.py",
       "import shop.money\nfrom . import customers\ndef total():\n    from .customers import discount\n",
     ),
-    ("storage/customers.py", "from . import orders\n"),
+    ("shop/storage/customers.py", "from . import orders\n"),
   ]
 
-  with_old_shop(more_rules, sources, () => {
+  with_project(shop_layers + more_rules, empty_shop + files, () => {
     expect run_command("shop layers.txt") == printed(0, """
       Postponed, not counted
         shop/storage/orders.py:2: imports shop.storage.customers (also line 4)
@@ -456,17 +435,17 @@ test "a chain or a cycle that uses no postponed import still fails" with scenari
     postpone shop.storage.orders -> shop.storage.customers
     """
 
-  sources: List<(Str, Str)> = [
-    ("money.py", "import shop.screens.theme\n"),
+  files: Files = [
+    ("shop/money.py", "import shop.screens.theme\n"),
     (
-      "storage/orders.py",
+      "shop/storage/orders.py",
       "import shop.screens.theme\nimport shop.money\nimport shop.storage.customers\nfrom .stock import count\nfrom .stock import reserve\n",
     ),
-    ("storage/stock.py", "import shop.storage.orders\n"),
-    ("storage/customers.py", "import shop.storage.orders\n"),
+    ("shop/storage/stock.py", "import shop.storage.orders\n"),
+    ("shop/storage/customers.py", "import shop.storage.orders\n"),
   ]
 
-  with_old_shop(more_rules, sources, () => {
+  with_project(shop_layers + more_rules, empty_shop + files, () => {
     expect run_command("shop layers.txt") == printed(1, """
       Postponed, not counted
         shop/storage/orders.py:1: imports shop.screens.theme
@@ -495,17 +474,17 @@ test "postponements are judged from the top down, and a needless one is a proble
     allow shop.storage.backup -> shop.screens.cart
     """
 
-  sources: List<(Str, Str)> = [
-    ("screens/cart.py", "import shop.storage.orders\n"),
+  files: Files = [
+    ("shop/screens/cart.py", "import shop.storage.orders\n"),
     (
-      "storage/export.py",
+      "shop/storage/export.py",
       "from typing import TYPE_CHECKING\nif TYPE_CHECKING:\n    import shop.screens.theme\n",
     ),
-    ("storage/orders.py", "import shop.storage.customers\n"),
-    ("storage/customers.py", "import shop.storage.orders\n"),
+    ("shop/storage/orders.py", "import shop.storage.customers\n"),
+    ("shop/storage/customers.py", "import shop.storage.orders\n"),
   ]
 
-  with_old_shop(more_rules, sources, () => {
+  with_project(shop_layers + more_rules, empty_shop + files, () => {
     expect run_command("shop layers.txt") == printed(1, """
       Postponed, not counted
         shop/storage/customers.py:1: imports shop.storage.orders
@@ -534,15 +513,15 @@ test "a postponement may be needed for a load, but for an allowed import only by
     postpone shop.storage.orders -> shop.util.text
     """
 
-  sources: List<(Str, Str)> = [
-    ("screens/cart.py", "import shop.storage.export\n"),
-    ("storage/export.py", "import shop.screens.cart\nimport shop.screens.theme\n"),
-    ("storage/orders.py", "from shop.util.text import slug\n"),
-    ("util/__init__.py", "import shop.screens.theme\n"),
-    ("util/text.py", ""),
+  files: Files = [
+    ("shop/screens/cart.py", "import shop.storage.export\n"),
+    ("shop/storage/export.py", "import shop.screens.cart\nimport shop.screens.theme\n"),
+    ("shop/storage/orders.py", "from shop.util.text import slug\n"),
+    ("shop/util/__init__.py", "import shop.screens.theme\n"),
+    ("shop/util/text.py", ""),
   ]
 
-  with_old_shop(more_rules, sources, () => {
+  with_project(shop_layers + more_rules, empty_shop + files, () => {
     expect run_command("shop layers.txt") == printed(1, """
       Postponed, not counted
         shop/storage/export.py:1: imports shop.screens.cart
@@ -563,13 +542,13 @@ test "no postponement is called needless while the check is incomplete" with sce
     postpone shop.storage.orders -> shop.screens.theme
     """
 
-  sources: List<(Str, Str)> = [
-    ("storage/orders.py", "import shop.screens.theme\nimport shop.money\n"),
-    ("money.py", ""),
-    ("storage/export.py", "from .... import theme\n"),
+  files: Files = [
+    ("shop/storage/orders.py", "import shop.screens.theme\nimport shop.money\n"),
+    ("shop/money.py", ""),
+    ("shop/storage/export.py", "from .... import theme\n"),
   ]
 
-  with_old_shop(more_rules, sources, () => {
+  with_project(shop_layers + more_rules, empty_shop + files, () => {
     expect run_command("shop layers.txt") == printed(2, """
       Postponed, not counted
         shop/storage/orders.py:2: imports shop.money
@@ -585,13 +564,13 @@ test "no postponement is called needless while the check is incomplete" with sce
 }
 
 test "a postponed type hint is only needed, and only listed, if those count" with scenarios {
-  sources: List<(Str, Str)> = [
-    ("storage/a.py", "if TYPE_CHECKING: import shop.screens\nimport shop.screens"),
-    ("storage/b.py", "if TYPE_CHECKING: import shop.screens"),
+  files: Files = [
+    ("shop/storage/a.py", "if TYPE_CHECKING: import shop.screens\nimport shop.screens"),
+    ("shop/storage/b.py", "if TYPE_CHECKING: import shop.screens"),
   ]
 
   more_rules = "postpone shop.storage.a -> shop.screens\npostpone shop.storage.b -> shop.screens"
-  with_old_shop(more_rules, sources, () => {
+  with_project(shop_layers + more_rules, empty_shop + files, () => {
     expect run_command("shop layers.txt --count-type-hints") == printed(0, """
       Postponed, not counted
         shop/storage/a.py:1: imports shop.screens for type hints (also line 2)
@@ -613,24 +592,24 @@ test "--postpone-all prints the lines to add, and then there's no more to add" w
     postpone shop.storage.backup -> shop.screens.theme
     """
 
-  sources: List<(Str, Str)> = [
-    ("money.py", "import shop.screens.theme\n"),
-    ("screens/cart.py", "import shop.storage.stock\n"),
-    ("storage/stock.py", "import shop.screens.cart\nfrom shop.screens.cart import refresh\n"),
-    ("storage/backup.py", "import shop.screens.theme\n"),
-    ("storage/export.py", "import shop.screens.theme\n"),
+  files: Files = [
+    ("shop/money.py", "import shop.screens.theme\n"),
+    ("shop/screens/cart.py", "import shop.storage.stock\n"),
+    ("shop/storage/stock.py", "import shop.screens.cart\nfrom shop.screens.cart import refresh\n"),
+    ("shop/storage/backup.py", "import shop.screens.theme\n"),
+    ("shop/storage/export.py", "import shop.screens.theme\n"),
     (
-      "storage/hints.py",
+      "shop/storage/hints.py",
       "from typing import TYPE_CHECKING\nif TYPE_CHECKING:\n    import shop.screens.theme\n",
     ),
     (
-      "storage/orders.py",
+      "shop/storage/orders.py",
       "import shop.money\nfrom .customers import find\nfrom .customers import discount\n",
     ),
-    ("storage/customers.py", "import shop.money\nimport shop.storage.orders\n"),
+    ("shop/storage/customers.py", "import shop.money\nimport shop.storage.orders\n"),
   ]
 
-  with_old_shop(more_rules, sources, () => {
+  with_project(shop_layers + more_rules, empty_shop + files, () => {
     expect run_command("shop layers.txt --postpone-all") == printed(0, """
 
       postpone shop.money -> shop.screens.theme
@@ -647,20 +626,19 @@ test "--postpone-all prints the lines to add, and then there's no more to add" w
 
 test "--postpone-all leaves out a chain's last import if a cut breaks the chain too"
     with scenarios {
-  more_rules = ""
-  sources: List<(Str, Str)> = [
+  files: Files = [
     (
-      "money.py",
+      "shop/money.py",
       "import shop.screens.theme\nfrom shop.storage.orders import find\nfrom shop.storage.orders import save\n",
     ),
-    ("storage/orders.py", "import shop.money\n"),
+    ("shop/storage/orders.py", "import shop.money\n"),
     (
-      "storage/export.py",
+      "shop/storage/export.py",
       "from typing import TYPE_CHECKING\nif TYPE_CHECKING:\n    import shop.screens.theme\n",
     ),
   ]
 
-  with_old_shop(more_rules, sources, () => {
+  with_project(shop_layers, empty_shop + files, () => {
     expect run_command("shop layers.txt --postpone-all --count-type-hints") == printed(0, """
 
       postpone shop.storage.export -> shop.screens.theme
@@ -675,13 +653,13 @@ test "--postpone-all prints nothing while the check is incomplete" with scenario
     postpone shop.storage.orders -> shop.money
     """
 
-  sources: List<(Str, Str)> = [
-    ("storage/orders.py", "import shop.screens.theme\nimport shop.money\n"),
-    ("money.py", ""),
-    ("storage/export.py", "from .... import theme\n"),
+  files: Files = [
+    ("shop/storage/orders.py", "import shop.screens.theme\nimport shop.money\n"),
+    ("shop/money.py", ""),
+    ("shop/storage/export.py", "from .... import theme\n"),
   ]
 
-  with_old_shop(more_rules, sources, () => {
+  with_project(shop_layers + more_rules, empty_shop + files, () => {
     why = """
       Errors
         shop/storage/export.py:1: relative import beyond the top-level package
@@ -695,7 +673,7 @@ test "--postpone-all prints nothing while the check is incomplete" with scenario
 }
 
 test "--postpone-all prints nothing if it needs a name that can't be written" with scenarios {
-  with_old_shop("", [("storage/a.py", "import shop.screens")], () => {
+  with_project(shop_layers, empty_shop + [("shop/storage/a.py", "import shop.screens")], () => {
     file = "shop/storage/{each("b copy", "b#2", "b,c", "b\nc", "b\u{1b}c", "b ")}.py"
     write_file(file, "")
     expect run_command("shop layers.txt --postpone-all")
@@ -710,14 +688,14 @@ test "--postpone-all prints nothing if it needs a name that can't be written" wi
 }
 
 test "--postpone-all sorts by the bytes of one name and then of the other" with scenarios {
-  sources: List<(Str, Str)> = [
-    ("storage/é.py", "import shop.screens"),
-    ("storage/a-.py", "import shop.screens"),
-    ("storage/a.py", "import shop.screens.theme, shop.screens"),
-    ("storage/Z.py", "import shop.screens.theme"),
+  files: Files = [
+    ("shop/storage/é.py", "import shop.screens"),
+    ("shop/storage/a-.py", "import shop.screens"),
+    ("shop/storage/a.py", "import shop.screens.theme, shop.screens"),
+    ("shop/storage/Z.py", "import shop.screens.theme"),
   ]
 
-  with_old_shop("", sources, () => {
+  with_project(shop_layers, empty_shop + files, () => {
     expect run_command("shop layers.txt --postpone-all") == printed(0, """
 
       postpone shop.storage.Z -> shop.screens.theme
@@ -729,24 +707,11 @@ test "--postpone-all sorts by the bytes of one name and then of the other" with 
   })
 }
 
-// The shop has just these rules and files.
-fn with_bare_shop(rules: Str, sources: [(Str, Str)], scene: fn()) {
-  scenarios.run(main, autostart: false, () => {
-    write_file("layers.txt", rules)
-    for (file, text) in sources { write_file("shop/{file}", text) }
-    scene()
-  })
-}
-
 // Left to itself, the tool would cut the package's export, since that's one statement and not two.
-fn with_exported_cart(rules: Str, scene: fn()) {
-  sources: List<(Str, Str)> = [
-    ("__init__.py", "VERSION = 1\nfrom .cart import Cart\n"),
-    ("cart.py", "import shop\nfrom shop import VERSION\n"),
-  ]
-
-  with_bare_shop(rules, sources, scene)
-}
+const exported_cart: Files = [
+  ("shop/__init__.py", "VERSION = 1\nfrom .cart import Cart\n"),
+  ("shop/cart.py", "import shop\nfrom shop import VERSION\n"),
+]
 
 test "a keep line is only a problem if it matches no import" with scenarios {
   rules = """
@@ -760,19 +725,19 @@ test "a keep line is only a problem if it matches no import" with scenarios {
     allow shop.storage.backup -> shop.screens.cart
     """
 
-  sources: List<(Str, Str)> = [
-    ("__init__.py", ""),
-    ("screens/__init__.py", ""),
-    ("storage/__init__.py", ""),
-    ("money.py", ""),
-    ("storage/orders.py", ""),
+  files: Files = [
+    ("shop/__init__.py", ""),
+    ("shop/screens/__init__.py", ""),
+    ("shop/storage/__init__.py", ""),
+    ("shop/money.py", ""),
+    ("shop/storage/orders.py", ""),
     (
-      "screens/cart.py",
+      "shop/screens/cart.py",
       "from typing import TYPE_CHECKING\nif TYPE_CHECKING:\n    import shop.money\nimport shop.storage.orders\n",
     ),
   ]
 
-  with_bare_shop(rules, sources, () => {
+  with_project(rules, files, () => {
     expect run_command("shop layers.txt") == printed(1, """
       Exceptions that match no import
         layers.txt:8: allow shop.storage.backup -> shop.screens.cart
@@ -794,20 +759,19 @@ test "a keep line is only a problem if it matches no import" with scenarios {
 
 test "a keep line never matches a load alone, and is reported in an incomplete check too"
     with scenarios {
-  with_shop(() => {
-    write_file("rules.txt", "keep shop.money -> shop.util")
+  with_project("keep shop.money -> shop.util", shop_with_util, () => {
     write_file("shop/money.py", "import shop.util.text")
-    listed = "Kept imports that don't exist\n  rules.txt:1: keep shop.money -> shop.util\n\n"
-    expect run_command("shop rules.txt")
+    listed = "Kept imports that don't exist\n  layers.txt:1: keep shop.money -> shop.util\n\n"
+    expect run_command("shop layers.txt")
       == printed(1, "{listed}Checked 7 modules (7 in no layer) and 2 imports: 1 problem.")
 
     write_file("shop/broken.py", "import")
-    expect run_command("shop rules.txt").stdout.starts_with("{listed}Errors\n")
+    expect run_command("shop layers.txt").stdout.starts_with("{listed}Errors\n")
   })
 }
 
 test "a kept import may be postponed" with scenarios {
-  with_exported_cart("keep shop -> shop.cart\npostpone shop -> shop.cart\n", () => {
+  with_project("keep shop -> shop.cart\npostpone shop -> shop.cart\n", exported_cart, () => {
     expect run_command("shop layers.txt") == printed(0, """
       Postponed, not counted
         shop/__init__.py:2: imports shop.cart
@@ -818,14 +782,14 @@ test "a kept import may be postponed" with scenarios {
 }
 
 test "a keep line can't have a wildcard" with scenarios {
-  with_exported_cart("keep shop -> shop.cart\nkeep shop -> shop.*\n", () => {
+  with_project("keep shop -> shop.cart\nkeep shop -> shop.*\n", exported_cart, () => {
     expect run_command("shop layers.txt")
       == refused("layers.txt:2: expected a module's full name, but found 'shop.*'")
   })
 }
 
 test "two statements are cut in place of one that's kept" with scenarios {
-  with_exported_cart("keep shop -> shop.cart\n", () => {
+  with_project("keep shop -> shop.cart\n", exported_cart, () => {
     expect run_command("shop layers.txt") == printed(1, """
       Cycles among 2 modules: shop, shop.cart
         shop/cart.py:1: remove the import of shop, which leads back here:
@@ -846,17 +810,17 @@ test "a keep line covers each statement, and kept imports may be the whole way b
     keep shop.storage -> shop.storage.stock
     """
 
-  sources: List<(Str, Str)> = [
-    ("__init__.py", "from . import storage\n"),
+  files: Files = [
+    ("shop/__init__.py", "from . import storage\n"),
     (
-      "storage/__init__.py",
+      "shop/storage/__init__.py",
       "from .orders import find\nfrom .orders import save\nfrom .stock import count\n",
     ),
-    ("storage/orders.py", "import shop\n"),
-    ("storage/stock.py", "import shop\n"),
+    ("shop/storage/orders.py", "import shop\n"),
+    ("shop/storage/stock.py", "import shop\n"),
   ]
 
-  with_bare_shop(rules, sources, () => {
+  with_project(rules, files, () => {
     expect run_command("shop layers.txt") == printed(1, """
       Cycles among 4 modules: shop, shop.storage, shop.storage.orders, shop.storage.stock
         shop/storage/orders.py:1: remove the import of shop, which leads back here:
@@ -872,18 +836,18 @@ test "a keep line covers each statement, and kept imports may be the whole way b
 }
 
 test "keeping an import excuses no forbidden chain" with scenarios {
-  sources: List<(Str, Str)> = [
-    ("__init__.py", ""),
-    ("screens/__init__.py", ""),
-    ("storage/__init__.py", ""),
-    ("storage/orders.py", "import shop.screens.cart\n"),
+  files: Files = [
+    ("shop/__init__.py", ""),
+    ("shop/screens/__init__.py", ""),
+    ("shop/storage/__init__.py", ""),
+    ("shop/storage/orders.py", "import shop.screens.cart\n"),
     (
-      "screens/cart.py",
+      "shop/screens/cart.py",
       "from shop.storage.orders import find\nfrom shop.storage.orders import save\n",
     ),
   ]
 
-  with_bare_shop("{shop_layers}keep shop.storage.orders -> shop.screens.cart\n", sources, () => {
+  with_project("{shop_layers}keep shop.storage.orders -> shop.screens.cart\n", files, () => {
     expect run_command("shop layers.txt") == printed(1, """
       Forbidden: shop.storage.orders (storage) depends on shop.screens.cart (screens)
         shop/storage/orders.py:1: imports shop.screens.cart
@@ -900,16 +864,16 @@ test "keeping an import excuses no forbidden chain" with scenarios {
 }
 
 test "a type hint that counts can be kept" with scenarios {
-  sources: List<(Str, Str)> = [
-    ("__init__.py", ""),
+  files: Files = [
+    ("shop/__init__.py", ""),
     (
-      "orders.py",
+      "shop/orders.py",
       "from typing import TYPE_CHECKING\nif TYPE_CHECKING:\n    from .cart import Cart\n",
     ),
-    ("cart.py", "from .orders import find\nfrom .orders import save\n"),
+    ("shop/cart.py", "from .orders import find\nfrom .orders import save\n"),
   ]
 
-  with_bare_shop("keep shop.orders -> shop.cart\n", sources, () => {
+  with_project("keep shop.orders -> shop.cart\n", files, () => {
     expect run_command("shop layers.txt --count-type-hints") == printed(1, """
       Cycles among 2 modules: shop.cart, shop.orders
         shop/cart.py:1: remove the import of shop.orders, which leads back here:
@@ -923,14 +887,15 @@ test "a type hint that counts can be kept" with scenarios {
 }
 
 test "--postpone-all heeds keep in a cycle, but not in a forbidden chain" with scenarios {
-  sources: List<(Str, Str)> = [
-    ("__init__.py", "VERSION = 1\nfrom .cart import Cart\n"),
-    ("cart.py", "import shop\nfrom shop import VERSION\n"),
-    ("money.py", "import shop.screens.theme\n"),
-    ("storage/orders.py", "import shop.money\n"),
+  files: Files = [
+    ("shop/__init__.py", "VERSION = 1\nfrom .cart import Cart\n"),
+    ("shop/cart.py", "import shop\nfrom shop import VERSION\n"),
+    ("shop/money.py", "import shop.screens.theme\n"),
+    ("shop/storage/orders.py", "import shop.money\n"),
   ]
 
-  with_old_shop("keep shop -> shop.cart\nkeep shop.money -> shop.screens.theme\n", sources, () => {
+  more_rules = "keep shop -> shop.cart\nkeep shop.money -> shop.screens.theme\n"
+  with_project(shop_layers + more_rules, empty_shop + files, () => {
     expect run_command("shop layers.txt --postpone-all") == printed(0, """
 
       postpone shop.cart -> shop
@@ -942,7 +907,7 @@ test "--postpone-all heeds keep in a cycle, but not in a forbidden chain" with s
 test "a cycle of kept imports fails the check, until --postpone-all's line is added"
     with scenarios {
   rules = "keep shop.cart -> shop\nkeep shop -> shop.cart"
-  with_exported_cart(rules, () => {
+  with_project(rules, exported_cart, () => {
     expect run_command("shop layers.txt") == printed(1, """
       Cycles among 2 modules: shop, shop.cart
         shop/__init__.py:2: remove the import of shop.cart, which leads back here:
@@ -962,16 +927,16 @@ test "a cycle of kept imports fails the check, until --postpone-all's line is ad
 }
 
 test "layers that hold no code don't pass, as under a stray __init__.py" with scenarios {
-  sources: List<(Str, Str)> = [
-    ("__init__.py", ""),
+  files: Files = [
     ("shop/__init__.py", ""),
-    ("shop/screens/__init__.py", ""),
-    ("shop/screens/theme.py", "import shop.storage.db\n"),
-    ("shop/storage/__init__.py", ""),
-    ("shop/storage/db.py", "import shop.screens.theme\n"),
+    ("shop/shop/__init__.py", ""),
+    ("shop/shop/screens/__init__.py", ""),
+    ("shop/shop/screens/theme.py", "import shop.storage.db\n"),
+    ("shop/shop/storage/__init__.py", ""),
+    ("shop/shop/storage/db.py", "import shop.screens.theme\n"),
   ]
 
-  with_bare_shop(shop_layers, sources, () => {
+  with_project(shop_layers, files, () => {
     expect run_command("shop layers.txt") == printed(1, """
       Layer members that match no module
         layers.txt:1: shop.screens
@@ -990,17 +955,17 @@ test "a member that's only imported matches in a layer that has code, and a stub
     layer basics: shop._speed
     """
 
-  sources: List<(Str, Str)> = [
-    ("__init__.py", ""),
-    ("screens/notes.txt", ""),
-    ("old.py", "def show():\n    import shop.screens.theme\n"),
-    ("storage/__init__.py", ""),
-    ("storage/db.py", "import shop.rows_pb2\n"),
-    ("sql/schema.sql", ""),
-    ("_speed.pyi", ""),
+  files: Files = [
+    ("shop/__init__.py", ""),
+    ("shop/screens/notes.txt", ""),
+    ("shop/old.py", "def show():\n    import shop.screens.theme\n"),
+    ("shop/storage/__init__.py", ""),
+    ("shop/storage/db.py", "import shop.rows_pb2\n"),
+    ("shop/sql/schema.sql", ""),
+    ("shop/_speed.pyi", ""),
   ]
 
-  with_bare_shop(rules, sources, () => {
+  with_project(rules, files, () => {
     expect run_command("shop layers.txt") == printed(1, """
       Layer members that match no module
         layers.txt:1: shop.screens
@@ -1017,12 +982,12 @@ test "whatever imports it, a layer passes just if there's a module's file in it"
   ]
   others: List<Text> = ["ui.txt", "ui/a.sql", "ui/a.old.py", "ui/.a.py", "ui.pyi/a.txt", "uix.py"]
   file = (code + others)[each(0..code.size + others.size)]
-  sources: List<(Str, Str)> = [
-    ("__init__.py", each("", "import shop.ui", "from .ui.a import b")),
-    (file, ""),
+  files: Files = [
+    ("shop/__init__.py", each("", "import shop.ui", "from .ui.a import b")),
+    ("shop/{file}", ""),
   ]
 
-  with_bare_shop("layer screens: shop.ui", sources, () => {
+  with_project("layer screens: shop.ui", files, () => {
     expect run_command("shop layers.txt").exit_code == if code.has(file) { 0 } else { 1 }
   })
 }
@@ -1034,13 +999,12 @@ test "a module that's yet to be generated can be imported from its package" with
     allow shop.storage.db -> shop.forms
     """
 
-  sources: List<(Str, Str)> = [
-    ("storage/db.py", "from shop import ui_main\nfrom shop import forms\n"),
-    ("window.py", "from shop.ui_main import Window\nimport shop.forms.login\n"),
+  files: Files = [
+    ("shop/storage/db.py", "from shop import ui_main\nfrom shop import forms\n"),
+    ("shop/window.py", "from shop.ui_main import Window\nimport shop.forms.login\n"),
   ]
 
-  with_old_shop("", sources, () => {
-    write_file("layers.txt", rules)
+  with_project(rules, empty_shop + files, () => {
     expect run_command("shop layers.txt") == printed(1, """
       Forbidden: shop.storage.db (storage) depends on shop.ui_main (screens)
         shop/storage/db.py:1: imports shop.ui_main
@@ -1051,39 +1015,42 @@ test "a module that's yet to be generated can be imported from its package" with
 }
 
 test "importing such a module makes no cycle with its package" with scenarios {
-  sources: List<(Str, Str)> = [
-    ("__init__.py", "from ._version import v\nfrom .cart import Cart\n"),
-    ("cart.py", "from . import _version\n"),
+  files: Files = [
+    ("shop/__init__.py", "from ._version import v\nfrom .cart import Cart\n"),
+    ("shop/cart.py", "from . import _version\n"),
   ]
 
-  with_bare_shop("keep shop.cart -> shop._version\n", sources, () => {
+  with_project("keep shop.cart -> shop._version\n", files, () => {
     expect run_command("shop layers.txt")
       == printed(0, "Checked 2 modules (2 in no layer) and 3 imports: 0 problems.")
   })
 }
 
 test "importing a folder of data makes no chain or cycle through its package" with scenarios {
-  sources: List<(Str, Str)> = [
-    ("__init__.py", "from .screens import theme\nfrom .storage import db\nfrom . import sql\n"),
-    ("storage/db.py", "from shop import sql\n"),
-    ("sql/schema.sql", ""),
+  files: Files = [
+    (
+      "shop/__init__.py",
+      "from .screens import theme\nfrom .storage import db\nfrom . import sql\n",
+    ),
+    ("shop/storage/db.py", "from shop import sql\n"),
+    ("shop/sql/schema.sql", ""),
   ]
 
-  with_old_shop("", sources, () => {
+  with_project(shop_layers, empty_shop + files, () => {
     expect run_command("shop layers.txt")
       == printed(0, "Checked 5 modules (1 in no layer) and 4 imports: 0 problems.")
   })
 }
 
 test "a package may give the name of a folder of data another meaning" with scenarios {
-  sources: List<(Str, Str)> = [
-    ("__init__.py", "from .screens import theme\ntemplates = theme.load()\n"),
-    ("storage/db.py", "from shop import sql\nfrom shop import templates\n"),
-    ("sql/schema.sql", ""),
-    ("templates/home.html", ""),
+  files: Files = [
+    ("shop/__init__.py", "from .screens import theme\ntemplates = theme.load()\n"),
+    ("shop/storage/db.py", "from shop import sql\nfrom shop import templates\n"),
+    ("shop/sql/schema.sql", ""),
+    ("shop/templates/home.html", ""),
   ]
 
-  with_old_shop("", sources, () => {
+  with_project(shop_layers, empty_shop + files, () => {
     expect run_command("shop layers.txt") == printed(1, """
       Forbidden: shop.storage.db (storage) depends on shop.screens.theme (screens)
         shop/storage/db.py:2: imports shop
@@ -1102,15 +1069,15 @@ test "a star imports names in a conditional, chained, sorted or inserted __all__
     __all__.insert(0, "tax")
     """
 
-  sources: List<(Str, Str)> = [
-    ("__init__.py", package),
-    ("storage/db.py", "from shop import *\n"),
-    ("money.py", ""),
-    ("plain.py", ""),
-    ("tax.py", ""),
+  files: Files = [
+    ("shop/__init__.py", package),
+    ("shop/storage/db.py", "from shop import *\n"),
+    ("shop/money.py", ""),
+    ("shop/plain.py", ""),
+    ("shop/tax.py", ""),
   ]
 
-  with_old_shop("", sources, () => {
+  with_project(shop_layers, empty_shop + files, () => {
     expect run_command("shop layers.txt") == printed(1, """
       Forbidden: shop.storage.db (storage) depends on shop.screens (screens)
         shop/storage/db.py:1: imports shop.screens
@@ -1128,7 +1095,8 @@ test "a star doesn't import a name in a condition, or in a class's __all__" with
     __all__ = [] if os.environ.get("MODE") == "screens" else ["Menu"]
     """
 
-  with_old_shop("", [("__init__.py", package), ("storage/db.py", "from shop import *\n")], () => {
+  files: Files = [("shop/__init__.py", package), ("shop/storage/db.py", "from shop import *\n")]
+  with_project(shop_layers, empty_shop + files, () => {
     expect run_command("shop layers.txt")
       == printed(0, "Checked 5 modules (1 in no layer) and 1 import: 0 problems.")
   })
