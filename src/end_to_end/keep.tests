@@ -220,3 +220,24 @@ test "a cycle of kept imports fails the check, until --postpone-all's line is ad
     expect run_command("shop layers.txt").exit_code == 0
   })
 }
+
+test "of two kept imports on a cycle, the one with fewer statements is cut" with scenarios {
+  files: Files = [
+    ("shop/__init__.py", ""),
+    ("shop/cart.py", "from .tax import rate\nfrom .tax import total\n"),
+    ("shop/tax.py", "from . import cart\n"),
+  ]
+
+  with_project("keep shop.cart -> shop.tax\nkeep shop.tax -> shop.cart\n", files, () => {
+    expect run_command("shop layers.txt") == printed(1, """
+      Cycles among 2 modules: shop.cart, shop.tax
+        shop/tax.py:1: remove the import of shop.cart, which leads back here:
+          shop/cart.py:1: imports shop.tax (also line 2)
+
+      Kept imports that are cut anyway, since a whole cycle is kept
+        layers.txt:2: keep shop.tax -> shop.cart
+
+      Checked 3 modules (3 in no layer) and 3 imports: 1 problem.
+      """)
+  })
+}

@@ -1,6 +1,6 @@
 // Forbidden chains, type hints, and layers or exceptions that match nothing.
 import server/scenarios { run_command, write_file }
-import /src/main { Files, printed, shop_layers, two_layers, ui_and_db, with_project }
+import /src/main { Files, empty_shop, printed, shop_layers, two_layers, ui_and_db, with_project }
 
 test "chains and cuts are shown with their files and lines" with scenarios {
   with_project(two_layers, ui_and_db, () => {
@@ -44,6 +44,65 @@ test "a chain that has no new import is counted, but not written out" with scena
       Forbidden: 1 more chain, made only of the imports above
 
       Checked 5 modules (1 in no layer) and 4 imports: 4 problems.
+      """)
+  })
+}
+
+test "chains are folded in a package too, where one statement imports two screens" with scenarios {
+  files: Files = [
+    ("shop/screens/cart.py", ""),
+    ("shop/money.py", "from .screens import cart, theme\n"),
+    ("shop/storage/db.py", "import shop.money\n"),
+    ("shop/storage/rows.py", "import shop.money\n"),
+  ]
+
+  with_project(shop_layers, empty_shop + files, () => {
+    expect run_command("shop layers.txt") == printed(1, """
+      Forbidden: shop.storage.db (storage) depends on shop.screens.cart (screens)
+        shop/storage/db.py:1: imports shop.money
+        shop/money.py:1: imports shop.screens.cart
+
+      Forbidden: shop.storage.db (storage) depends on shop.screens.theme (screens)
+        shop/storage/db.py:1: imports shop.money
+        shop/money.py:1: imports shop.screens.theme
+
+      Forbidden: shop.storage.rows (storage) depends on shop.screens.cart (screens)
+        shop/storage/rows.py:1: imports shop.money
+        shop/money.py:1: imports shop.screens.cart
+
+      Forbidden: 1 more chain, made only of the imports above
+
+      Checked 8 modules (2 in no layer) and 4 imports: 4 problems.
+      """)
+  })
+}
+
+test "a closer member moves a module to its layer, and an early return marks a type hint"
+    with scenarios {
+  db = """
+    import typing
+    from shop.screens import sizes, _fast
+    def hints():
+        if not typing.TYPE_CHECKING:
+            return
+        from shop.screens import theme
+    """
+
+  files: Files = [
+    ("shop/screens/sizes.py", ""),
+    ("shop/screens/_fast.abi3.so", ""),
+    ("shop/storage/db.py", db),
+  ]
+
+  with_project("{shop_layers}layer basics: shop.screens.sizes\n", empty_shop + files, () => {
+    expect run_command("shop layers.txt") == printed(1, """
+      Forbidden: shop.storage.db (storage) depends on shop.screens._fast (screens)
+        shop/storage/db.py:2: imports shop.screens._fast
+
+      Through type hints, not counted: shop.storage.db (storage) depends on shop.screens.theme (screens)
+        shop/storage/db.py:6: imports shop.screens.theme for type hints
+
+      Checked 6 modules (1 in no layer) and 3 imports: 1 problem.
       """)
   })
 }

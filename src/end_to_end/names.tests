@@ -165,3 +165,107 @@ test "a star doesn't import a name in a condition, or in a class's __all__" with
       == printed(0, "Checked 5 modules (1 in no layer) and 1 import: 0 problems.")
   })
 }
+
+test "a folder of data that any import makes a module of is one, whatever its package says"
+    with scenarios {
+  files: Files = [
+    ("shop/__init__.py", "from .screens import theme\nsql = theme.load()\n"),
+    ("shop/storage/db.py", "from shop import sql\n"),
+    ("shop/migrate.py", "import shop.sql\n"),
+    ("shop/sql/schema.sql", ""),
+  ]
+
+  with_project(shop_layers, empty_shop + files, () => {
+    expect run_command("shop layers.txt")
+      == printed(0, "Checked 6 modules (2 in no layer) and 3 imports: 0 problems.")
+  })
+}
+
+test "a star doesn't import a name in a branch that needs TYPE_CHECKING" with scenarios {
+  package = """
+    from typing import TYPE_CHECKING
+    __all__ = ["screens"] if TYPE_CHECKING else ["money"]
+    """
+
+  files: Files = [
+    ("shop/__init__.py", package),
+    ("shop/storage/db.py", "from shop import *\n"),
+    ("shop/money.py", ""),
+  ]
+
+  with_project(shop_layers, empty_shop + files, () => {
+    expect run_command("shop layers.txt")
+      == printed(0, "Checked 6 modules (2 in no layer) and 2 imports: 0 problems.")
+  })
+}
+
+test "a parameter hides only TYPE_CHECKING, and a comprehension's variable only a folder of data"
+    with scenarios {
+  package = """
+    from .screens import theme
+    def load(sql): pass
+    pages = [templates for templates in theme.PAGES]
+    """
+
+  rows = """
+    from typing import TYPE_CHECKING as TC
+    flags = [TC for TC in (0, 1)]
+    if TC:
+        import shop.screens
+    def show(TC):
+        if TC:
+            import shop.screens.theme
+    """
+
+  files: Files = [
+    ("shop/__init__.py", package),
+    ("shop/sql/schema.sql", ""),
+    ("shop/templates/home.html", ""),
+    ("shop/storage/db.py", "from shop import sql\nfrom shop import templates\n"),
+    ("shop/storage/rows.py", rows),
+  ]
+
+  with_project(shop_layers, empty_shop + files, () => {
+    expect run_command("shop layers.txt") == printed(1, """
+      Forbidden: shop.storage.db (storage) depends on shop.screens.theme (screens)
+        shop/storage/db.py:2: imports shop
+        shop/__init__.py:1: imports shop.screens.theme
+
+      Forbidden: shop.storage.rows (storage) depends on shop.screens.theme (screens)
+        shop/storage/rows.py:7: imports shop.screens.theme
+
+      Through type hints, not counted: shop.storage.rows (storage) depends on shop.screens (screens)
+        shop/storage/rows.py:4: imports shop.screens for type hints
+
+      Checked 6 modules (1 in no layer) and 5 imports: 2 problems.
+      """)
+  })
+}
+
+test "a module beside a virtual environment is followed, but a name inside it is an error"
+    with scenarios {
+  files: Files = [
+    ("shop/util/pyvenv.cfg", ""),
+    ("shop/util/x.py", ""),
+    ("shop/util.py", "import shop.screens.theme\n"),
+    ("shop/storage/db.py", "import shop.util\nimport shop.util.x\n"),
+    ("shop/storage/db.old.py", "import shop.screens\n"),
+  ]
+
+  with_project(shop_layers, empty_shop + files, () => {
+    expect run_command("shop layers.txt") == printed(2, """
+      Forbidden: shop.storage.db (storage) depends on shop.screens.theme (screens)
+        shop/storage/db.py:1: imports shop.util
+        shop/util.py:1: imports shop.screens.theme
+
+      Skipped
+        shop/storage/db.old.py: a dot in its path keeps it from being imported
+
+      Errors
+        shop/storage/db.py:2: shop.util is a folder that isn't read
+
+      Checked 6 modules (2 in no layer) and 2 imports: 1 problem.
+      The check is incomplete, because of 1 error.
+      """)
+  })
+}

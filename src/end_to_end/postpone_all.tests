@@ -1,6 +1,6 @@
 // The lines that --postpone-all prints.
 import server/scenarios { CommandResult, read_file, run_command, write_file }
-import /src/main { Files, empty_shop, printed, shop_layers, with_project }
+import /src/main { Files, empty_shop, printed, refused, shop_layers, with_project }
 
 test "--postpone-all prints the lines to add, and then there's no more to add" with scenarios {
   more_rules = """
@@ -120,5 +120,17 @@ test "--postpone-all prints nothing if it needs a name that can't be written" wi
     expect result.exit_code == 2 and result.stdout == ""
     expect result.stderr.starts_with("layers: the name 'shop.storage.b")
     expect result.stderr.ends_with("' can't be written in layers.txt\n")
+  })
+}
+
+test "--postpone-all says which name can't be written" with scenarios {
+  files: Files = [
+    ("shop/storage/db.py", "import shop.screens.theme\n"),
+    ("shop/storage/db copy.py", "import shop.screens.theme\n"),
+  ]
+
+  with_project(shop_layers, empty_shop + files, () => {
+    expect run_command("shop layers.txt --postpone-all")
+      == refused("the name 'shop.storage.db copy' can't be written in layers.txt")
   })
 }
