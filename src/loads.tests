@@ -2,7 +2,7 @@
 import ./findings { Findings }
 import ./report
 import ./samples { distance, module_count }
-import ./worlds { Drawn, FewLines, Step, World, names }
+import ./worlds { Drawn, FewLines, Step, World, common, dates, db, iso, names, ui }
 
 // Checks that a printed step is the first of its kind and lists the rest, and returns where it
 // leads.
@@ -64,16 +64,16 @@ test "each printed step is the model's, and no chain is missed or too long" (
 }
 
 // Drawn imports alone seldom need a load, so these are added to some that do.
-test "nor is one when storage imports from deep in a package that imports a screen" (
+test "no chain is missed when storage imports from deep in a package that imports a screen" (
   drawn: [Drawn],
   excused: Drawn,
   lines: [FewLines; 3],
   count_type_hints: Bool,
 ) {
   through_load: List<Drawn> = [
-    Drawn { importer: 2, imported: 5, line: lines[0] },
-    Drawn { importer: 2, imported: 4, line: lines[1] },
-    Drawn { importer: 3, imported: 0, line: lines[2] },
+    Drawn { importer: db, imported: iso, line: lines[0] },
+    Drawn { importer: db, imported: dates, line: lines[1] },
+    Drawn { importer: common, imported: ui, line: lines[2] },
   ]
 
   world = World {

@@ -1,7 +1,7 @@
 // Holds the postponements against a slow model, in generated projects.
 import ./findings { Findings }
 import ./samples { Number, distance, module_count }
-import ./worlds { Drawn, World, names }
+import ./worlds { Drawn, World, apps, common, db, iso, names, ui }
 
 // Rules that are drawn apart from the imports seldom match one, so each import comes with its own.
 type Mark = plain | excused | postponed | both
@@ -15,14 +15,12 @@ fn world_of(sketch: [Marked], in_lowest_layer: Number?) -> World {
   World {
     drawn: sketch.map(marked => marked.link),
     excused: sketch.filter(marked => marked.mark is :excused | :both).map(marked => marked.link),
-    postponed: postponed.group_by(link => ends_of(link)).map((_, alike) => alike[0]),
+    postponed: postponed.group_by(link => link.ends()).map((_, alike) => alike[0]),
     kept: sketch.filter(marked => marked.is_kept).map(marked => marked.link),
     has_init: [true; module_count],
     in_lowest_layer,
   }
 }
-
-fn ends_of(link: Drawn) -> Ends { (link.importer, link.imported) }
 
 fn findings_of(world: World, with_hints: Bool) -> Findings {
   Findings.of(world.project(), world.rules(), with_hints)
@@ -31,14 +29,14 @@ fn findings_of(world: World, with_hints: Bool) -> Findings {
 // Whether an import that isn't postponed lies on a cycle, or makes a step of a chain that goes up.
 fn is_at_fault(world: World, ends: Ends, with_hints: Bool) -> Bool {
   imports = world.project().imports.filter(link => {
-    (with_hints or not link.is_type_hint) and not world.postponed.map(ends_of).has(link.ends())
+    (with_hints or not link.is_type_hint) and not world.postponed.map(Drawn.ends).has(link.ends())
   })
 
   if imports.any(link => link.ends() == ends) and distance(imports, ends.1, ends.0) is not none {
     return true
   }
 
-  alone = World { ..world, drawn: world.drawn.filter(link => ends_of(link) == ends) }
+  alone = World { ..world, drawn: world.drawn.filter(link => link.ends() == ends) }
   own_steps = alone.steps(with_hints).map(step => step.link)
   steps = world.steps(with_hints).map(step => step.link)
   rules = world.rules()
@@ -64,7 +62,7 @@ fn pruned(world: World, with_hints: Bool) -> World {
   var current = world
   for line in world.postponed {
     trial = World { ..current, postponed: current.postponed.filter(other => other != line) }
-    if not is_at_fault(trial, ends_of(line), with_hints) { current = trial }
+    if not is_at_fault(trial, line.ends(), with_hints) { current = trial }
   }
 
   current
@@ -78,7 +76,7 @@ test "the needed lines are the model's, and deleting the others brings nothing b
   world = world_of(sketch, in_lowest_layer)
   found = findings_of(world, with_hints)
   shorter = pruned(world, with_hints)
-  expect found.postponements.needed.keys() == shorter.postponed.map(ends_of)
+  expect found.postponements.needed.keys() == shorter.postponed.map(Drawn.ends)
   expect found.postponements.needless.map(rule => (rule.importer, rule.imported))
     == world.postponed
       .filter(line => not shorter.postponed.has(line))
@@ -98,11 +96,11 @@ test "the added lines leave no chain or cycle, and none of them is needless" (
 ) {
   world = world_of(sketch, in_lowest_layer)
   added = to_add(world.project(), world.rules(), with_hints).keys()
-  lines = added.map(((importer, imported)) => Drawn { importer, imported, line: 1 })
+  lines = added.map(((importer, imported)) => Drawn { importer, imported })
   longer = World { ..world, postponed: world.postponed + lines }
-  expect added.all(ends => not world.postponed.map(ends_of).has(ends))
+  expect added.all(ends => not world.postponed.map(Drawn.ends).has(ends))
   expect added.map(((importer, imported)) => (names[importer], names[imported])).is_sorted()
-  expect world.drawn.all(link => not is_at_fault(longer, ends_of(link), with_hints))
+  expect world.drawn.all(link => not is_at_fault(longer, link.ends(), with_hints))
 
   found = findings_of(longer, with_hints)
   expect found.chains == [] and found.cuts == []
@@ -111,7 +109,7 @@ test "the added lines leave no chain or cycle, and none of them is needless" (
   // None is only needed because it makes an older line needless.
   for line in lines {
     others = longer.postponed.filter(other => other != line)
-    expect is_at_fault(World { ..longer, postponed: others }, ends_of(line), with_hints)
+    expect is_at_fault(World { ..longer, postponed: others }, line.ends(), with_hints)
   }
 }
 
@@ -137,29 +135,29 @@ test "a kept import is only added if it ends a forbidden chain, or is on a cycle
   world = world_of(sketch, in_lowest_layer: none)
   kept = world.project().imports.filter(link => {
     (with_hints or not link.is_type_hint)
-      and world.kept.map(ends_of).has(link.ends())
-      and not world.postponed.map(ends_of).has(link.ends())
+      and world.kept.map(Drawn.ends).has(link.ends())
+      and not world.postponed.map(Drawn.ends).has(link.ends())
   })
 
-  // The only chains that go up here lead from module 2 to module 0.
+  // The only chains that go up here lead from db to ui.
   steps = world.steps(with_hints).map(step => step.link)
   added = to_add(world.project(), world.rules(), with_hints)
   for link in kept {
     if added.has(link.ends()) {
-      expect (link.imported == 0 and distance(steps, 2, link.importer) is not none)
+      expect (link.imported == ui and distance(steps, db, link.importer) is not none)
         or distance(kept, link.imported, link.importer) is not none
     }
   }
 }
 
-// Module 0 is a screen, 2 is storage, and 3 is a package around 4 and 5.
+// Here ui is a screen, db is storage, and common is a package around iso.
 fn needed_among(
   plain: [(Number, Number)],
   postponed: [(Number, Number)],
   in_lowest_layer: Number? = none,
 ) -> List<Ends> {
   sketch = (plain + postponed).map(pair => Marked {
-    link: Drawn { importer: pair.0, imported: pair.1, line: 1 },
+    link: Drawn { importer: pair.0, imported: pair.1 },
     mark: if plain.has(pair) { :plain } else { :postponed },
   })
 
@@ -167,20 +165,20 @@ fn needed_among(
 }
 
 test "of the lines on one chain, the last in the rules is needed" {
-  expect needed_among([], [(2, 6), (6, 0)]) == [(6, 0)]
-  expect needed_among([], [(6, 0), (2, 6)]) == [(2, 6)]
+  expect needed_among([], [(db, apps), (apps, ui)]) == [(apps, ui)]
+  expect needed_among([], [(apps, ui), (db, apps)]) == [(db, apps)]
 }
 
 test "a needless line's loads are put back with it" {
-  expect needed_among([], [(2, 5), (3, 0)]) == [(3, 0)]
+  expect needed_among([], [(db, iso), (common, ui)]) == [(common, ui)]
 }
 
 test "a line is needed for a chain that isn't the shortest, even one through a layer" {
-  expect needed_among([(2, 0), (6, 0)], [(2, 6)]) == [(2, 6)]
-  expect needed_among([(2, 0)], [(6, 2)], in_lowest_layer: 6) == [(6, 2)]
-  expect needed_among([(2, 0)], [(6, 2)]) == []
+  expect needed_among([(db, ui), (apps, ui)], [(db, apps)]) == [(db, apps)]
+  expect needed_among([(db, ui)], [(apps, db)], in_lowest_layer: apps) == [(apps, db)]
+  expect needed_among([(db, ui)], [(apps, db)]) == []
 }
 
 test "a line isn't needed for a cycle that only a load would close" {
-  expect needed_among([(3, 6)], [(6, 5)]) == []
+  expect needed_among([(common, apps)], [(apps, iso)]) == []
 }

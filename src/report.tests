@@ -1,32 +1,19 @@
-import ./modules { Module }
-import ./samples { Number, module_count }
+import ./samples { module_count }
+import ./worlds { Drawn, apps, common, db, hint_line, iso, ui }
 
-// m0 and m1 are screens, m2 and m3 are storage, and the rest are in no layer.
-const two_layers = "layer screens: m0, m1\nlayer storage: m2, m3"
+// With two modules in each layer, chains can share all of their steps.
+const two_layers = "layer screens: ui, apps\nlayer storage: app.db, app.common.dates.iso"
 
-data Drawn { importer: Number, imported: Number, is_type_hint: Bool }
-
+// Each import gets a line of its own, and loads no package.
 fn project_of(drawn: [Drawn]) -> Project {
-  var project = Project {
-    modules: List.filled_by(module_count, number => Module {
-      name: "m{number}",
-      file: "m{number}.py",
-    }),
-  }
-
-  for index, Drawn { importer, imported, is_type_hint } in drawn {
-    if importer != imported {
-      project.imports.push(Import { importer, imported, line: index + 1, is_type_hint })
-    }
-  }
-
-  project
+  imports = List.filled_by(drawn.size, at => Import { ..drawn[at].to_import(), line: at + 1 })
+  worlds.project_of(imports, has_init: [false; module_count])
 }
 
 // What a reader can learn from the chains under one title.
 data Listing { lines: Set<Int> = Set(), written_count: Int = 0, folded_count: Int = 0 }
 
-// No two drawn imports have the same line, so a line's number is enough to tell which it is.
+// No two imports have the same line, so a line's number is enough to tell which it is.
 fn listing(report: Str, title: Str) -> Listing {
   var found = Listing {}
   for section in report.split_text("\n\n") {
@@ -71,7 +58,9 @@ fn check_folding(drawn: [Drawn], count_type_hints: Bool) -> Listing {
 
   // This doesn't rely on the findings: an import straight from storage to a screen is at fault.
   for link in counted {
-    if link.importer is 2 | 3 and link.imported is 0 | 1 { expect forbidden.lines.has(link.line) }
+    if [db, iso].has(link.importer) and [ui, apps].has(link.imported) {
+      expect forbidden.lines.has(link.line)
+    }
   }
 
   forbidden
@@ -82,16 +71,17 @@ test "folding chains into a count never hides an import" (drawn: [Drawn], count_
 }
 
 // Drawn imports alone seldom give a chain to fold, so these are added to some that do.
-test "nor does it when chains share a helper" (
+test "folding chains that share a helper never hides an import" (
   drawn: [Drawn],
   hints: [Bool; 4],
   count_type_hints: Bool,
 ) {
+  lines: List<worlds.FewLines> = hints.map(is_hint => if is_hint { hint_line } else { 1 })
   shared_helper = [
-    Drawn { importer: 2, imported: 4, is_type_hint: hints[0] },
-    Drawn { importer: 3, imported: 4, is_type_hint: hints[1] },
-    Drawn { importer: 4, imported: 0, is_type_hint: hints[2] },
-    Drawn { importer: 4, imported: 1, is_type_hint: hints[3] },
+    Drawn { importer: db, imported: common, line: lines[0] },
+    Drawn { importer: iso, imported: common, line: lines[1] },
+    Drawn { importer: common, imported: ui, line: lines[2] },
+    Drawn { importer: common, imported: apps, line: lines[3] },
   ]
 
   forbidden = check_folding(drawn + shared_helper, count_type_hints)
