@@ -5,12 +5,12 @@ It then removes the suggested lines, and checks that no cycle is left. An argume
 """
 import functools
 import graphlib
-import os
 import random
 import re
-import subprocess
 import sys
 from pathlib import Path
+
+from reports import run
 
 SIZE = int(sys.argv[1]) if len(sys.argv) > 1 else 3000
 LAYERS = ["ui", "core", "db"]
@@ -81,12 +81,6 @@ def goes_up(start, end):
     return PACKAGES.index(package(end)) < PACKAGES.index(package(start)) < len(LAYERS)
 
 
-def run():
-    result = subprocess.run([os.environ["PROGRAM"], ".", "rules"], capture_output=True, text=True)
-    assert (result.returncode, result.stderr) == (1, ""), result.stderr
-    return result.stdout
-
-
 def follow(text, allowed_hints):
     """Checks that printed steps are real and joined up, and returns the modules along them."""
     route = []
@@ -135,8 +129,7 @@ imports, hints = write_project()
 pairs, all_pairs = pairs_of(imports), pairs_of(imports | hints)
 excused = set(random.sample(sorted(all_pairs - {(UTIL, names[0])}), SIZE // 10))
 rules = [f"layer {layer}: app.{layer}" for layer in LAYERS] + [f"allow {a} -> {b}" for a, b in sorted(excused)]
-Path("rules").write_text("\n".join(rules))
-report = run()
+report = run(".", rules, exit_codes=[1])
 assert "match no" not in report and "which loads" in report
 
 whole, unexcused, with_hints = graph_of(pairs), graph_with_loads(pairs - excused), graph_with_loads(all_pairs - excused)
@@ -170,4 +163,4 @@ for steps in cuts:
 
 remaining = graph_of(pairs_of(imports))
 graphlib.TopologicalSorter(remaining).prepare()
-assert "Cycles among" not in run()
+assert "Cycles among" not in run(".", rules, exit_codes=[1])

@@ -5,10 +5,10 @@ import subprocess
 from pathlib import Path
 
 
-def run(source, rules, *options):
+def run(source, rules, *options, exit_codes=(0, 1, 2)):
     Path("rules").write_text("\n".join(rules))
     result = subprocess.run([os.environ["PROGRAM"], source, "rules", *options], capture_output=True, text=True)
-    assert result.returncode in (0, 1, 2) and not result.stderr, result
+    assert result.returncode in exit_codes and not result.stderr, result
     return result.stdout
 
 
