@@ -58,7 +58,7 @@ test "a cycle of kept imports is still cut, where that breaks another too" {
   expect cut_ends([(0, 1), (1, 0), (1, 2), (2, 0)], kept: [(0, 1), (1, 0)]) == [(0, 1)]
 }
 
-test "such a cycle costs no other import in its group its keep" {
+test "a cycle of kept imports costs no other import in its group its keep" {
   pairs: List<(Number, Number)> = [(0, 1), (0, 1), (1, 0), (1, 2), (2, 1), (2, 1)]
   expect cut_ends(pairs, kept: [(0, 1), (1, 0), (1, 2)]) == [(1, 0), (2, 1), (2, 1)]
 }

@@ -167,7 +167,7 @@ test "whichever folder is named, from the top of the project down, no import is 
   expect project.imports.size + project.errors.size == 1
 }
 
-test "nor is one in a src layout, wherever there's an __init__.py and however the folder is named" {
+test "no import in a src layout is lost in silence, whichever folder is named and is a package" {
   for folder in ["repo", "repo/src"] {
     if each(false, true) { Fs.files["{folder}/__init__.py"] = [] }
   }
@@ -206,7 +206,7 @@ test "a package in src is only refused if more than half of its absolute imports
   expect places_of_errors() == ["src/till/a.py:1"]
 }
 
-test "in that guess, each name in a from statement counts" {
+test "in guessing at a wrong SOURCE, each name in a from statement counts" {
   write("src/till/__init__.py", "import till.b\nimport till.b")
   write("src/till/b.py", "from till import A")
   expect places_of_errors() == ["src/till/__init__.py:1"]
@@ -222,7 +222,7 @@ test "a package in src isn't refused if a top-level module or package has its na
   expect places_of_errors() == []
 }
 
-test "other folders aren't guessed at" {
+test "a package that isn't directly in src is no sign of a wrong SOURCE" {
   folder = each("till", "lib/till", "app/src/till", "src/app/till")
   write("{folder}/__init__.py", "import till.b")
   write("{folder}/b.py")
@@ -230,7 +230,7 @@ test "other folders aren't guessed at" {
   expect places_of_errors() == []
 }
 
-test "nor is a folder in src that has no __init__.py" {
+test "a folder in src that has no __init__.py is no sign of a wrong SOURCE" {
   write("src/till/b.py", "import till.b")
   expect places_of_errors() == []
 }
@@ -294,15 +294,15 @@ type Parts = List<Part> where 1 <= it.size <= 3
 type Form = whole | from_package | star
 
 // An import of the module at `path` below shop, in one of two files.
-data Drawn { path: Parts, form: Form, is_type_hint: Bool, is_in_first_file: Bool }
+data DrawnStatement { path: Parts, form: Form, is_type_hint: Bool, is_in_first_file: Bool }
 
 fn name_of(path: [Part]) -> Text { "shop" + path.map(part => ".{part.name}").join("") }
 
-fn Drawn.written_module(self) -> Text {
+fn DrawnStatement.written_module(self) -> Text {
   name_of(if @form is :from_package { @path[..@path.size - 1] } else { @path[..] })
 }
 
-fn Drawn.source(self) -> Text {
+fn DrawnStatement.source(self) -> Text {
   statement = match @form {
     :whole => "import {@written_module()}"
     :from_package => "from {@written_module()} import {@path[@path.size - 1].name}"
@@ -313,7 +313,7 @@ fn Drawn.source(self) -> Text {
 }
 
 // Writes each import on a line whose number no other has, and returns where each one leads.
-fn targets_of(drawn: [Drawn], first_file: Str, second_file: Str) -> List<List<Text>> {
+fn targets_of(drawn: [DrawnStatement], first_file: Str, second_file: Str) -> List<List<Text>> {
   for (file, is_first) in [(first_file, true), (second_file, false)] {
     lines = drawn.map(one => if one.is_in_first_file == is_first { one.source() } else { "" })
     write(file, lines.join("\n"))
@@ -326,7 +326,9 @@ fn targets_of(drawn: [Drawn], first_file: Str, second_file: Str) -> List<List<Te
   })
 }
 
-test "a name with no file is a module just if some import makes one of it" (drawn: [Drawn]) {
+test "a name with no file is a module just if some import makes one of it" (
+  drawn: [DrawnStatement],
+) {
   for file in ["__init__.py", "p/__init__.py"] { write(file) }
   written = drawn.map(one => one.written_module()) + ["shop.p"]
   for at, targets in targets_of(drawn, "a.py", "z.py") {
@@ -348,7 +350,7 @@ table Shape | ending: Str {
 
 test "where an import leads doesn't depend on the order of the files or of their imports" (
   tree: [(Parts, Shape)],
-  drawn: [Drawn],
+  drawn: [DrawnStatement],
 ) {
   write("__init__.py", "__all__ = ['p', 'q']")
   for (path, shape) in tree {
@@ -374,7 +376,7 @@ test "a folder of data is only a module once it's imported, in any form" {
   expect imports_found() == ["shop.a:1 shop.sql.old"]
 }
 
-test "once an import makes a module of it, that's what its name means" {
+test "once an import makes a module of a folder of data, that's what its name means" {
   write("__init__.py", "sql = 1")
   write("sql/schema.sql")
   write("a.py", "from shop import sql")
@@ -436,7 +438,7 @@ test "only a module beside an unread folder can be imported, and nothing that's 
   }
 }
 
-test "nor does a module hide a link that's further down in a folder of its name" {
+test "a module doesn't hide a linked folder that's further down in a folder of its name" {
   for file in ["__init__.py", "p.py", "p/notes.txt"] { write(file) }
   file_details.make_symlink("../../common", "shop/p/util")
   write("a.py", "from .p import util\n{each("import shop.p.util.x", "from .p.util import x")}")

@@ -55,7 +55,7 @@ test "only the names that are written out in __all__ are found" {
   expect scan(source).star_names == ["a", "b"]
 }
 
-test "a name isn't seen in any other form, and nor is its removal" {
+test "a computed name in __all__ isn't seen, and nor is a removal" {
   value = each("list('no')", "sorted(set(['no']))", "f(['no'])", "x.list(['no'])", "x or ['no']")
   expect scan("__all__ = ['a'] + ({value})\n__all__.remove('a')").star_names == ["a"]
 }
@@ -76,7 +76,7 @@ test "a condition that always holds at run time marks its else" {
   expect hinted("if {condition}: import a\nelse: import b") == ["b"]
 }
 
-test "any other condition marks nothing" {
+test "a condition that TYPE_CHECKING doesn't settle marks nothing" {
   condition = each("x", "TC", "False", "x or TYPE_CHECKING", "x and not TYPE_CHECKING")
   expect hinted("if {condition}: import a\nelse: import b") == []
 }

@@ -63,7 +63,8 @@ test "a module that's yet to be generated can be imported from its package" with
   })
 }
 
-test "importing such a module makes no cycle with its package" with scenarios {
+test "importing a module that's yet to be generated makes no cycle with its package"
+    with scenarios {
   files: Files = [
     ("shop/__init__.py", "from ._version import v\nfrom .cart import Cart\n"),
     ("shop/cart.py", "from . import _version\n"),
