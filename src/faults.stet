@@ -5,13 +5,13 @@ import ./imports { Ends, Import, ImportGraph, is_chain, leads_to, without }
 import ./remains { Remains, are_turned, joins_upward }
 
 // All that counts in a project.
-pub data Links {
+pub data Dependencies {
   depths: List<Size?>,    // each module's layer, if it's in one
   imports: List<Import>,  // cycles are made of these
   steps: List<Import>,    // and chains of these: the imports that aren't excused, and their loads
 }
 
-pub spec fn Links.is_fault(self, chain: [Import], from: Int, to: Int) -> Bool {
+pub spec fn Dependencies.is_fault(self, chain: [Import], from: Int, to: Int) -> Bool {
   (chain.size > 0 and from == to and is_chain(@imports, chain, from, to))
     or (goes_up(@depths, from, to) and is_chain(@steps, chain, from, to))
 }
@@ -28,7 +28,7 @@ pub spec fn leads_around(links: [Import], postponed: Set<Ends>, from: Int, to: I
 
 // Whether an import would lie on a cycle, or make a step of a chain that goes up, if it were the
 // only postponed one to be put back.
-pub spec fn Links.is_at_fault(self, ends: Ends, postponed: Set<Ends>) -> Bool {
+pub spec fn Dependencies.is_at_fault(self, ends: Ends, postponed: Set<Ends>) -> Bool {
   (any link in @imports {
     link.written_ends() == ends and leads_around(@imports, postponed, link.imported, link.importer)
   })
@@ -41,7 +41,7 @@ pub spec fn Links.is_at_fault(self, ends: Ends, postponed: Set<Ends>) -> Bool {
     }
 }
 
-pub fn Links.without(self, removed: Set<Ends>) -> Links {
+pub fn Dependencies.without(self, removed: Set<Ends>) -> Dependencies {
   claim result.depths == @depths
     and is_left(result.imports, @imports, removed)
     and is_left(result.steps, @steps, removed)
@@ -49,12 +49,16 @@ pub fn Links.without(self, removed: Set<Ends>) -> Links {
     result.is_fault(chain, from, to) == (@is_fault(chain, from, to) and not hides(removed, chain))
   }
 
-  Links { depths: @depths, imports: without(@imports, removed), steps: without(@steps, removed) }
+  Dependencies {
+    depths: @depths,
+    imports: without(@imports, removed),
+    steps: without(@steps, removed),
+  }
 }
 
 // The last import of each forbidden chain, and the cuts of the cycles that those leave. Some of
 // them may not be needed. Only the cuts heed what's kept.
-pub fn Links.enough_to_remove(self, kept: Set<Ends>) -> Set<Ends> {
+pub fn Dependencies.enough_to_remove(self, kept: Set<Ends>) -> Set<Ends> {
   claim every chain: [Import], from: Int, to: Int {
     if @is_fault(chain, from, to) { hides(result, chain) }
   }
@@ -91,7 +95,7 @@ pub fn Links.enough_to_remove(self, kept: Set<Ends>) -> Set<Ends> {
 
 // Goes through the postponed imports in order, and puts back each that would be part of no fault.
 // Returns the others.
-pub fn Links.needed(self, postponed: Set<Ends>) -> Set<Ends> {
+pub fn Dependencies.needed(self, postponed: Set<Ends>) -> Set<Ends> {
   claim every ends in result { postponed.has(ends) and @is_at_fault(ends, result) }
   claim every ends in postponed {
     if @is_at_fault(ends, postponed) { result.has(ends) }
@@ -152,9 +156,9 @@ pub spec fn is_left(left: [Import], all: [Import], removed: Set<Ends>) -> Bool {
   }
 }
 
-spec fn is_all_left(left: Remains, links: Links, removed: Set<Ends>) -> Bool {
-  is_left(left.imports.imports, links.imports, removed)
-    and is_left(left.steps.imports, links.steps, removed)
+spec fn is_all_left(left: Remains, all: Dependencies, removed: Set<Ends>) -> Bool {
+  is_left(left.imports.imports, all.imports, removed)
+    and is_left(left.steps.imports, all.steps, removed)
     and are_turned(left.steps.imports, left.steps_back.imports)
 }
 
@@ -165,17 +169,17 @@ spec fn are_made_by(own: [Import], ends: Ends, all: [Import]) -> Bool {
 }
 
 // Postponing fewer imports never clears one.
-pub proof fn stays_at_fault(links: Links, more: Set<Ends>, fewer: Set<Ends>) {
+pub proof fn stays_at_fault(all: Dependencies, more: Set<Ends>, fewer: Set<Ends>) {
   require every ends in fewer { more.has(ends) }
   claim every ends: Ends {
-    if links.is_at_fault(ends, more) { links.is_at_fault(ends, fewer) }
+    if all.is_at_fault(ends, more) { all.is_at_fault(ends, fewer) }
   }
 }
 
 // Removing imports from a project is the same as postponing them too.
 pub proof fn at_fault_in_whole(
-  left: Links,
-  all: Links,
+  left: Dependencies,
+  all: Dependencies,
   removed: Set<Ends>,
   more: Set<Ends>,
   both: Set<Ends>,
@@ -200,23 +204,23 @@ pub proof fn at_fault_in_whole(
 
 // So an import can be judged without putting it back first.
 proof fn fault_is_seen_in_what_is_left(
-  links: Links,
+  all: Dependencies,
   left: Remains,
   removed: Set<Ends>,
   ends: Ends,
   own_imports: [Import],
   own_steps: [Import],
 ) {
-  require is_all_left(left, links, removed)
-  require are_made_by(own_imports, ends, links.imports), are_made_by(own_steps, ends, links.steps)
-  claim links.is_at_fault(ends, removed)
+  require is_all_left(left, all, removed)
+  require are_made_by(own_imports, ends, all.imports), are_made_by(own_steps, ends, all.steps)
+  claim all.is_at_fault(ends, removed)
     == ((any link in own_imports { leads_to(left.imports.imports, link.imported, link.importer) })
       or any step in own_steps {
-        joins_upward(step.importer, step.imported, left.steps.imports, links.depths)
+        joins_upward(step.importer, step.imported, left.steps.imports, all.depths)
       })
 
-  leads_through_what_is_left(left.imports.imports, links.imports, removed)
-  leads_through_what_is_left(left.steps.imports, links.steps, removed)
+  leads_through_what_is_left(left.imports.imports, all.imports, removed)
+  leads_through_what_is_left(left.steps.imports, all.steps, removed)
 }
 
 proof fn leads_through_what_is_left(left: [Import], all: [Import], removed: Set<Ends>) {
@@ -227,27 +231,27 @@ proof fn leads_through_what_is_left(left: [Import], all: [Import], removed: Set<
 }
 
 // An import that isn't at fault is never all that hides a fault.
-proof fn faults_stay_hidden(links: Links, before: Set<Ends>, after: Set<Ends>, ends: Ends) {
-  require not links.is_at_fault(ends, before)
+proof fn faults_stay_hidden(all: Dependencies, before: Set<Ends>, after: Set<Ends>, ends: Ends) {
+  require not all.is_at_fault(ends, before)
   require every other: Ends { after.has(other) == (before.has(other) and other != ends) }
   claim every chain: [Import], from: Int, to: Int {
-    if links.is_fault(chain, from, to) and hides(before, chain) { hides(after, chain) }
+    if all.is_fault(chain, from, to) and hides(before, chain) { hides(after, chain) }
   } by {
-    only_cover_is_at_fault(links, before, ends, chain, from, to)
+    only_cover_is_at_fault(all, before, ends, chain, from, to)
   }
 }
 
 // A fault avoids the postponed imports before it first uses this one, and after it last does.
 proof fn only_cover_is_at_fault(
-  links: Links,
+  all: Dependencies,
   postponed: Set<Ends>,
   ends: Ends,
   chain: [Import],
   from: Int,
   to: Int,
 ) {
-  require chain.size <= Size.max_items(), links.is_fault(chain, from, to), hides(postponed, chain)
-  claim links.is_at_fault(ends, postponed) or any link in chain {
+  require chain.size <= Size.max_items(), all.is_fault(chain, from, to), hides(postponed, chain)
+  claim all.is_at_fault(ends, postponed) or any link in chain {
     link.written_ends() != ends and postponed.has(link.written_ends())
   }
 
@@ -263,11 +267,11 @@ proof fn only_cover_is_at_fault(
   link = chain[last]
   rest = chain[last + 1..]
   prove not hides(postponed, start) and not hides(postponed, rest)
-  if from == to and is_chain(links.imports, chain, from, to) {
+  if from == to and is_chain(all.imports, chain, from, to) {
     // In a cycle, those two parts join into a way back.
-    prove is_chain(links.imports, rest + start, link.imported, link.importer)
+    prove is_chain(all.imports, rest + start, link.imported, link.importer)
   } else {
-    prove is_chain(links.steps, start, from, link.importer)
-    prove is_chain(links.steps, rest, link.imported, to)
+    prove is_chain(all.steps, start, from, link.importer)
+    prove is_chain(all.steps, rest, link.imported, to)
   }
 }

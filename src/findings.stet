@@ -1,13 +1,13 @@
 // Checks a project against its rules, and decides which imports each check looks at.
 import ./chains { Chain, forbidden_chains, goes_up }
 import ./cycles { Cut, Tangle }
-import ./exceptions { matched, named_ends, unexcused, unmatched }
+import ./import_rules { matched, named_ends, unexcused, unmatched }
 import ./imports { Import, ImportGraph, is_chain, leads_to, without }
 import ./loads { with_loads }
 import ./modules
 import ./postponements { Postponements }
 import ./project { Project }
-import ./rules { Exception, Layer, Rules }
+import ./rules { ImportRule, Layer, Rules }
 
 pub data Findings {
   count_type_hints: Bool,
@@ -15,10 +15,10 @@ pub data Findings {
   chains: List<Chain>,
   hinted_chains: List<Chain>,  // these rely on a type hint, and aren't problems
   cuts: List<Cut>,
-  tangles: List<Tangle>,             // the same cuts, in groups
-  overruled_keeps: List<Exception>,  // these name a cut, and aren't further problems
-  unmatched_exceptions: List<Exception>,
-  unmatched_keeps: List<Exception>,
+  tangles: List<Tangle>,              // the same cuts, in groups
+  overruled_keeps: List<ImportRule>,  // these name a cut, and aren't further problems
+  unmatched_exceptions: List<ImportRule>,
+  unmatched_keeps: List<ImportRule>,
   unmatched_members: List<(Layer, Text)>,
   postponements: Postponements,
 }
@@ -77,10 +77,10 @@ pub fn Findings.of(project: Project, rules: Rules, count_type_hints: Bool = fals
   claim cycles.are_all_needed(live, result.cuts)
   claim cycles.spare_kept(live, result.cuts, wanted)
 
-  claim every rule: Exception {
+  claim every rule: ImportRule {
     result.overruled_keeps.has(rule)
       == (rules.keeps.has(rule)
-        and any cut in result.cuts { exceptions.names(rule, cut.link, project.modules) })
+        and any cut in result.cuts { import_rules.names(rule, cut.link, project.modules) })
   }
 
   // The report prints the tangles, so what's true of the cuts has to be true of those.

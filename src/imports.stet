@@ -1,4 +1,5 @@
 // The imports between a project's modules, which are known here only by their numbers.
+// `import` is a keyword, so throughout the program a variable that holds one is called a link.
 import ./scanner { Line }
 
 // An import that's written, or a load: the import of a package that Python makes on the way to one.

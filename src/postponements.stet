@@ -1,17 +1,17 @@
 // Judges the `postpone` lines of a project's rules, and chooses the ones to add.
-import ./exceptions { named_ends, unexcused, unmatched }
-import ./faults { Links, hides }
+import ./import_rules { named_ends, unexcused, unmatched }
+import ./faults { Dependencies, hides }
 import ./findings { depths_of }
 import ./imports { Ends, Import }
 import ./loads { with_loads }
 import ./project { Project }
-import ./rules { Exception, Rules }
+import ./rules { ImportRule, Rules }
 
 // Both are in the order of the rules.
-pub data Postponements { needed: Set<Ends> = Set(), needless: List<Exception> = [] }
+pub data Postponements { needed: Set<Ends> = Set(), needless: List<ImportRule> = [] }
 
 pub fn Postponements.of(project: Project, rules: Rules, count_type_hints: Bool) -> Postponements {
-  spec all = links_of(project, rules, count_type_hints)
+  spec all = dependencies_of(project, rules, count_type_hints)
   spec postponed = named_ends(project.imports, rules.postponements, project.modules)
 
   // Deleting the needless lines brings back no fault, and deleting any other as well would.
@@ -30,12 +30,12 @@ pub fn Postponements.of(project: Project, rules: Rules, count_type_hints: Bool) 
     }
   }
 
-  claim every rule: Exception {
+  claim every rule: ImportRule {
     result.needless.has(rule)
       == (project.errors.is_empty()
         and rules.postponements.has(rule)
         and every link in project.imports {
-          not (exceptions.names(rule, link, project.modules) and result.needed.has(link.ends()))
+          not (import_rules.names(rule, link, project.modules) and result.needed.has(link.ends()))
         })
   }
 
@@ -48,21 +48,23 @@ pub fn Postponements.of(project: Project, rules: Rules, count_type_hints: Bool) 
 
   if rules.postponements.is_empty() { return Postponements {} }
 
-  links = links_of(project, rules, count_type_hints)
+  dependencies = dependencies_of(project, rules, count_type_hints)
 
   // What wasn't read may be what a line is needed for.
   if not project.errors.is_empty() {
-    return Postponements { needed: named_ends(links.imports, rules.postponements, project.modules) }
+    return Postponements {
+      needed: named_ends(dependencies.imports, rules.postponements, project.modules),
+    }
   }
 
-  needed = links.needed(named_ends(project.imports, rules.postponements, project.modules))
+  needed = dependencies.needed(named_ends(project.imports, rules.postponements, project.modules))
   at_fault = project.imports.filter(link => needed.has(link.ends()))
   Postponements { needed, needless: unmatched(at_fault, rules.postponements, project.modules) }
 }
 
 // The imports to postpone as well, so that no fault is left, in the order of their names.
 pub fn to_add(project: Project, rules: Rules, count_type_hints: Bool) -> Set<Ends> {
-  spec all = links_of(project, rules, count_type_hints)
+  spec all = dependencies_of(project, rules, count_type_hints)
   spec already = named_ends(project.imports, rules.postponements, project.modules)
   claim every chain: [Import], from: Int, to: Int {
     if all.is_fault(chain, from, to) { hides(already, chain) or hides(result, chain) }
@@ -78,7 +80,7 @@ pub fn to_add(project: Project, rules: Rules, count_type_hints: Bool) -> Set<End
   }
 
   postponed = named_ends(project.imports, rules.postponements, project.modules)
-  left = links_of(project, rules, count_type_hints).without(postponed)
+  left = dependencies_of(project, rules, count_type_hints).without(postponed)
   kept = named_ends(project.imports, rules.keeps, project.modules)
   by_name = left.enough_to_remove(kept).keys().sorted_by(((importer, imported)) => {
     (project.modules[importer].name[..], project.modules[imported].name[..])
@@ -92,7 +94,7 @@ pub fn to_add(project: Project, rules: Rules, count_type_hints: Bool) -> Set<End
 }
 
 // What would count if nothing were postponed.
-fn links_of(project: Project, rules: Rules, count_type_hints: Bool) -> Links {
+fn dependencies_of(project: Project, rules: Rules, count_type_hints: Bool) -> Dependencies {
   spec layers = depths_of(project, rules)
   spec bound = with_loads(
     unexcused(project.imports, rules.exceptions, project.modules),
@@ -115,7 +117,7 @@ fn links_of(project: Project, rules: Rules, count_type_hints: Bool) -> Links {
     project.modules,
     depths,
   )
-  Links {
+  Dependencies {
     depths,
     imports: project.imports.filter(link => count_type_hints or not link.is_type_hint),
     steps: steps.filter(link => count_type_hints or not link.is_type_hint),

@@ -1,7 +1,7 @@
 // Reads a source folder into its modules and the imports between them.
 import io
 import ./imports { Import }
-import ./links
+import ./symlinks
 import ./modules { Catalog, Compiled, Module }
 import ./roots { Root }
 import ./scanner { Contents, Line, Scanner }
@@ -56,7 +56,7 @@ pub fn Project.read(folder: Path) -> Project {
   var catalog = Catalog.of(project.modules, compiled, unread_names)
   catalog.add_data_folders(folder_names, project.modules, contents)
   catalog.add_imported(project.modules, contents)
-  project.link(contents, catalog)
+  project.add_imports(contents, catalog)
   project
 }
 
@@ -130,7 +130,7 @@ fn Project.check_root(edit self, root: Root, compiled: [Text], contents: Map<Tex
 }
 
 // Adds the imports that the statements make, and the modules that have no .py file.
-fn Project.link(edit self, contents: Map<Text, Contents>, catalog: Catalog) {
+fn Project.add_imports(edit self, contents: Map<Text, Contents>, catalog: Catalog) {
   claim @sources().size == (old self).sources().size
   claim if @errors.is_empty() { (old @errors).is_empty() and Catalog.targets never failed }
 
@@ -197,9 +197,9 @@ fn is_virtual_environment(folder: Path, below: Str) -> Bool {
   }
 }
 
-// A link that can't be followed is taken for one, so that importing from it is an error.
+// A symlink that can't be followed is taken for one, so that importing from it is an error.
 fn may_be_linked_folder(folder: Path, entry: io.WalkEntry) -> Bool {
-  entry.stat.kind is :link and not (links.leads_to_file(folder, entry.name) catch _ { false })
+  entry.stat.kind is :link and not (symlinks.leads_to_file(folder, entry.name) catch _ { false })
 }
 
 fn last_name(path: Str) -> Str { path.cut_last('/').1 else path }

@@ -5,7 +5,7 @@ import ./cycles { Tangle }
 import ./findings { Findings }
 import ./imports { Ends, Import }
 import ./project { Project, Remark }
-import ./rules { Exception, Rules, can_name }
+import ./rules { ImportRule, Rules, can_name }
 
 // The operands as the user wrote them, so that the report's paths work from the same folder.
 pub data Places { source: Str, rules: Str }
@@ -136,7 +136,7 @@ fn Report.add_tangle(edit self, tangle: Tangle, repeats: Repeats) {
   @add_section("Cycles among {names.size.with_noun("module")}: {names.join(", ")}", lines)
 }
 
-fn Report.add_overruled(edit self, keeps: [Exception]) {
+fn Report.add_overruled(edit self, keeps: [ImportRule]) {
   lines = keeps.map(rule => @quote("keep", rule))
   @add_section("Kept imports that are cut anyway, since a whole cycle is kept", lines)
 }
@@ -205,7 +205,7 @@ fn Report.step(self, link: Import, repeats: Repeats) -> Text {
   step
 }
 
-fn Report.quote(self, keyword: Str, rule: Exception) -> Text {
+fn Report.quote(self, keyword: Str, rule: ImportRule) -> Text {
   "{@places.rules}:{rule.line}: {keyword} {rule.importer} -> {rule.imported}"
 }
 

@@ -13,13 +13,13 @@ import ./scanner { Line }
 pub data Layer { name: Text, members: List<Text>, line: Line }
 
 // An `allow`, a `postpone` or a `keep` line. Each names one module's direct import of another.
-pub data Exception { importer: Text, imported: Text, line: Line }
+pub data ImportRule { importer: Text, imported: Text, line: Line }
 
 pub data Rules {
   layers: List<Layer> = [],  // the highest comes first, and a layer's depth is its position
-  exceptions: List<Exception> = [],
-  postponements: List<Exception> = [],
-  keeps: List<Exception> = [],
+  exceptions: List<ImportRule> = [],  // the `allow` lines
+  postponements: List<ImportRule> = [],
+  keeps: List<ImportRule> = [],
 }
 
 pub data InvalidRule { line: Line, message: Text }
@@ -45,9 +45,9 @@ pub fn Rules.parse(text: Str) -> Rules {
     rest = rule.trim_prefix(keyword)
     match keyword {
       "layer" => rules.add_layer(rest, line)
-      "allow" => rules.exceptions.push(parse_exception(keyword, rest, line))
-      "postpone" => rules.add_postponement(parse_exception(keyword, rest, line), edit postponed)
-      "keep" => rules.keeps.push(parse_exception(keyword, rest, line))
+      "allow" => rules.exceptions.push(parse_import_rule(keyword, rest, line))
+      "postpone" => rules.add_postponement(parse_import_rule(keyword, rest, line), edit postponed)
+      "keep" => rules.keeps.push(parse_import_rule(keyword, rest, line))
       else => fail InvalidRule {
         line,
         message: "a rule begins with 'layer', 'allow', 'postpone' or 'keep'",
@@ -62,7 +62,7 @@ pub fn Rules.parse(text: Str) -> Rules {
 // or a # in it.
 pub fn can_name(module: Str) -> Bool {
   written = Rules.parse("postpone {module} -> {module}") catch _ { return false }
-  written.postponements == [Exception { importer: module, imported: module, line: 1 }]
+  written.postponements == [ImportRule { importer: module, imported: module, line: 1 }]
 }
 
 pub spec fn Layer.covers(self, module: Str) -> Bool {
@@ -113,7 +113,7 @@ fn Rules.add_layer(edit self, text: Str, line: Line) {
   @layers.push(Layer { name, members, line })
 }
 
-fn Rules.add_postponement(edit self, take rule: Exception, edit postponed: Set<(Text, Text)>) {
+fn Rules.add_postponement(edit self, take rule: ImportRule, edit postponed: Set<(Text, Text)>) {
   if not postponed.add((rule.importer, rule.imported)) {
     message = "{rule.importer} -> {rule.imported} is already postponed"
     fail InvalidRule { line: rule.line, message }
@@ -122,11 +122,11 @@ fn Rules.add_postponement(edit self, take rule: Exception, edit postponed: Set<(
   @postponements.push(rule)
 }
 
-fn parse_exception(keyword: Str, text: Str, line: Line) -> Exception {
+fn parse_import_rule(keyword: Str, text: Str, line: Line) -> ImportRule {
   (before, some(after)) = text.cut_text("->")
     else fail InvalidRule { line, message: "expected '{keyword} MODULE -> MODULE'" }
 
-  Exception { importer: module_name(before, line), imported: module_name(after, line), line }
+  ImportRule { importer: module_name(before, line), imported: module_name(after, line), line }
 }
 
 // These point to a slip, such as a missing comma or an attempt at a wildcard.

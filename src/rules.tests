@@ -5,7 +5,7 @@ test "layers and exceptions are read with their lines" {
       Layer { name: "web pages", members: ["a.ui", "cli"], line: 2 },
       Layer { name: "data", members: ["a.db"], line: 4 },
     ],
-    exceptions: [Exception { importer: "a.db", imported: "cli", line: 5 }],
+    exceptions: [ImportRule { importer: "a.db", imported: "cli", line: 5 }],
   }
 }
 
@@ -23,7 +23,7 @@ test "an exception has to name exactly two modules" {
 
 test "a postponement is written as an exception is" {
   expect Rules.parse("allow a -> b\npostpone a->b # old").postponements
-    == [Exception { importer: "a", imported: "b", line: 2 }]
+    == [ImportRule { importer: "a", imported: "b", line: 2 }]
 
   rest = each("", "a", "a ->", "a.* -> b", "a->b->c")
   expect Rules.parse("postpone {rest}") fails InvalidRule { line: 1, .. }
@@ -37,7 +37,7 @@ test "a pair can't be postponed twice" {
 
 test "a keep line is written as an exception is, and may be repeated" {
   expect Rules.parse("keep a -> b\nkeep a->b # public")
-    == Rules { keeps: [1, 2].map(line => Exception { importer: "a", imported: "b", line }) }
+    == Rules { keeps: [1, 2].map(line => ImportRule { importer: "a", imported: "b", line }) }
 
   rest = each("", "a", "a ->", "a.* -> b", "a->b->c")
   expect Rules.parse("keep {rest}") fails InvalidRule { line: 1, .. }

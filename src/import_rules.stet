@@ -1,17 +1,17 @@
 // Matches `allow`, `postpone` and `keep` lines with the imports that they name.
 import ./imports { Ends, Import }
 import ./modules { Module }
-import ./rules { Exception }
+import ./rules { ImportRule }
 
 // Both names have to be exact. A package's name means its __init__.py, and nothing below it.
-pub spec fn names(exception: Exception, link: Import, modules: [Module]) -> Bool {
+pub spec fn names(rule: ImportRule, link: Import, modules: [Module]) -> Bool {
   modules.get(link.importer) is some(importer)
     and modules.get(link.imported) is some(imported)
-    and importer.name == exception.importer
-    and imported.name == exception.imported
+    and importer.name == rule.importer
+    and imported.name == rule.imported
 }
 
-pub fn unexcused(imports: [Import], exceptions: [Exception], modules: [Module]) -> List<Import> {
+pub fn unexcused(imports: [Import], exceptions: [ImportRule], modules: [Module]) -> List<Import> {
   claim every link: Import {
     result.has(link)
       == (imports.has(link)
@@ -22,19 +22,18 @@ pub fn unexcused(imports: [Import], exceptions: [Exception], modules: [Module]) 
   imports.filter(link => not excused.has(names_of(link, modules)))
 }
 
-pub fn unmatched(imports: [Import], exceptions: [Exception], modules: [Module]) -> List<Exception> {
-  claim every exception: Exception {
-    result.has(exception)
-      == (exceptions.has(exception)
-        and every link in imports { not names(exception, link, modules) })
+pub fn unmatched(imports: [Import], rules: [ImportRule], modules: [Module]) -> List<ImportRule> {
+  claim every rule: ImportRule {
+    result.has(rule)
+      == (rules.has(rule) and every link in imports { not names(rule, link, modules) })
   }
 
   present = Set.of(imports.map(link => names_of(link, modules)))
-  exceptions.filter(exception => not present.has((exception.importer, exception.imported)))
+  rules.filter(rule => not present.has((rule.importer, rule.imported)))
 }
 
-pub fn matched(imports: [Import], rules: [Exception], modules: [Module]) -> List<Exception> {
-  claim every rule: Exception {
+pub fn matched(imports: [Import], rules: [ImportRule], modules: [Module]) -> List<ImportRule> {
+  claim every rule: ImportRule {
     result.has(rule) == (rules.has(rule) and any link in imports { names(rule, link, modules) })
   }
 
@@ -43,7 +42,7 @@ pub fn matched(imports: [Import], rules: [Exception], modules: [Module]) -> List
 }
 
 // The ends of the imports that some rules name, in the order of those rules.
-pub fn named_ends(imports: [Import], rules: [Exception], modules: [Module]) -> Set<Ends> {
+pub fn named_ends(imports: [Import], rules: [ImportRule], modules: [Module]) -> Set<Ends> {
   claim every ends: Ends {
     result.has(ends) == any link in imports {
       link.ends() == ends and any rule in rules { names(rule, link, modules) }

@@ -3,13 +3,13 @@ import file_details
 import io
 import system
 
-const max_links = 40  // Linux follows no more than this, and takes the rest for a loop.
+const max_symlinks = 40  // Linux follows no more than this, and takes the rest for a loop.
 
-// Whether a link below `folder` leads to a plain file that's also below it. io.stat would tell, but
-// it prints a warning for a link that leads out, which a project that passes may well have.
-pub fn leads_to_file(folder: Path, link: Str) -> Bool {
+// Whether a symlink below `folder` leads to a plain file that's also below it. io.stat would tell,
+// but it prints a warning for one that leads out, which a project that passes may well have.
+pub fn leads_to_file(folder: Path, symlink: Str) -> Bool {
   top = names_in(io.real_path(folder))
-  var reached = copy top, pending = names_in(link).reversed(), link_count = 0
+  var reached = copy top, pending = names_in(symlink).reversed(), symlink_count = 0
   while pending.pop() is some(name) {
     if name == ".." { _ = reached.pop() } else { reached.push(name) }
     if top.strip_prefix(reached) is not none { continue }
@@ -19,8 +19,8 @@ pub fn leads_to_file(folder: Path, link: Str) -> Bool {
     match file_details.metadata(path, follow: false)?.kind {
       some(:file) => return pending.is_empty()
       some(:folder) => {}
-      some(:link) if link_count < max_links => {
-        link_count += 1
+      some(:link) if symlink_count < max_symlinks => {
+        symlink_count += 1
         target = system.decode_file_name(file_details.link_target(path))
         reached.truncate(if target.starts_with("/") { 0 } else { reached.size - 1 })
         pending += names_in(target).reversed()

@@ -6,7 +6,7 @@ fn shop() -> List<Module> {
 
 test "an exception covers each statement between its two modules, and nothing near them" {
   imports = imports_of([(0, 2), (0, 2), (1, 2), (0, 3), (2, 0)])
-  exception = Exception { importer: "db", imported: "ui", line: 1 }
+  exception = ImportRule { importer: "db", imported: "ui", line: 1 }
   expect unexcused(imports, [exception], shop()) == imports[2..]
   expect unmatched(imports, [exception], shop()) == []
   expect unmatched(imports[2..], [exception], shop()) == [exception]
@@ -14,7 +14,7 @@ test "an exception covers each statement between its two modules, and nothing ne
 
 test "an exception that names a chain's ends matches nothing" {
   imports = imports_of([(0, 1), (1, 2)])
-  exception = Exception { importer: "db", imported: each("ui", "no.such.module"), line: 1 }
+  exception = ImportRule { importer: "db", imported: each("ui", "no.such.module"), line: 1 }
   expect unexcused(imports, [exception], shop()) == imports
   expect unmatched(imports, [exception], shop()) == [exception]
 }
