@@ -1,19 +1,13 @@
 // Decides which imports have to be postponed. A fault is a cycle, or any chain that goes up.
 import ./chains { goes_up }
 import ./cycles
+import ./dependencies { Dependencies, is_left }
 import ./imports { Ends, Import, ImportGraph, is_chain, leads_to, without }
 import ./remains { Remains, are_turned, joins_upward }
 
-// All that counts in a project.
-pub data Dependencies {
-  depths: List<Size?>,    // each module's layer, if it's in one
-  imports: List<Import>,  // cycles are made of these
-  steps: List<Import>,    // and chains of these: the imports that aren't excused, and their loads
-}
-
-pub spec fn Dependencies.is_fault(self, chain: [Import], from: Int, to: Int) -> Bool {
-  (chain.size > 0 and from == to and is_chain(@imports, chain, from, to))
-    or (goes_up(@depths, from, to) and is_chain(@steps, chain, from, to))
+pub spec fn is_fault(all: Dependencies, chain: [Import], from: Int, to: Int) -> Bool {
+  (chain.size > 0 and from == to and is_chain(all.imports, chain, from, to))
+    or (goes_up(all.depths, from, to) and is_chain(all.steps, chain, from, to))
 }
 
 pub spec fn hides(postponed: Set<Ends>, chain: [Import]) -> Bool {
@@ -28,64 +22,50 @@ pub spec fn leads_around(links: [Import], postponed: Set<Ends>, from: Int, to: I
 
 // Whether an import would lie on a cycle, or make a step of a chain that goes up, if it were the
 // only postponed one to be put back.
-pub spec fn Dependencies.is_at_fault(self, ends: Ends, postponed: Set<Ends>) -> Bool {
-  (any link in @imports {
-    link.written_ends() == ends and leads_around(@imports, postponed, link.imported, link.importer)
+pub spec fn is_at_fault(all: Dependencies, ends: Ends, postponed: Set<Ends>) -> Bool {
+  (any link in all.imports {
+    link.written_ends() == ends
+      and leads_around(all.imports, postponed, link.imported, link.importer)
   })
     or any step: Import, from: Int, to: Int {
-      @steps.has(step)
+      all.steps.has(step)
         and step.written_ends() == ends
-        and goes_up(@depths, from, to)
-        and leads_around(@steps, postponed, from, step.importer)
-        and leads_around(@steps, postponed, step.imported, to)
+        and goes_up(all.depths, from, to)
+        and leads_around(all.steps, postponed, from, step.importer)
+        and leads_around(all.steps, postponed, step.imported, to)
     }
-}
-
-pub fn Dependencies.without(self, removed: Set<Ends>) -> Dependencies {
-  claim result.depths == @depths
-    and is_left(result.imports, @imports, removed)
-    and is_left(result.steps, @steps, removed)
-  claim every chain: [Import], from: Int, to: Int {
-    result.is_fault(chain, from, to) == (@is_fault(chain, from, to) and not hides(removed, chain))
-  }
-
-  Dependencies {
-    depths: @depths,
-    imports: without(@imports, removed),
-    steps: without(@steps, removed),
-  }
 }
 
 // The last import of each forbidden chain, and the cuts of the cycles that those leave. Some of
 // them may not be needed. Only the cuts heed what's kept.
-pub fn Dependencies.enough_to_remove(self, kept: Set<Ends>) -> Set<Ends> {
+pub fn enough_to_remove(all: Dependencies, kept: Set<Ends>) -> Set<Ends> {
   claim every chain: [Import], from: Int, to: Int {
-    if @is_fault(chain, from, to) { hides(result, chain) }
+    if is_fault(all, chain, from, to) { hides(result, chain) }
   }
 
-  last_steps = chains.last_steps(ImportGraph.new(@depths.size, @steps), @depths)
+  last_steps = chains.last_steps(ImportGraph.new(all.depths.size, all.steps), all.depths)
   last = Set.of(last_steps.map(step => step.written_ends()))
-  left = without(@imports, last)
-  cuts = cycles.suggest_cuts(ImportGraph.new(@depths.size, left), kept)
-  spec steps_left = without(@steps, last)
+  left = without(all.imports, last)
+  cuts = cycles.suggest_cuts(ImportGraph.new(all.depths.size, left), kept)
+  spec steps_left = without(all.steps, last)
   prove every chain: [Import], from: Int, to: Int {
-    if chains.is_breach(steps_left, @depths, chain, from, to) {
-      chains.is_breach(@steps, @depths, chain, from, to)
+    if chains.is_breach(steps_left, all.depths, chain, from, to) {
+      chains.is_breach(all.steps, all.depths, chain, from, to)
     }
   }
 
   prove every chain: [Import], from: Int, to: Int {
-    not chains.is_breach(steps_left, @depths, chain, from, to)
+    not chains.is_breach(steps_left, all.depths, chain, from, to)
   }
 
   prove every chain: [Import], from: Int, to: Int {
-    if goes_up(@depths, from, to) and is_chain(@steps, chain, from, to) { hides(last, chain) }
+    if goes_up(all.depths, from, to) and is_chain(all.steps, chain, from, to) { hides(last, chain) }
   } by {
-    chains.upward_chain_has_breach(steps_left, @depths, chain, from, to)
+    chains.upward_chain_has_breach(steps_left, all.depths, chain, from, to)
   }
 
   prove every chain: [Import], module: Int {
-    if is_chain(@imports, chain, module, module) {
+    if is_chain(all.imports, chain, module, module) {
       hides(last, chain) or is_chain(left, chain, module, module)
     }
   }
@@ -95,65 +75,59 @@ pub fn Dependencies.enough_to_remove(self, kept: Set<Ends>) -> Set<Ends> {
 
 // Goes through the postponed imports in order, and puts back each that would be part of no fault.
 // Returns the others.
-pub fn Dependencies.needed(self, postponed: Set<Ends>) -> Set<Ends> {
-  claim every ends in result { postponed.has(ends) and @is_at_fault(ends, result) }
+pub fn needed(all: Dependencies, postponed: Set<Ends>) -> Set<Ends> {
+  claim every ends in result { postponed.has(ends) and is_at_fault(all, ends, result) }
   claim every ends in postponed {
-    if @is_at_fault(ends, postponed) { result.has(ends) }
+    if is_at_fault(all, ends, postponed) { result.has(ends) }
   }
 
   claim every chain: [Import], from: Int, to: Int {
-    if @is_fault(chain, from, to) and hides(postponed, chain) { hides(result, chain) }
+    if is_fault(all, chain, from, to) and hides(postponed, chain) { hides(result, chain) }
   }
 
-  imports = @imports.group_by(link => link.written_ends())
-  steps = @steps.group_by(step => step.written_ends())
-  var left = Remains.new(@depths.size, without(@imports, postponed), without(@steps, postponed))
+  imports = all.imports.group_by(link => link.written_ends())
+  steps = all.steps.group_by(step => step.written_ends())
+  var left =
+    Remains.new(all.depths.size, without(all.imports, postponed), without(all.steps, postponed))
   var removed = copy postponed
   lines = postponed.keys()
   for at, ends in lines {
-    invariant is_all_left(left, self, removed)
+    invariant is_all_left(left, all, removed)
     invariant every other in removed { postponed.has(other) }
     invariant every done in lines[..at] {
-      if removed.has(done) { @is_at_fault(done, removed) }
+      if removed.has(done) { is_at_fault(all, done, removed) }
     }
 
     invariant every other in postponed {
-      if @is_at_fault(other, postponed) { removed.has(other) }
+      if is_at_fault(all, other, postponed) { removed.has(other) }
     }
 
     invariant every chain: [Import], from: Int, to: Int {
-      if @is_fault(chain, from, to) and hides(postponed, chain) { hides(removed, chain) }
+      if is_fault(all, chain, from, to) and hides(postponed, chain) { hides(removed, chain) }
     }
 
     own_imports = imports.get(ends) else []
     own_steps = steps.get(ends) else []
-    prove are_made_by(own_imports, ends, @imports) and are_made_by(own_steps, ends, @steps)
-    proof fault_is_seen_in_what_is_left(self, left, removed, ends, own_imports, own_steps)
-    if not left.would_go_up(own_steps, @depths) and not left.would_close_cycle(own_imports) {
+    prove are_made_by(own_imports, ends, all.imports) and are_made_by(own_steps, ends, all.steps)
+    proof fault_is_seen_in_what_is_left(all, left, removed, ends, own_imports, own_steps)
+    if not left.would_go_up(own_steps, all.depths) and not left.would_close_cycle(own_imports) {
       spec before = removed
       left.put_back(own_imports, own_steps)
       removed.swap_remove(ends)
-      proof stays_at_fault(self, postponed, before)
-      proof stays_at_fault(self, before, removed)
-      proof faults_stay_hidden(self, before, removed, ends)
+      proof stays_at_fault(all, postponed, before)
+      proof stays_at_fault(all, before, removed)
+      proof faults_stay_hidden(all, before, removed, ends)
     }
   }
 
   // Removing from a Set loses its order.
-  needed = postponed.filter(ends => removed.has(ends))
-  proof stays_at_fault(self, removed, needed)
+  in_order = postponed.filter(ends => removed.has(ends))
+  proof stays_at_fault(all, removed, in_order)
   prove every chain: [Import] {
-    if hides(removed, chain) { hides(needed, chain) }
+    if hides(removed, chain) { hides(in_order, chain) }
   }
 
-  needed
-}
-
-// Whether `left` is just what's in `all` and isn't removed.
-pub spec fn is_left(left: [Import], all: [Import], removed: Set<Ends>) -> Bool {
-  every link: Import {
-    left.has(link) == (all.has(link) and not removed.has(link.written_ends()))
-  }
+  in_order
 }
 
 spec fn is_all_left(left: Remains, all: Dependencies, removed: Set<Ends>) -> Bool {
@@ -172,7 +146,16 @@ spec fn are_made_by(own: [Import], ends: Ends, all: [Import]) -> Bool {
 pub proof fn stays_at_fault(all: Dependencies, more: Set<Ends>, fewer: Set<Ends>) {
   require every ends in fewer { more.has(ends) }
   claim every ends: Ends {
-    if all.is_at_fault(ends, more) { all.is_at_fault(ends, fewer) }
+    if is_at_fault(all, ends, more) { is_at_fault(all, ends, fewer) }
+  }
+}
+
+// Removing imports takes away just the faults that use one of them.
+pub proof fn faults_that_are_left(left: Dependencies, all: Dependencies, removed: Set<Ends>) {
+  require left.is_left_of(all, removed)
+  claim every chain: [Import], from: Int, to: Int {
+    is_fault(left, chain, from, to)
+      == (is_fault(all, chain, from, to) and not hides(removed, chain))
   }
 }
 
@@ -184,12 +167,10 @@ pub proof fn at_fault_in_whole(
   more: Set<Ends>,
   both: Set<Ends>,
 ) {
-  require left.depths == all.depths,
-    is_left(left.imports, all.imports, removed),
-    is_left(left.steps, all.steps, removed)
+  require left.is_left_of(all, removed)
   require every ends in both { removed.has(ends) or more.has(ends) }
   claim every ends: Ends {
-    if left.is_at_fault(ends, more) { not removed.has(ends) and all.is_at_fault(ends, both) }
+    if is_at_fault(left, ends, more) { not removed.has(ends) and is_at_fault(all, ends, both) }
   }
 
   prove every chain: [Import], from: Int, to: Int {
@@ -213,7 +194,7 @@ proof fn fault_is_seen_in_what_is_left(
 ) {
   require is_all_left(left, all, removed)
   require are_made_by(own_imports, ends, all.imports), are_made_by(own_steps, ends, all.steps)
-  claim all.is_at_fault(ends, removed)
+  claim is_at_fault(all, ends, removed)
     == ((any link in own_imports { leads_to(left.imports.imports, link.imported, link.importer) })
       or any step in own_steps {
         joins_upward(step.importer, step.imported, left.steps.imports, all.depths)
@@ -232,10 +213,10 @@ proof fn leads_through_what_is_left(left: [Import], all: [Import], removed: Set<
 
 // An import that isn't at fault is never all that hides a fault.
 proof fn faults_stay_hidden(all: Dependencies, before: Set<Ends>, after: Set<Ends>, ends: Ends) {
-  require not all.is_at_fault(ends, before)
+  require not is_at_fault(all, ends, before)
   require every other: Ends { after.has(other) == (before.has(other) and other != ends) }
   claim every chain: [Import], from: Int, to: Int {
-    if all.is_fault(chain, from, to) and hides(before, chain) { hides(after, chain) }
+    if is_fault(all, chain, from, to) and hides(before, chain) { hides(after, chain) }
   } by {
     only_cover_is_at_fault(all, before, ends, chain, from, to)
   }
@@ -250,8 +231,8 @@ proof fn only_cover_is_at_fault(
   from: Int,
   to: Int,
 ) {
-  require chain.size <= Size.max_items(), all.is_fault(chain, from, to), hides(postponed, chain)
-  claim all.is_at_fault(ends, postponed) or any link in chain {
+  require chain.size <= Size.max_items(), is_fault(all, chain, from, to), hides(postponed, chain)
+  claim is_at_fault(all, ends, postponed) or any link in chain {
     link.written_ends() != ends and postponed.has(link.written_ends())
   }
 

@@ -1,6 +1,7 @@
-// Checks a project against its rules, and decides which imports each check looks at.
+// Checks a project against its rules.
 import ./chains { Chain, forbidden_chains, goes_up }
 import ./cycles { Cut, Tangle }
+import ./dependencies { Dependencies, depths_of }
 import ./import_rules { matched, named_ends, unexcused, unmatched }
 import ./imports { Import, ImportGraph, is_chain, leads_to, without }
 import ./loads { with_loads }
@@ -10,8 +11,9 @@ import ./project { Project }
 import ./rules { ImportRule, Layer, Rules }
 
 pub data Findings {
-  count_type_hints: Bool,
-  steps: List<Import>,  // the imports that aren't excused or postponed, even hints, and their loads
+  imports: List<Import>,           // those that count, even if they're excused or postponed
+  steps: List<Import>,             // what `chains` were looked for in
+  steps_with_hints: List<Import>,  // and `hinted_chains`
   chains: List<Chain>,
   hinted_chains: List<Chain>,  // these rely on a type hint, and aren't problems
   cuts: List<Cut>,
@@ -42,7 +44,12 @@ pub fn Findings.of(project: Project, rules: Rules, count_type_hints: Bool = fals
   claim layers.size == project.modules.size
   claim every number, module in project.modules { rules.assigns(module.name, layers[number]) }
 
-  claim result.steps == bound_with_hints
+  claim result.steps == bound and result.steps_with_hints == bound_with_hints
+  claim every link: Import {
+    result.imports.has(link)
+      == (project.imports.has(link) and (count_type_hints or not link.is_type_hint))
+  }
+
   claim every chain in result.chains { chain.is_sound(bound, layers) }
 
   claim every links: [Import], from: Int, to: Int {
@@ -102,24 +109,15 @@ pub fn Findings.of(project: Project, rules: Rules, count_type_hints: Bool = fals
       or every member in layer.members { result.unmatched_members.has((layer, member)) }
   }
 
-  claim result.postponements == Postponements.of(project, rules, count_type_hints)
+  claim result.postponements
+    == Postponements.of(project, rules, Dependencies.of(project, rules).counted(count_type_hints))
 
-  depths = depths_of(project, rules)
-  postponed = named_ends(project.imports, rules.postponements, project.modules)
-  steps = without(
-    with_loads(
-      unexcused(project.imports, rules.exceptions, project.modules),
-      project.modules,
-      depths,
-    ),
-    postponed,
-  )
-  counted_steps = steps.filter(link => count_type_hints or not link.is_type_hint)
-  prove if count_type_hints { counted_steps.size == steps.size }
-  forbidden = forbidden_chains(ImportGraph.new(project.modules.size, counted_steps), depths)
-  counted =
-    without(project.imports, postponed).filter(link => count_type_hints or not link.is_type_hint)
-  graph = ImportGraph.new(project.modules.size, counted)
+  all = Dependencies.of(project, rules)
+  with_hints = all.without(named_ends(project.imports, rules.postponements, project.modules))
+  counted = with_hints.counted(count_type_hints)
+  prove if count_type_hints { counted.steps.size == with_hints.steps.size }
+  forbidden = forbidden_chains(ImportGraph.new(project.modules.size, counted.steps), all.depths)
+  graph = ImportGraph.new(project.modules.size, counted.imports)
   cuts = cycles.suggest_cuts(graph, named_ends(project.imports, rules.keeps, project.modules))
   spec running = bound_with_hints.filter(link => not link.is_type_hint)
   prove every links: [Import], from: Int, to: Int {
@@ -128,13 +126,15 @@ pub fn Findings.of(project: Project, rules: Rules, count_type_hints: Bool = fals
 
   prove every chain in forbidden { leads_to(bound, chain.from, chain.to) }
 
-  has_other_steps = counted_steps.size < steps.size
+  with_postponed = all.counted(count_type_hints)
+  has_other_steps = counted.steps.size < with_hints.steps.size
   Findings {
-    count_type_hints,
-    steps,
+    imports: with_postponed.imports,
+    steps: counted.steps,
+    steps_with_hints: with_hints.steps,
     chains: forbidden,
     hinted_chains: if has_other_steps {
-      hinted_chains(ImportGraph.new(project.modules.size, steps), depths, forbidden)
+      hinted_chains(ImportGraph.new(project.modules.size, with_hints.steps), all.depths, forbidden)
     } else {
       []
     },
@@ -144,17 +144,13 @@ pub fn Findings.of(project: Project, rules: Rules, count_type_hints: Bool = fals
     unmatched_exceptions: unmatched(project.imports, rules.exceptions, project.modules),
     unmatched_keeps: unmatched(project.imports, rules.keeps, project.modules),
     unmatched_members: unmatched_members(project, rules),
-    postponements: Postponements.of(project, rules, count_type_hints),
+    postponements: Postponements.of(project, rules, with_postponed),
   }
 }
 
 pub fn Findings.problem_count(self) -> Int {
   unmatched_rules = @unmatched_exceptions.size + @unmatched_keeps.size + @unmatched_members.size
   @chains.size + @cuts.size + unmatched_rules + @postponements.needless.size
-}
-
-pub fn depths_of(project: Project, rules: Rules) -> List<Size?> {
-  project.modules.map(module => rules.depth_of(module.name))
 }
 
 // The chains that need a type hint, apart from any whose ends have been reported.

@@ -27,7 +27,7 @@ fn findings_of(world: World, with_hints: Bool) -> Findings {
 }
 
 // Whether an import that isn't postponed lies on a cycle, or makes a step of a chain that goes up.
-fn is_at_fault(world: World, ends: Ends, with_hints: Bool) -> Bool {
+fn lies_on_fault(world: World, ends: Ends, with_hints: Bool) -> Bool {
   imports = world.project().imports.filter(link => {
     (with_hints or not link.is_type_hint) and not world.postponed.map(Drawn.ends).has(link.ends())
   })
@@ -62,7 +62,7 @@ fn pruned(world: World, with_hints: Bool) -> World {
   var current = world
   for line in world.postponed {
     trial = World { ..current, postponed: current.postponed.filter(other => other != line) }
-    if not is_at_fault(trial, line.ends(), with_hints) { current = trial }
+    if not lies_on_fault(trial, line.ends(), with_hints) { current = trial }
   }
 
   current
@@ -100,7 +100,7 @@ test "the added lines leave no chain or cycle, and none of them is needless" (
   longer = World { ..world, postponed: world.postponed + lines }
   expect added.all(ends => not world.postponed.map(Drawn.ends).has(ends))
   expect added.map(((importer, imported)) => (names[importer], names[imported])).is_sorted()
-  expect world.drawn.all(link => not is_at_fault(longer, link.ends(), with_hints))
+  expect world.drawn.all(link => not lies_on_fault(longer, link.ends(), with_hints))
 
   found = findings_of(longer, with_hints)
   expect found.chains == [] and found.cuts == []
@@ -109,7 +109,7 @@ test "the added lines leave no chain or cycle, and none of them is needless" (
   // None is only needed because it makes an older line needless.
   for line in lines {
     others = longer.postponed.filter(other => other != line)
-    expect is_at_fault(World { ..longer, postponed: others }, line.ends(), with_hints)
+    expect lies_on_fault(World { ..longer, postponed: others }, line.ends(), with_hints)
   }
 }
 

@@ -13,20 +13,16 @@ pub data Places { source: Str, rules: Str }
 pub fn render(findings: Findings, project: Project, rules: Rules, places: Places) -> Text {
   var report = Report { project, rules, places }
 
-  imports = by_ends(project.imports, findings.count_type_hints)
+  imports = by_ends(findings.imports)
   report.add_postponed(findings.postponements.needed, imports)
-  report.add_chains(
-    "Forbidden",
-    findings.chains,
-    by_ends(findings.steps, findings.count_type_hints),
-  )
+  report.add_chains("Forbidden", findings.chains, by_ends(findings.steps))
   for tangle in findings.tangles { report.add_tangle(tangle, imports) }
   report.add_overruled(findings.overruled_keeps)
   report.add_unmatched_rules(findings)
   report.add_chains(
     "Through type hints, not counted",
     findings.hinted_chains,
-    by_ends(findings.steps, with_hints: true),
+    by_ends(findings.steps_with_hints),
   )
   report.add_remarks("Skipped", project.skipped)
   report.add_remarks("Errors", project.errors)
@@ -71,9 +67,7 @@ type Report { project: read Project, rules: read Rules, places: Places, text: Te
 // All that would keep a step alive, by the step's ends.
 type Repeats = Map<Ends, List<Import>>
 
-fn by_ends(steps: [Import], with_hints: Bool) -> Repeats {
-  steps.filter(link => with_hints or not link.is_type_hint).group_by(link => link.ends())
-}
+fn by_ends(steps: [Import]) -> Repeats { steps.group_by(link => link.ends()) }
 
 // A helper that 50 modules import, and that imports 50 screens, makes 2,500 chains out of 100
 // imports. So an indirect chain is only written out if it has a step that hasn't been shown.
