@@ -2,10 +2,11 @@
 import ./chains { Chain, forbidden_chains, goes_up }
 import ./cycles { Cut, Tangle }
 import ./dependencies { Dependencies, depths_of }
+import ./dotted_names { is_within, with_parents }
 import ./import_rules { matched, named_ends, unexcused, unmatched }
 import ./imports { Import, ImportGraph, is_chain, leads_to, without }
 import ./loads { with_loads }
-import ./modules
+import ./modules { Module }
 import ./postponements { Postponements }
 import ./project { Project }
 import ./rules { ImportRule, Layer, Rules }
@@ -189,13 +190,13 @@ fn hinted_chains(graph: ImportGraph, depths: [Size?], reported: [Chain]) -> List
 spec fn has_code(layer: Layer, project: Project) -> Bool {
   any member in layer.members {
     any module in project.modules {
-      (module.file is not none or module.is_compiled) and modules.is_within(module.name, member)
+      (module.file is not none or module.is_compiled) and is_within(module.name, member)
     }
   }
 }
 
 spec fn matches_nothing(member: Str, project: Project) -> Bool {
-  every module in project.modules { not modules.is_within(module.name, member) }
+  every module in project.modules { not is_within(module.name, member) }
 }
 
 // A misspelled member, or a wrong source folder, would otherwise leave code unchecked without a
@@ -217,15 +218,15 @@ fn unmatched_members(project: Project, rules: Rules) -> List<(Layer, Text)> {
   })
 }
 
-fn names_with_parents(all: [modules.Module]) -> Set<Text> {
+fn names_with_parents(all: [Module]) -> Set<Text> {
   claim every name: Text {
-    result.has(name) == any module in all { modules.is_within(module.name, name) }
+    result.has(name) == any module in all { is_within(module.name, name) }
   }
 
   var known = Set<Text>()
   for module in all {
     spec before = known
-    names = modules.with_parents(module.name)
+    names = with_parents(module.name)
     for index, name in names {
       invariant every other: Text {
         known.has(other) == (before.has(other) or names[..index].has(other))

@@ -10,7 +10,7 @@ fn hints(importer: Size, imported: Size) -> Import {
 
 fn findings(imports: [Import], more_rules: Str = "", count_type_hints: Bool = false) -> Findings {
   sources: List<Text> = ["ui", "db", "util"]
-  project = Project { modules: sources.map(name => modules.Module { name, file: "" }), imports }
+  project = Project { modules: sources.map(name => Module { name, file: "" }), imports }
   rules = Rules.parse("layer screens: ui\nlayer storage: db\n{more_rules}")
   Findings.of(project, rules, count_type_hints)
 }
@@ -57,7 +57,7 @@ test "a rule that matches nothing is a problem" {
 
 test "a type hint isn't listed while a shorter chain that runs joins the same ends" {
   sources: List<Text> = ["ui", "db", "util", "db.rows", "text"]
-  named = sources.map(name => modules.Module { name, file: "" })
+  named = sources.map(name => Module { name, file: "" })
   rules = Rules.parse("layer screens: ui\nlayer storage: db")
   hinted = [runs(db, util), runs(util, 4), hints(4, ui), runs(db, 3)]
   expect Findings.of(Project { modules: named, imports: hinted }, rules).hinted_chains

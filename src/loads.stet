@@ -1,7 +1,8 @@
 // Adds the packages that Python loads on its way to an imported module.
 import ./chains { is_layered }
+import ./dotted_names { is_within, with_parents }
 import ./imports { Import }
-import ./modules { Module, is_within, with_parents }
+import ./modules { Module }
 
 // Whether a package is around a module, has an __init__.py and is in no layer.
 spec fn is_loaded_with(package: Int, module: Module, modules: [Module], depths: [Size?]) -> Bool {

@@ -1,5 +1,6 @@
 // Reads a source folder into its modules and the imports between them.
 import io
+import ./dotted_names { with_parents }
 import ./imports { Import }
 import ./symlinks
 import ./modules { Catalog, Compiled, Module }
@@ -80,7 +81,7 @@ fn Project.skip_shadowed_modules(edit self) {
   plain = Set.of(@modules.map(module => module.name).filter(name => not packages.has(name)))
   for module in replace(edit @modules, []) {
     file = module.source_file()
-    if modules.with_parents(module.name)[1..].any(outer => plain.has(outer)) {
+    if with_parents(module.name)[1..].any(outer => plain.has(outer)) {
       @skipped.push(Remark { file, message: "a module has the same name as a folder that it's in" })
     } else if not module.is_package() and packages.has(module.name) {
       @skipped.push(Remark { file, message: "a package has the same name" })

@@ -1,6 +1,7 @@
 // Names the source folder, and notices when the code knows it or a package in src by another name.
 import io
-import ./modules { Module, joined }
+import ./dotted_names { joined, top_name, with_parents }
+import ./modules { Module }
 import ./scanner { Contents, Line, Statement }
 
 pub data Root {
@@ -98,11 +99,9 @@ fn Code.first_stray(self, alias: Alias) -> StrayImport? {
   if strays.size > other_count { strays[0] } else { none }
 }
 
-fn top_name(name: Str) -> Str { name.cut('.').0 }
-
 // For `from outer.a import b`, that's a and a.b. It's none if the statement isn't about `outer`.
 fn names_below(outer: Str, statement: Statement) -> List<Text>? {
-  if statement.dots > 0 or not modules.with_parents(statement.module).has(outer) { return none }
+  if statement.dots > 0 or not with_parents(statement.module).has(outer) { return none }
 
   full_names = [statement.module, joined(statement.module, statement.member else "")]
   full_names.filter_map(name => name.strip_prefix("{outer}.").map(inner => Text(inner)))

@@ -6,7 +6,7 @@
 //     allow shop.storage.export -> shop.screens.tables
 //     postpone shop.storage.orders -> shop.screens.cart
 //     keep shop -> shop.cart
-import ./modules { is_within }
+import ./dotted_names { is_within, with_parents }
 import ./scanner { Line }
 
 // Each member is a module, or a package with all that's in it.
@@ -85,7 +85,7 @@ pub spec fn Rules.assigns(self, module: Str, depth: Size?) -> Bool {
 pub fn Rules.depth_of(self, module: Str) -> Size? {
   claim @assigns(module, result)
 
-  for name in modules.with_parents(module) {
+  for name in with_parents(module) {
     if @layers.find_where(layer => layer.members.has(name)) is some(depth) { return depth }
   }
 
