@@ -1,14 +1,10 @@
 // Reads a source folder into its modules and the imports between them.
 import io
-import ./dotted_names { with_parents }
 import ./imports { Import }
-import ./symlinks
-import ./modules { Catalog, Compiled, Module }
-import ./roots { Root }
-import ./scanner { Contents, Line, Scanner }
-
-// Something to tell the user about a file or a folder below the source folder.
-pub data Remark { file: Text, line: Line? = none, message: Text }
+import ./listing { Listing, path_below }
+import ./modules { Catalog, Module }
+import ./remarks { Remark }
+import ./scanner { Contents, Scanner }
 
 pub data Project {
   modules: List<Module> = [],  // a module's number is its position here
@@ -29,66 +25,16 @@ pub fn Project.read(folder: Path) -> Project {
       and Scanner.scan.calls.size == result.sources().size
   }
 
-  var project = Project {}, unread = List<Text>()
-  entries = io.walk(
-    folder,
-    enter: below => {
-      is_entered = not is_hidden(below) and not is_virtual_environment(folder, below)
-      if not is_entered { unread.push(below) }
-      is_entered
-    },
-    on_failure: (below, e) => project.errors.push(unreadable(below, e)),
-  )
-
-  root = Root.of(folder, is_package: entries.any(entry => entry.name == "__init__.py"))
-  visible = entries.filter(entry => not is_hidden(entry.name))
-  files = visible.filter(entry => entry.stat.kind is not :folder)
-  for entry in files { project.add_entry(entry, root.package) }
-  project.skip_shadowed_modules()
-
-  compiled = files.filter_map(entry => Compiled.in_file(entry.name, root.package))
-  unread += visible.filter(entry => may_be_linked_folder(folder, entry)).map(entry => entry.name)
-  unread_names = unread.filter_map(path => modules.folder_name(path, root.package))
-  folders = visible.filter(entry => entry.stat.kind is :folder)
-  folder_names = folders.filter_map(entry => modules.folder_name(entry.name, root.package))
+  listed = Listing.read(folder)
+  var project = Project { modules: listed.sources, errors: listed.errors, skipped: listed.skipped }
   contents = project.scan(folder)
-  project.check_root(root, compiled.map(module => module.name), contents)
+  project.errors += wrong_source_errors(listed, contents)
 
-  var catalog = Catalog.of(project.modules, compiled, unread_names)
-  catalog.add_data_folders(folder_names, project.modules, contents)
-  catalog.add_imported(project.modules, contents)
+  var catalog = Catalog.of(listed.sources, listed.compiled, listed.unread)
+  catalog.add_data_folders(listed.folders, listed.sources, contents)
+  catalog.add_imported(listed.sources, contents)
   project.add_imports(contents, catalog)
   project
-}
-
-fn Project.add_entry(edit self, entry: io.WalkEntry, root_package: Str) {
-  file = entry.name
-  if not file.ends_with(".py") {
-    if entry.stat.kind is :link and not file.has('.') {
-      @skipped.push(Remark { file, message: "only links to .py files are followed" })
-    }
-  } else if Module.in_file(file, root_package) is some(module) {
-    @modules.push(module)
-  } else {
-    @skipped.push(Remark { file, message: "a dot in its path keeps it from being imported" })
-  }
-}
-
-// Given both a.py and a/__init__.py, Python only ever loads the package. If the folder a has no
-// __init__.py, it only ever loads a.py.
-fn Project.skip_shadowed_modules(edit self) {
-  packages = Set.of(@modules.filter(module => module.is_package()).map(module => module.name))
-  plain = Set.of(@modules.map(module => module.name).filter(name => not packages.has(name)))
-  for module in replace(edit @modules, []) {
-    file = module.source_file()
-    if with_parents(module.name)[1..].any(outer => plain.has(outer)) {
-      @skipped.push(Remark { file, message: "a module has the same name as a folder that it's in" })
-    } else if not module.is_package() and packages.has(module.name) {
-      @skipped.push(Remark { file, message: "a package has the same name" })
-    } else {
-      @modules.push(module)
-    }
-  }
 }
 
 // Returns what's in each .py file, by its module's name, and adds an error for any that's left out.
@@ -111,7 +57,7 @@ fn Project.scan(edit self, folder: Path) -> Map<Text, Contents> {
     path = path_below(folder, file)
     contents[module.name] = Scanner.scan(io.read(path), module.is_package()) catch e {
       @errors.push(match e {
-        io.Error(error) => unreadable(file, error)
+        io.Error(error) => Remark.unreadable(file, error)
         scanner.InvalidSource(error) => Remark { file, line: error.line, message: error.message }
       })
 
@@ -122,8 +68,9 @@ fn Project.scan(edit self, folder: Path) -> Map<Text, Contents> {
   contents
 }
 
-fn Project.check_root(edit self, root: Root, compiled: [Text], contents: Map<Text, Contents>) {
-  @errors += root.strays(@modules, compiled, contents).map(stray => Remark {
+fn wrong_source_errors(listed: Listing, contents: Map<Text, Contents>) -> List<Remark> {
+  compiled = listed.compiled.map(module => module.name)
+  listed.root.strays(listed.sources, compiled, contents).map(stray => Remark {
     file: stray.importer.source_file(),
     line: stray.line,
     message: "{stray.root_name} is imported as a package, so SOURCE may be the wrong folder",
@@ -185,26 +132,4 @@ fn Project.number_of(
   }
 
   numbers[name]
-}
-
-fn unreadable(file: Str, error: io.Error) -> Remark { Remark { file, message: "{error.reason}" } }
-
-fn is_hidden(below: Str) -> Bool { last_name(below).starts_with(".") }
-
-// A folder that can't be looked into is entered, so that the walk reports it.
-fn is_virtual_environment(folder: Path, below: Str) -> Bool {
-  io.exists(path_below(folder, "{below}/pyvenv.cfg")) catch io.Error { reason: :denied, .. } {
-    false
-  }
-}
-
-// A symlink that can't be followed is taken for one, so that importing from it is an error.
-fn may_be_linked_folder(folder: Path, entry: io.WalkEntry) -> Bool {
-  entry.stat.kind is :link and not (symlinks.leads_to_file(folder, entry.name) catch _ { false })
-}
-
-fn last_name(path: Str) -> Str { path.cut_last('/').1 else path }
-
-fn path_below(folder: Path, below: Str) -> Path {
-  folder.inside(below) else panic("a walk only gives names inside its folder")
 }

@@ -4,7 +4,8 @@ import ./chains { Chain }
 import ./cycles { Tangle }
 import ./findings { Findings }
 import ./imports { Ends, Import }
-import ./project { Project, Remark }
+import ./project { Project }
+import ./remarks { Remark }
 import ./rules { ImportRule, Rules, can_name }
 
 // The operands as the user wrote them, so that the report's paths work from the same folder.
