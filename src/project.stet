@@ -1,10 +1,12 @@
 // Reads a source folder into its modules and the imports between them.
 import io
+import ./catalog { Catalog, Scans }
 import ./imports { Import }
+import ./layout { BeyondTopLevel, Layout, UnreadFolder }
 import ./listing { Listing, path_below }
-import ./modules { Catalog, Module }
+import ./modules { Module }
 import ./remarks { Remark }
-import ./scanner { Contents, Scanner }
+import ./scanner { Scanner }
 
 pub data Project {
   modules: List<Module> = [],  // a module's number is its position here
@@ -27,18 +29,14 @@ pub fn Project.read(folder: Path) -> Project {
 
   listed = Listing.read(folder)
   var project = Project { modules: listed.sources, errors: listed.errors, skipped: listed.skipped }
-  contents = project.scan(folder)
-  project.errors += wrong_source_errors(listed, contents)
-
-  var catalog = Catalog.of(listed.sources, listed.compiled, listed.unread)
-  catalog.add_data_folders(listed.folders, listed.sources, contents)
-  catalog.add_imported(listed.sources, contents)
-  project.add_imports(contents, catalog)
+  scans = project.scan(folder)
+  project.errors += wrong_source_errors(listed, scans)
+  project.add_imports(scans, Catalog.of(listed, scans))
   project
 }
 
-// Returns what's in each .py file, by its module's name, and adds an error for any that's left out.
-fn Project.scan(edit self, folder: Path) -> Map<Text, Contents> {
+// Adds an error for each .py file that's left out of the result.
+fn Project.scan(edit self, folder: Path) -> Scans {
   claim @modules == old @modules
   claim if @errors.is_empty() {
     io.read never failed
@@ -46,7 +44,7 @@ fn Project.scan(edit self, folder: Path) -> Map<Text, Contents> {
       and Scanner.scan.calls.size == @sources().size
   }
 
-  var contents = Map<Text, Contents>()
+  var scans: Scans = Map()
   sources = @sources()
   for at, module in sources {
     invariant if @errors.is_empty() {
@@ -55,7 +53,7 @@ fn Project.scan(edit self, folder: Path) -> Map<Text, Contents> {
 
     file = module.source_file()
     path = path_below(folder, file)
-    contents[module.name] = Scanner.scan(io.read(path), module.is_package()) catch e {
+    scans[module.name] = Scanner.scan(io.read(path), module.is_package()) catch e {
       @errors.push(match e {
         io.Error(error) => Remark.unreadable(file, error)
         scanner.InvalidSource(error) => Remark { file, line: error.line, message: error.message }
@@ -65,12 +63,12 @@ fn Project.scan(edit self, folder: Path) -> Map<Text, Contents> {
     }
   }
 
-  contents
+  scans
 }
 
-fn wrong_source_errors(listed: Listing, contents: Map<Text, Contents>) -> List<Remark> {
+fn wrong_source_errors(listed: Listing, scans: Scans) -> List<Remark> {
   compiled = listed.compiled.map(module => module.name)
-  listed.root.strays(listed.sources, compiled, contents).map(stray => Remark {
+  listed.root.strays(listed.sources, compiled, scans).map(stray => Remark {
     file: stray.importer.source_file(),
     line: stray.line,
     message: "{stray.root_name} is imported as a package, so SOURCE may be the wrong folder",
@@ -78,27 +76,27 @@ fn wrong_source_errors(listed: Listing, contents: Map<Text, Contents>) -> List<R
 }
 
 // Adds the imports that the statements make, and the modules that have no .py file.
-fn Project.add_imports(edit self, contents: Map<Text, Contents>, catalog: Catalog) {
+fn Project.add_imports(edit self, scans: Scans, catalog: Catalog) {
   claim @sources().size == (old self).sources().size
   claim if @errors.is_empty() { (old @errors).is_empty() and Catalog.targets never failed }
 
   var numbers = Map<Text, Size>()
   for number, module in @modules { numbers[module.name] = number }
-  for name in catalog.names() { _ = @number_of(name, catalog, edit numbers) }
+  for name in catalog.layout.names() { _ = @number_of(name, catalog.layout, edit numbers) }
 
   // `from a import f, g` is one import of a.
   var found = Set<Import>()
-  for name, source in contents {
+  for name, source in scans {
     invariant @sources().size == (old self).sources().size
 
     importer = numbers[name]
     module = @modules[importer]
     for statement in source.statements {
       line = statement.line
-      targets = catalog.targets(statement, module, contents) catch failure {
+      targets = catalog.targets(statement, module, scans) catch failure {
         message: Text = match failure {
-          modules.BeyondTopLevel(_) => "relative import beyond the top-level package"
-          modules.UnreadFolder(unread) => "{unread.name} is a folder that isn't read"
+          BeyondTopLevel(_) => "relative import beyond the top-level package"
+          UnreadFolder(unread) => "{unread.name} is a folder that isn't read"
         }
 
         @errors.push(Remark { file: module.source_file(), line, message })
@@ -106,7 +104,7 @@ fn Project.add_imports(edit self, contents: Map<Text, Contents>, catalog: Catalo
       }
 
       for target in targets {
-        imported = @number_of(target, catalog, edit numbers)
+        imported = @number_of(target, catalog.layout, edit numbers)
         if imported != importer {
           found.add(Import { importer, imported, line, is_type_hint: statement.is_type_hint })
         }
@@ -118,17 +116,12 @@ fn Project.add_imports(edit self, contents: Map<Text, Contents>, catalog: Catalo
 }
 
 // Adds the module if it's new. An import may be all that shows there to be one.
-fn Project.number_of(
-  edit self,
-  name: Str,
-  catalog: Catalog,
-  edit numbers: Map<Text, Size>,
-) -> Size {
+fn Project.number_of(edit self, name: Str, shown: Layout, edit numbers: Map<Text, Size>) -> Size {
   claim @sources().size == (old self).sources().size
 
   if not numbers.has(name) {
     numbers[name] = @modules.size
-    @modules.push(Module { name, is_compiled: catalog.is_compiled(name) })
+    @modules.push(Module { name, is_compiled: shown.is_compiled(name) })
   }
 
   numbers[name]
