@@ -1,1 +1,2 @@
 # The scanner only uses Python's standard library.
+# files: src/scanning

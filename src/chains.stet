@@ -39,9 +39,7 @@ pub fn forbidden_chains(graph: ImportGraph, depths: [Size?]) -> List<Chain> {
   require depths.size == graph.module_count
   claim every chain in result { chain.is_sound(graph.imports, depths) }
   claim every links: [Import], from: Int, to: Int {
-    if is_breach(graph.imports, depths, links, from, to) {
-      any chain in result { chain.from == from and chain.to == to }
-    }
+    if is_breach(graph.imports, depths, links, from, to) { joins(result, from, to) }
   }
 
   stops = depths.map(depth => depth is not none)
@@ -49,7 +47,7 @@ pub fn forbidden_chains(graph: ImportGraph, depths: [Size?]) -> List<Chain> {
   for module in 0..graph.module_count {
     invariant every links: [Import], from: Int, to: Int {
       if from < module and is_breach(graph.imports, depths, links, from, to) {
-        any chain in chains { chain.from == from and chain.to == to }
+        joins(chains, from, to)
       }
     }
 
@@ -70,9 +68,7 @@ fn breaches_from(graph: ImportGraph, depths: [Size?], stops: [Bool], from: Size)
   }
 
   claim every links: [Import], to: Int {
-    if is_breach(graph.imports, depths, links, from, to) {
-      any chain in result { chain.to == to }
-    }
+    if is_breach(graph.imports, depths, links, from, to) { joins(result, from, to) }
   }
 
   own_depth = depths[from] else return []
@@ -81,7 +77,7 @@ fn breaches_from(graph: ImportGraph, depths: [Size?], stops: [Bool], from: Size)
   for module, layer in depths {
     invariant every links: [Import], to: Int {
       if to < module and is_breach(graph.imports, depths, links, from, to) {
-        any chain in chains { chain.to == to }
+        joins(chains, from, to)
       }
     }
 

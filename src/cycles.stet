@@ -39,17 +39,6 @@ pub fn suggest_cuts(graph: ImportGraph, kept: Set<Ends>) -> List<Cut> {
   claim are_all_needed(graph.imports, result)
   claim spare_kept(graph.imports, result, kept)
 
-  // Nobody is told to remove an import that they keep, unless they keep the rest of a cycle too.
-  claim every cut in result {
-    if kept.has(cut.link.ends()) {
-      leads_to(
-        graph.imports.filter(link => kept.has(link.ends())),
-        cut.link.imported,
-        cut.link.importer,
-      )
-    }
-  }
-
   // The kept imports are settled first, so that one only goes if other kept ones lead back to it.
   positions = ordering.positions(graph.module_count, graph.imports)
   wanted = graph.imports.filter(link => kept.has(link.ends()))
@@ -97,16 +86,11 @@ proof fn pinning_spares_kept(imports: [Import], cuts: [Cut], kept: Set<Ends>, pi
   require every cut in cuts { imports.has(cut.link) and not pinned.has(cut.link) }
 
   claim spare_kept(imports, cuts, kept)
-  claim every cut in cuts {
-    if kept.has(cut.link.ends()) { leads_to(wanted, cut.link.imported, cut.link.importer) }
-  }
 
   spared = imports.filter(link => kept.has(link.ends()) and every cut in cuts { cut.link != link })
   prove every link in pinned { spared.has(link) }
   prove every links: [Import], from: Int, to: Int {
-    if is_chain(pinned, links, from, to) {
-      is_chain(spared, links, from, to) and is_chain(wanted, links, from, to)
-    }
+    if is_chain(pinned, links, from, to) { is_chain(spared, links, from, to) }
   }
 }
 

@@ -1,5 +1,5 @@
 // Checks a project against its rules.
-import ./chains { Chain, forbidden_chains, goes_up }
+import ./chains { Chain, forbidden_chains, goes_up, joins }
 import ./cycles { Cut, Tangle }
 import ./dependencies { Dependencies, depths_of }
 import ./dotted_names { is_within, with_parents }
@@ -54,9 +54,7 @@ pub fn Findings.of(project: Project, rules: Rules, count_type_hints: Bool = fals
   claim every chain in result.chains { chain.is_sound(bound, layers) }
 
   claim every links: [Import], from: Int, to: Int {
-    if chains.is_breach(bound, layers, links, from, to) {
-      any chain in result.chains { chain.from == from and chain.to == to }
-    }
+    if chains.is_breach(bound, layers, links, from, to) { joins(result.chains, from, to) }
   }
 
   // Whatever way a lower layer depends on a higher one, something is reported.
@@ -73,7 +71,7 @@ pub fn Findings.of(project: Project, rules: Rules, count_type_hints: Bool = fals
   // A breach is only left off that list if steps that count join its ends, which fails the check.
   claim every links: [Import], from: Int, to: Int {
     if chains.is_breach(bound_with_hints, layers, links, from, to) {
-      chains.joins(result.hinted_chains, from, to) or leads_to(bound, from, to)
+      joins(result.hinted_chains, from, to) or leads_to(bound, from, to)
     }
   }
 
@@ -97,17 +95,13 @@ pub fn Findings.of(project: Project, rules: Rules, count_type_hints: Bool = fals
   // A rule for a type hint matches whether or not those count, so one file suits both modes.
   claim result.unmatched_exceptions == unmatched(project.imports, rules.exceptions, project.modules)
   claim result.unmatched_keeps == unmatched(project.imports, rules.keeps, project.modules)
+
+  // A layer with no code would check nothing, so all of its members are reported.
   claim every layer: Layer, member: Text {
     result.unmatched_members.has((layer, member))
       == (rules.layers.has(layer)
         and layer.members.has(member)
         and (matches_nothing(member, project) or not has_code(layer, project)))
-  }
-
-  // A layer with no code would check nothing, so it never goes unreported.
-  claim every layer in rules.layers {
-    has_code(layer, project)
-      or every member in layer.members { result.unmatched_members.has((layer, member)) }
   }
 
   claim result.postponements
@@ -163,8 +157,8 @@ fn hinted_chains(graph: ImportGraph, depths: [Size?], reported: [Chain]) -> List
 
   claim every links: [Import], from: Int, to: Int {
     if chains.is_breach(graph.imports, depths, links, from, to) {
-      chains.joins(result, from, to)
-        or chains.joins(reported, from, to)
+      joins(result, from, to)
+        or joins(reported, from, to)
         or leads_to(graph.imports.filter(link => not link.is_type_hint), from, to)
     }
   }
