@@ -42,51 +42,16 @@ pub fn forbidden_chains(graph: ImportGraph, depths: [Size?]) -> List<Chain> {
     if is_breach(graph.imports, depths, links, from, to) { joins(result, from, to) }
   }
 
-  stops = depths.map(depth => depth is not none)
   var chains = List<Chain>()
-  for module in 0..graph.module_count {
+  scout_each_module(graph, depths, (module, scout) => {
     invariant every links: [Import], from: Int, to: Int {
       if from < module and is_breach(graph.imports, depths, links, from, to) {
         joins(chains, from, to)
       }
     }
 
-    chains.append(shortened(graph, module, breaches_from(graph, depths, stops, module)))
-  }
-
-  chains
-}
-
-// One breach for each module that there's one to.
-fn breaches_from(graph: ImportGraph, depths: [Size?], stops: [Bool], from: Size) -> List<Chain> {
-  require from < graph.module_count, depths.size == graph.module_count
-  proved require stops == depths.map(depth => depth is not none)
-  claim every chain in result {
-    chain.from == from
-      and goes_up(depths, from, chain.to)
-      and is_chain(graph.imports, chain.links, from, chain.to)
-  }
-
-  claim every links: [Import], to: Int {
-    if is_breach(graph.imports, depths, links, from, to) { joins(result, from, to) }
-  }
-
-  own_depth = depths[from] else return []
-  search = Search.new(graph, from, stops)
-  var chains = List<Chain>()
-  for module, layer in depths {
-    invariant every links: [Import], to: Int {
-      if to < module and is_breach(graph.imports, depths, links, from, to) {
-        joins(chains, from, to)
-      }
-    }
-
-    if layer is some(depth)
-        and depth < own_depth
-        and search.chain_to(graph, module) is some(links) {
-      chains.push(Chain { from, to: module, links })
-    }
-  }
+    chains.append(shortened(graph, scout.search.start, scout.breaches(graph, depths)))
+  })
 
   chains
 }
@@ -125,32 +90,83 @@ pub fn last_steps(graph: ImportGraph, depths: [Size?]) -> List<Import> {
     }
   }
 
-  stops = depths.map(depth => depth is not none)
   var last = Set<Import>()
-  for module in 0..graph.module_count {
+  scout_each_module(graph, depths, (module, scout) => {
     invariant every links: [Import], from: Int, to: Int {
       if from < module and is_breach(graph.imports, depths, links, from, to) {
         links.last() is some(step) and last.has(step)
       }
     }
 
-    last.extend(last_steps_from(graph, depths, stops, module))
-  }
+    last.extend(scout.last_steps(graph, depths))
+  })
 
   last.keys()
 }
 
-fn last_steps_from(graph: ImportGraph, depths: [Size?], stops: [Bool], from: Size) -> List<Import> {
-  require from < graph.module_count, depths.size == graph.module_count
-  proved require stops == depths.map(depth => depth is not none)
+// A search from a module in the layer at `depth`, which stops at each other module that's in a
+// layer. It takes every step of each breach that starts there.
+data Scout { search: Search, depth: Size }
+
+spec fn Scout.is_done(self, graph: ImportGraph, depths: [Size?]) -> Bool {
+  depths.size == graph.module_count
+    and depths.get(@search.start) == some(some(@depth))
+    and @search.stops == depths.map(depth => depth is not none)
+    and @search.is_finished(graph)
+}
+
+// Goes through the modules that are in a layer, in order. No breach starts at any other.
+fn scout_each_module(graph: ImportGraph, depths: [Size?], visit: fn(Int, Scout)) {
+  stops = depths.map(depth => depth is not none)
+  for module, layer in depths {
+    if layer is some(depth) {
+      visit(module, Scout { search: Search.new(graph, module, stops), depth })
+    }
+  }
+}
+
+fn Scout.is_below(self, layer: Size?) -> Bool { layer is some(depth) and depth < @depth }
+
+// One breach for each module that there's one to.
+fn Scout.breaches(self, graph: ImportGraph, depths: [Size?]) -> List<Chain> {
+  proved require @is_done(graph, depths)
+  spec from = @search.start
+  claim every chain in result {
+    chain.from == from
+      and goes_up(depths, from, chain.to)
+      and is_chain(graph.imports, chain.links, from, chain.to)
+  }
+
+  claim every links: [Import], to: Int {
+    if is_breach(graph.imports, depths, links, from, to) { joins(result, from, to) }
+  }
+
+  var chains = List<Chain>()
+  for module, layer in depths {
+    invariant every links: [Import], to: Int {
+      if to < module and is_breach(graph.imports, depths, links, from, to) {
+        joins(chains, from, to)
+      }
+    }
+
+    if @is_below(layer) and @search.chain_to(graph, module) is some(links) {
+      chains.push(Chain { from: @search.start, to: module, links })
+    }
+  }
+
+  chains
+}
+
+fn Scout.last_steps(self, graph: ImportGraph, depths: [Size?]) -> List<Import> {
+  proved require @is_done(graph, depths)
+  spec from = @search.start
   claim every links: [Import], to: Int {
     if is_breach(graph.imports, depths, links, from, to) {
       links.last() is some(step) and result.has(step)
     }
   }
 
-  own_depth = depths[from] else return []
-  reached = Search.new(graph, from, stops).reached(graph)
+  reached = @search.reached(graph)
   prove every links: [Import], to: Int {
     if is_breach(graph.imports, depths, links, from, to) {
       links.last() is some(step) and reached.has(step.importer)
@@ -160,9 +176,9 @@ fn last_steps_from(graph: ImportGraph, depths: [Size?], stops: [Bool], from: Siz
   }
 
   reached
-    .filter(module => module == from or not stops[module])
+    .filter(module => module == @search.start or depths[module] is none)
     .flat_map(module => graph.by_importer[module])
-    .filter(step => depths[step.imported] is some(depth) and depth < own_depth)
+    .filter(step => @is_below(depths[step.imported]))
 }
 
 // So a project with no breach has no layer that depends on a higher one, however indirectly.
