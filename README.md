@@ -1,17 +1,13 @@
 # layers
 
-Checks a Python project's imports against its declared layers, and suggests a few imports to remove to break each cycle. It's written in Stet, and calls Python's `ast` module to find the imports. Your code is parsed, and never run.
+Your team may have agreed that its storage code must never depend on its screens. This command checks that a Python project keeps to rules like that. It shows each chain of imports that leads from a lower layer to a higher one, and suggests a few imports to remove to break each cycle. It parses your code with Python's `ast` module, and never runs it.
 
-Build it with `stet build`, which needs Python 3.11 or later and a C compiler. That writes tmp/main, and tmp/main.foreign, which has to stay beside it. It knows the syntax of the Python that it was built with.
+## Checking a project
+The program is written in Stet. To build it, run `stet build` in this folder, which needs Python 3.11 or later and a C compiler. That writes the program to tmp/main. If you move it, keep tmp/main.foreign beside it.
 
-    tmp/main SOURCE RULES [--count-type-hints] [--postpone-all]
+List your layers in a file, from the highest down, along with any imports that you want to allow anyway. The small project in demo/ has these rules:
 
-SOURCE is a top-level package that has an `__init__.py`, or the folder that holds your top-level packages and modules, and has none. From the folder above src/, or from a src/ that has a stray `__init__.py`, the check is refused if most of the absolute imports of a package in src/ fit modules inside it. That package has to have an `__init__.py`, and a name that no top-level module or package has. Other folders, such as lib/, aren't guessed at. From above those, or from further out, your absolute imports look like another project's and aren't checked, so look at the count of imports in the last line.
-
-If a project's folder shop/ holds the package shop/ and a stray `__init__.py`, its modules are named as in shop.shop.screens. The check then fails, since your layers have no code. **With no layers, this SOURCE isn't noticed.**
-
-RULES is a file like demo/layers.txt:
-
+    $ cat demo/layers.txt
     # The highest layer comes first.
     layer screens: shop.screens
     layer storage: shop.storage
@@ -19,28 +15,9 @@ RULES is a file like demo/layers.txt:
     allow shop.storage.export -> shop.screens.theme
     allow shop.storage.backup -> shop.screens.theme
 
-- `layer` lists modules or whole packages, with commas between them. A module may depend on its own layer and those below it, but not on one above it, even through modules that are in no layer.
-  - A layer has to have code: one of its members has to name a .py or compiled module, or a package around one. A stub will do. If it has none, each of its members is listed under "Layer members that match no module", even if something imports it. In a layer that has code, a member that's imported but is yet to be generated still matches.
-- `allow` excuses one module's direct import of another. Both names are exact. It excuses all that the import loads too, but never matches a load alone, and doesn't excuse a cycle.
-- `postpone` is written and matched as `allow` is, and names an import that has to go later. Chains, cycles and cuts are found as if it and its loads were gone. A pair can only be postponed once.
-- `keep` is written and matched as `allow` is, and names an import that you can't give up, as in `keep shop -> shop.cart` for a package's export. Other imports are suggested as cuts instead, even if that takes more statements. It's otherwise an ordinary import: it excuses no forbidden chain, and may be allowed or postponed too. A line that matches no import is a problem.
-  - **If every import on a cycle is kept, one of them is still suggested,** since nothing else would break it. Its line is listed under "Kept imports that are cut anyway, since a whole cycle is kept". The way back that's shown is a shortest one, so it may not be that cycle.
-- An import also loads each package around its module that has an `__init__.py` and is in no layer. That's one step of a chain, such as `imports shop.util.text, which loads shop.util`. Loads have three limits:
-  - The importer's own packages aren't followed, so what `shop/__init__.py` imports isn't charged to the modules in shop.
-  - A package that's in a layer is only followed if an import names it.
-  - Cycles, cuts and the count of imports use only the modules that imports name, so a cycle that needs a load isn't found.
-- `from a import b` leads to the module `a.b` if there is one, and otherwise to `a`. A module that's yet to be generated counts, if any import in the project makes a module of it or of something inside it, as `from a.b import c` does.
-  - A folder of data counts too, as in `from shop import sql`, unless the package's `__init__.py` may give the name another meaning. That's if it has a `*` import or defines `__getattr__`, or anywhere assigns, defines or imports the name, other than from the package itself. Such a folder isn't code, and is only a module once it's imported.
-- `from a import *` leads to `a`, and to each module whose name is written out in `a`'s `__all__`.
-  - A name may be assigned, even as in `__all__ = API = [...]`, or added by `+=`, `append`, `extend` or `insert`. It may be in a list, a tuple, a sum, either branch of `x if c else y`, or a list that's given to `sorted`, `list` or `tuple`.
-  - A string in the condition doesn't count. Nor does a branch that needs `TYPE_CHECKING`, or an `__all__` that's assigned in a class's body.
-  - **Other forms, and removals, aren't seen.**
-- A linked folder isn't read, so importing from one that's in a package is an error. If shop/util is a link, `import shop.util.x` is always an error. **But a module beside the link, such as util.py, is where `import shop.util` and `from shop.util import x` lead,** unless it's only a stub. Python may take the linked package instead, and what that imports is missed.
-- Dynamic imports aren't seen.
-- Imports under `if TYPE_CHECKING:` don't count, unless you pass `--count-type-hints`. The chains that they make are listed apart.
+Then give the program your package's folder and that file:
 
-It exits with 0 if all is well, 1 if it found problems, and 2 if it couldn't check everything. `tmp/main demo/shop demo/layers.txt` prints:
-
+    $ tmp/main demo/shop demo/layers.txt
     Forbidden: shop.storage.orders (storage) depends on shop.screens.theme (screens)
       demo/shop/storage/orders.py:3: imports shop.money
       demo/shop/money.py:1: imports shop.screens.theme
@@ -57,29 +34,82 @@ It exits with 0 if all is well, 1 if it found problems, and 2 if it couldn't che
 
     Checked 7 modules (2 in no layer) and 7 imports: 3 problems.
 
+This report has three problems. The storage code reaches a screen by way of shop.money, two modules import each other, and one `allow` line names an import that doesn't exist. The last chain is made only for type hints, so it's shown but isn't a problem.
+
+The program exits with 0 if all is well, with 1 if it found problems, and with 2 if it couldn't check everything.
+
 ## Adopting the check
 A project that has problems can turn the check on today, and fail only on new ones.
 
-1. Write your layers in layers.txt, with an `allow` for each import that's meant to stay.
-2. Postpone the rest, and commit the file:
+First write your layers, with an `allow` for each import that's meant to stay. For the demo, copy its rules without the line that matches nothing:
 
-       tmp/main shop layers.txt --postpone-all >> layers.txt
+    $ grep -v backup demo/layers.txt > tmp/layers.txt
 
-   That breaks each forbidden chain at its last import, kept or not, and the cycles that are left as cuts do, heeding `keep`. It leaves out any line that the others make needless. Pass `--count-type-hints` if your check will. If the check is incomplete, or a name can't be written in RULES, it prints nothing, says why on standard error, and exits with 2.
-3. Run `tmp/main shop layers.txt` in CI. For demo/shop, once the exception that matches nothing is deleted, it exits with 0 and prints:
+Next have the program postpone the other problems, by adding a line for each import that has to go later:
 
-       Postponed, not counted
-         demo/shop/money.py:1: imports shop.screens.theme
-         demo/shop/storage/customers.py:5: imports shop.storage.orders
+    $ tmp/main demo/shop tmp/layers.txt --postpone-all >> tmp/layers.txt
+    $ grep postpone tmp/layers.txt
+    postpone shop.money -> shop.screens.theme
+    postpone shop.storage.customers -> shop.storage.orders
 
-       Through type hints, not counted: shop.storage.orders (storage) depends on shop.screens.receipt (screens)
-         demo/shop/storage/orders.py:7: imports shop.screens.receipt for type hints
+The check now exits with 0, so you can commit the rules and run it in CI:
 
-       Checked 7 modules (2 in no layer) and 7 imports: 0 problems, 2 postponed.
+    $ tmp/main demo/shop tmp/layers.txt
+    Postponed, not counted
+      demo/shop/money.py:1: imports shop.screens.theme
+      demo/shop/storage/customers.py:5: imports shop.storage.orders
 
-4. Fix those imports as you can. A line that's no longer needed would hide the problem's return, so it fails the check, under "Postponements that aren't needed". You can delete all of those at once. Lines are judged from the top down, so where either of two would do, the lower one is kept, and adding a line can make an older one needless.
+    Through type hints, not counted: shop.storage.orders (storage) depends on shop.screens.receipt (screens)
+      demo/shop/storage/orders.py:7: imports shop.screens.receipt for type hints
 
-**The limit:** a postponed import also hides new chains and cycles that pass through it. While `shop.money -> shop.screens.theme` is postponed, any storage module can start to import shop.money, and the check still passes.
+    Checked 7 modules (2 in no layer) and 7 imports: 0 problems, 2 postponed.
+
+Fix those imports as you can. A line that's no longer needed would hide the problem's return, so it fails the check, under "Postponements that aren't needed". You can delete all of those lines at once.
+
+## The rules in full
+
+    tmp/main SOURCE RULES [--count-type-hints] [--postpone-all]
+
+SOURCE is either a top-level package that has an `__init__.py`, or the folder that holds your top-level packages and modules, and has none.
+
+### The lines in RULES
+- `layer` lists modules or whole packages, with commas between them. A module may depend on its own layer and those below it, but not on one above it, even through modules that are in no layer.
+  - If several layers name a module or its packages, the closest name decides. The same name can't be in two layers.
+  - A member that matches no module is a problem, and is listed under "Layer members that match no module".
+  - A layer has to have code: one of its members has to name a .py or compiled module, or a package around one. A stub will do. If it has none, each of its members is listed there, even if something imports it. In a layer that has code, a member that's imported but is yet to be generated still matches.
+- `allow` excuses one module's direct import of another. Both names are exact. It doesn't excuse a cycle, and a line that matches no import is a problem.
+- `postpone` is written and matched as `allow` is, and names an import that has to go later. Chains, cycles and cuts are found as if that import were gone. A pair can only be postponed once. The lines are judged from the top down, so where either of two would do, the lower one is kept, and adding a line can make an older one needless.
+- `keep` is written and matched as `allow` is, and names an import that you can't give up, as in `keep shop -> shop.cart` for a package's export. Other imports are suggested as cuts instead, even if that takes more statements. It's otherwise an ordinary import: it excuses no forbidden chain, and may be allowed or postponed too. A line that matches no import is a problem.
+
+### The options
+- `--count-type-hints` treats the imports under `if TYPE_CHECKING:` like any others. Without it they don't count, and the chains that they make are listed apart.
+- `--postpone-all` prints the lines to add to RULES, in place of the report. It breaks each forbidden chain at its last import, kept or not, and then breaks the cycles that are left as cuts do, heeding `keep`. It leaves out any line that the others make needless. Pass `--count-type-hints` too if your check will. If the check is incomplete, or a name can't be written in RULES, it prints nothing, says why on standard error, and exits with 2.
+
+### Where an import leads
+- An import also *loads* each package around its module that has an `__init__.py` and is in no layer, however far out it is. That's one step of a chain, such as `imports shop.util.text, which loads shop.util`. A load is a type hint, or is excused or postponed, if its import is. No line in RULES matches a load alone.
+- `from a import b` leads to the module `a.b` if there is one, and otherwise to `a`. A module that's yet to be generated counts, if any import in the project makes a module of it or of something inside it, as `from a.b import c` does.
+- A folder of data counts as such a module too, as in `from shop import sql`, unless the package's `__init__.py` may give the name another meaning. It may if it has a `*` import or defines `__getattr__`, or anywhere assigns, defines or imports the name, other than from the package itself. But if any import makes a module of the folder, the name leads there whatever the `__init__.py` says. Such a folder isn't code, and is only a module once it's imported.
+- `from a import *` leads to `a`, and to each module whose name is written out in `a`'s `__all__`.
+  - A name may be assigned, even as in `__all__ = API = [...]`, or added by `+=`, `append`, `extend` or `insert`. It may be in a list, a tuple, a sum, either branch of `x if c else y`, or a list that's given to `sorted`, `list` or `tuple`.
+  - A string in the condition doesn't count. Nor does a branch that needs `TYPE_CHECKING`, or an `__all__` that's assigned in a class's body.
+
+NOTES.md has the finer points, such as the conditions that mark a type hint.
+
+## Limits
+- **A wrong SOURCE isn't always noticed.**
+  - From the folder above src/, or from a src/ that has a stray `__init__.py`, the check is refused if most of the absolute imports of a package in src/ fit modules inside it. That package has to have an `__init__.py`, and a name that no top-level module or package has.
+  - Other folders, such as lib/, aren't guessed at. From above those, or from further out, your absolute imports look like another project's and aren't checked, so look at the count of imports in the last line.
+  - If a project's folder shop/ holds the package shop/ and a stray `__init__.py`, its modules are named as in shop.shop.screens. The check then fails, since your layers have no code. With no layers, this SOURCE isn't noticed.
+- **Some imports aren't seen.** Those are dynamic imports, as by `importlib.import_module`, and names that get into `__all__` in any other form than those above. Removing a name from `__all__` isn't seen either.
+- **Some loads aren't followed.**
+  - The importer's own packages aren't followed, so what `shop/__init__.py` imports isn't charged to the modules in shop.
+  - A package that's in a layer is only followed if an import names it.
+  - Cycles, cuts and the count of imports use only the modules that imports name, so a cycle that needs a load isn't found.
+- **A linked folder isn't read,** so chains that start in one are missed, and importing from one that's in a package is an error. If shop/util is a link, `import shop.util.x` is always an error. But a module beside the link, such as util.py, is where `import shop.util` and `from shop.util import x` lead, unless it's only a stub. Python may take the linked package instead, and what that imports is missed.
+- **A postponed import also hides new chains and cycles that pass through it.** While `shop.money -> shop.screens.theme` is postponed, any storage module can start to import shop.money, and the check still passes.
+- **If every import on a cycle is kept, one of them is still suggested,** since nothing else would break it. Its line is listed under "Kept imports that are cut anyway, since a whole cycle is kept". The way back that's shown is a shortest one, so it may not be that cycle.
+- **The cuts aren't always the fewest possible.**
+- **The program only knows the syntax of the Python that it was built with.**
 
 ## What's proved
 The proofs start from the modules, imports and rules that were read, and end at the findings and the exit code. **Reading them and printing the report are only tested,** so if an import is missed, or is taken to lead to the wrong module, the check can pass when it shouldn't. Below, a type hint only counts with `--count-type-hints`, and a cycle is made of written imports, never of loads.
@@ -126,5 +156,6 @@ Errors and exit codes:
 - That postponements are judged from the top down, which decides between two lines that would each do. Drawn tests hold that against a slow model.
 - Which imports `--postpone-all` prefers, their order, and that their lines are read back as the same imports. test/adoption.py adds over a thousand to the rules of a project of 1,500 modules, and then fixes some.
 - That `--postpone-all` heeds `keep`, and that the order of the modules always passes its check. Drawn tests try both, and test/kept_imports.py keeps some, half and all of the imports of 1,500 modules.
-- Which modules are named in each group of cycles, and that the cuts are few. They aren't always the fewest possible.
+- Which modules are named in each group of cycles, and that the cuts are few.
 - The printed text. Drawn tests hold each step against a slow model: it has the first line that makes it, and lists every other that keeps it alive. test/large_project.py holds its chains of both kinds, and its cuts, against a generated project of 3,000 modules, and then makes the cuts.
+- The examples on this page, which test/readme.py runs as they're shown.

@@ -15,7 +15,7 @@ import reports
 PROJECT_COUNT = int(sys.argv[1]) if len(sys.argv) > 1 else 25
 
 # No two end in the same name. Python doesn't load a.b for `from a import b` if a already has a value
-# named b, but the program counts it, as NOTES.md says.
+# named b, but the program counts it, as README.md says.
 HELPERS = ["a", "a.m1", "a.b", "a.b.m2", "a.b.c", "a.b.c.m3", "ab", "ab.m4", "ab.d", "ab.d.m5"]
 
 sys.dont_write_bytecode = True
