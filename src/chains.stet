@@ -115,11 +115,11 @@ spec fn Scout.is_done(self, graph: ImportGraph, depths: [Size?]) -> Bool {
     and @search.is_finished(graph)
 }
 
-// Goes through the modules that are in a layer, in order. No breach starts at any other.
+// Goes through the modules that have a layer above theirs, in order. No breach starts at any other.
 fn scout_each_module(graph: ImportGraph, depths: [Size?], visit: fn(Int, Scout)) {
   stops = depths.map(depth => depth is not none)
   for module, layer in depths {
-    if layer is some(depth) {
+    if layer is some(depth) and depth > 0 {
       visit(module, Scout { search: Search.new(graph, module, stops), depth })
     }
   }
